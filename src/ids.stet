@@ -1,0 +1,6 @@
+// Each kind of row has its own type of id, so that two can't be swapped by mistake.
+import json { Json }
+import sql { Row }
+
+pub type AccountId = distinct Int
+pub AccountId is Json, Row
