@@ -39,6 +39,13 @@ pub fn sign_in(request: http.SignInRequest, admin_token: keys.Key) -> auth.SignI
 
 pub type Admin = verbs.HasRole<Text, 3>
 
+// A leader or an administrator.
+pub type Leader = verbs.HasRole<Text, 2>
+
+expect Int(Role.admin) == 3 and Int(Role.leader) == 2
+
+fn is_admin(leader: Leader) -> Bool { leader.caller.role == Int(Role.admin) }
+
 // ## Tables
 
 pub type Accounts {}
@@ -51,6 +58,19 @@ Accounts is tables.Shared {
 // Rows that a caller may read and write.
 pub type Editable<T> = sql.Writable<T, sql.Everyone>
 
+fn open_accounts() -> Editable<Accounts> { Accounts.rows().where("not is_closed") }
+
 // ## What an administrator reaches
 
-pub fn accounts_to_edit(_: Admin) -> Editable<Accounts> { Accounts.rows() }
+// The first administrator can't be closed or given a second token.
+pub fn accounts_to_edit(_: Admin) -> Editable<Accounts> {
+  open_accounts().where("id <> {first_admin_id}")
+}
+
+// ## What a leader reaches
+
+// Administrators see every open account, and leaders those of the school's staff.
+pub fn accounts(leader: Leader) -> sql.Rows<Accounts> {
+  if is_admin(leader) { return open_accounts().read_only() }
+  open_accounts().where("role <> 'guardian'").read_only()
+}

@@ -1,15 +1,23 @@
-// Administrators add accounts, and hand out their tokens.
+// Administrators add and close accounts, and hand out their tokens.
 import json { Json }
+import sql { Row }
 import server/auth
-import server/db { Tx }
+import server/db { Page, Tx }
 import server/http
 import server/row
 import server/verbs { Verbs }
-import ./access { Admin, Role }
-import ./fields { Name }
+import ./access { Admin, Leader, Role }
+import ./fields { Name, Paging }
 import ./ids { AccountId }
 
-pub fn add_routes(edit router: http.Router<Text>) { router.change("POST /accounts", add_account) }
+pub fn add_routes(edit router: http.Router<Text>) {
+  router.change("POST /accounts", add_account)
+  router.read("GET /accounts", list_accounts)
+  router.change("DELETE /accounts/:id", close_account)
+
+  // A token is never stored, so a retry can't be sent the same one. It gets a new one.
+  router.change("POST /accounts/:id/token", replace_token, key: :ignored)
+}
 
 data NewAccount is Json { name: Name, role: Role }
 
@@ -22,4 +30,26 @@ fn add_account(admin: Admin, edit tx: Tx, new: NewAccount) -> http.Response {
     """))
 
   http.json(201, json.object().put("id", id).finish()).with_token("token", token)
+}
+
+data Account is Json, Row { id: AccountId, name: Text, role: Role }
+
+fn list_accounts(leader: Leader, paging: Paging) -> Page<Account> {
+  db.page<Account>(access.accounts(leader), "id", paging.page())
+}
+
+// The row is kept, so that past records can still name the account.
+fn close_account(admin: Admin, edit tx: Tx, id: AccountId) {
+  tx.must_change("""
+    update {access.accounts_to_edit(admin)} set is_closed = true, token_hash = null where id = {id}
+    """)
+}
+
+// The account's last token stops working.
+fn replace_token(admin: Admin, edit tx: Tx, id: AccountId) -> http.Response {
+  token = auth.new_token()
+  tx.must_change(
+    "update {access.accounts_to_edit(admin)} set token_hash = {token.hash} where id = {id}"
+  )
+  http.json_with_token(201, "token", token)
 }

@@ -25,3 +25,34 @@ test "an account needs a name and a known role" {
     expect admin().post("/accounts", `{"name":"Eve","role":"pupil"}`).status() == 400
   })
 }
+
+test "a new token ends the last one" {
+  with_server(() => {
+    lee = add_person("Lee", "leader")
+    expect lee.client.post("/accounts/{lee.id}/token", "").status() == 403
+
+    token = admin().post("/accounts/{lee.id}/token", "").text_at("token")
+    expect lee.client.get("/accounts").status() == 401
+    expect with_token("Lee", token).get("/accounts").status() == 200
+  })
+}
+
+test "a closed account can't sign in again, and the first administrator's can't be closed" {
+  with_server(() => {
+    lee = add_person("Lee", "leader")
+    expect admin().delete("/accounts/{lee.id}").status() == 204
+    expect lee.client.get("/accounts").status() == 401
+    expect admin().post("/accounts/{lee.id}/token", "").status() == 404
+    expect admin().delete("/accounts/1").status() == 404
+  })
+}
+
+test "a leader can list the staff, but not the guardians" {
+  with_server(() => {
+    (lee, gail) = (add_person("Lee", "leader"), add_person("Gail", "guardian"))
+    expect admin().get("/accounts").int_at("items.size") == 3
+    expect lee.client.get("/accounts").int_at("items.size") == 2
+    expect not lee.client.get("/accounts").contains("Gail")
+    expect gail.client.get("/accounts").status() == 403
+  })
+}

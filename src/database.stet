@@ -22,5 +22,13 @@ pub Migrations is db.Schema {
         insert into account (name, role) values ('Administrator', 'admin')
         """,
     ),
+    db.step(
+      "close_accounts",
+      """
+        alter table account
+          add is_closed boolean not null default false,
+          add constraint closed_has_no_token check (not is_closed or token_hash is null)
+        """,
+    ),
   ]
 }
