@@ -1,6 +1,7 @@
 // Who is calling, and which rows they may reach. A statement can only take a table from one of
 // these functions, so a handler can't forget whose the rows are.
 
+import error
 import json { Json }
 import keys
 import sql { Row }
@@ -46,6 +47,26 @@ expect Int(Role.admin) == 3 and Int(Role.leader) == 2
 
 fn is_admin(leader: Leader) -> Bool { leader.caller.role == Int(Role.admin) }
 
+fn account_id(caller: http.SignedIn<Text>) -> AccountId {
+  AccountId(caller.id.to_int() else panic("sign_in only gives an account's id"))
+}
+
+// No other role counts as a guardian, however high its rank.
+pub check Guardian { pub readonly id: AccountId }
+
+pub Guardian is verbs.Caller<Text> {
+  checks = ["guardian"]
+
+  fn admit(take by: http.SignedIn<Text>, _given: (), edit _tx: verbs.NoDatabase) -> Guardian {
+    Guardian.of(by)
+  }
+}
+
+fn Guardian.of(caller: http.SignedIn<Text>) -> Guardian {
+  if caller.role != Int(Role.guardian) { fail error.forbidden() }
+  Guardian { id: account_id(caller) }
+}
+
 // ## Tables
 
 pub type Accounts {}
@@ -54,6 +75,12 @@ Accounts is tables.Shared {
   name = "account"
   fixed = ["role"]
 }
+
+pub type Pupils {}
+Pupils is tables.Shared { name = "pupil" }
+
+pub type Guardianships {}
+Guardianships is tables.Shared { name = "guardianship" }
 
 // Rows that a caller may read and write.
 pub type Editable<T> = sql.Writable<T, sql.Everyone>
@@ -67,10 +94,26 @@ pub fn accounts_to_edit(_: Admin) -> Editable<Accounts> {
   open_accounts().where("id <> {first_admin_id}")
 }
 
+pub fn pupils_to_edit(_: Admin) -> Editable<Pupils> { Pupils.rows() }
+pub fn guardianships_to_edit(_: Admin) -> Editable<Guardianships> { Guardianships.rows() }
+
 // ## What a leader reaches
 
 // Administrators see every open account, and leaders those of the school's staff.
 pub fn accounts(leader: Leader) -> sql.Rows<Accounts> {
   if is_admin(leader) { return open_accounts().read_only() }
   open_accounts().where("role <> 'guardian'").read_only()
+}
+
+pub fn pupils(_: Leader) -> sql.Rows<Pupils> { Pupils.rows().read_only() }
+pub fn guardianships(_: Leader) -> sql.Rows<Guardianships> { Guardianships.rows().read_only() }
+
+// ## What a guardian reaches
+
+pub fn children_of(guardian: Guardian) -> sql.Rows<Pupils> {
+  Pupils.rows().read_only().where("""
+    pupil.id in (
+      select guardianship.pupil_id from {Guardianships.rows()}
+      where guardianship.guardian_id = {guardian.id})
+    """)
 }

@@ -43,6 +43,7 @@ fn close_account(admin: Admin, edit tx: Tx, id: AccountId) {
   tx.must_change("""
     update {access.accounts_to_edit(admin)} set is_closed = true, token_hash = null where id = {id}
     """)
+  tx.execute("delete from {access.guardianships_to_edit(admin)} where guardian_id = {id}")
 }
 
 // The account's last token stops working.

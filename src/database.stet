@@ -30,5 +30,16 @@ pub Migrations is db.Schema {
           add constraint closed_has_no_token check (not is_closed or token_hash is null)
         """,
     ),
+    db.step(
+      "create_pupil",
+      """
+        create table pupil (id bigserial primary key, name text not null);
+        create table guardianship (
+          pupil_id bigint not null references pupil,
+          guardian_id bigint not null references account,
+          primary key (pupil_id, guardian_id));
+        create index guardianship_by_guardian on guardianship (guardian_id, pupil_id)
+        """,
+    ),
   ]
 }

@@ -1,4 +1,5 @@
-// What several routes read from their requests.
+// What several routes read from their requests, or reply with.
+import json { Json }
 import server/owned
 
 pub type Name = Text
@@ -6,3 +7,7 @@ pub type Name = Text
 
 // A list's `after` and `limit`, from the query string.
 pub type Paging = owned.Wanted<100>
+
+// The reply to a request that adds a row.
+pub data Added<Id> { id: Id }
+pub Added<Id: Json> is Json

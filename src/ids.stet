@@ -4,3 +4,6 @@ import sql { Row }
 
 pub type AccountId = distinct Int
 pub AccountId is Json, Row
+
+pub type PupilId = distinct Int
+pub PupilId is Json, Row

@@ -28,3 +28,19 @@ pub fn add_person(name: Str, role: Str) -> Person {
   reply = admin().post("/accounts", json.object().put("name", name).put("role", role).finish())
   Person { id: reply.int_at("id"), client: with_token(name, reply.text_at("token")) }
 }
+
+fn named(name: Str) -> Text { json.object().put("name", name).finish() }
+
+pub fn add_guardian(name: Str, pupil_id: Int) -> Person {
+  guardian = add_person(name, "guardian")
+  expect admin().put("/pupils/{pupil_id}/guardians/{guardian.id}", "").status() == 204
+  guardian
+}
+
+// A pupil with one guardian.
+pub data Family { pupil_id: Int, guardian: Person }
+
+pub fn add_family(name: Str) -> Family {
+  pupil_id = admin().post("/pupils", named(name)).int_at("id")
+  Family { pupil_id, guardian: add_guardian("{name}'s mother", pupil_id) }
+}

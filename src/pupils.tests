@@ -1,0 +1,43 @@
+import keys
+import server/scenarios
+import ./school { add_family, add_guardian, add_person, admin, with_server }
+
+with scenarios
+with Keys, keys.KeyChecks = school.test_keys()
+
+test "a guardian lists only their own children" {
+  with_server(() => {
+    (ann, bo) = (add_family("Ann"), add_family("Bo"))
+    expect ann.guardian.client.get("/children").json_at("items") == `[{"id":1,"name":"Ann"}]`
+    expect ann.guardian.client.get("/pupils").status() == 403
+
+    link = "/pupils/{bo.pupil_id}/guardians/{ann.guardian.id}"
+    expect ann.guardian.client.put(link, "").status() == 403
+    expect admin().put(link, "").status() == 204 and admin().put(link, "").status() == 204
+    expect ann.guardian.client.get("/children").int_at("items.size") == 2
+
+    expect admin().delete(link).status() == 204
+    expect ann.guardian.client.get("/children").int_at("items.size") == 1
+  })
+}
+
+test "only a guardian's account can be a pupil's guardian" {
+  with_server(() => {
+    (ann, lee) = (add_family("Ann"), add_person("Lee", "leader"))
+    expect admin().put("/pupils/{ann.pupil_id}/guardians/{lee.id}", "").status() == 409
+    expect admin().put("/pupils/{ann.pupil_id}/guardians/99", "").status() == 404
+    expect admin().put("/pupils/99/guardians/{ann.guardian.id}", "").status() == 404
+    expect lee.client.get("/children").status() == 403
+  })
+}
+
+test "closing a guardian's account ends their guardianship" {
+  with_server(() => {
+    ann = add_family("Ann")
+    father = add_guardian("Ann's father", ann.pupil_id)
+    expect admin().get("/pupils").int_at("items.0.guardian_ids.size") == 2
+
+    expect admin().delete("/accounts/{ann.guardian.id}").status() == 204
+    expect admin().get("/pupils").json_at("items.0.guardian_ids") == "[{father.id}]"
+  })
+}
