@@ -82,6 +82,9 @@ Pupils is tables.Shared { name = "pupil" }
 pub type Guardianships {}
 Guardianships is tables.Shared { name = "guardianship" }
 
+pub type Kinds {}
+Kinds is tables.Shared { name = "activity_kind" }
+
 // Rows that a caller may read and write.
 pub type Editable<T> = sql.Writable<T, sql.Everyone>
 
@@ -96,6 +99,7 @@ pub fn accounts_to_edit(_: Admin) -> Editable<Accounts> {
 
 pub fn pupils_to_edit(_: Admin) -> Editable<Pupils> { Pupils.rows() }
 pub fn guardianships_to_edit(_: Admin) -> Editable<Guardianships> { Guardianships.rows() }
+pub fn kinds_to_edit(_: Admin) -> Editable<Kinds> { Kinds.rows() }
 
 // ## What a leader reaches
 
@@ -107,6 +111,7 @@ pub fn accounts(leader: Leader) -> sql.Rows<Accounts> {
 
 pub fn pupils(_: Leader) -> sql.Rows<Pupils> { Pupils.rows().read_only() }
 pub fn guardianships(_: Leader) -> sql.Rows<Guardianships> { Guardianships.rows().read_only() }
+pub fn kinds(_: Leader) -> sql.Rows<Kinds> { Kinds.rows().read_only() }
 
 // ## What a guardian reaches
 

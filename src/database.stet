@@ -41,5 +41,13 @@ pub Migrations is db.Schema {
         create index guardianship_by_guardian on guardianship (guardian_id, pupil_id)
         """,
     ),
+    db.step(
+      "create_activity_kind",
+      """
+        create table activity_kind (
+          kind text primary key,
+          pupils_per_adult bigint not null check (pupils_per_adult >= 1))
+        """,
+    ),
   ]
 }

@@ -11,11 +11,13 @@ import server/http
 import ./access
 import ./accounts
 import ./database
+import ./ratios
 import ./pupils
 
 fn add_routes(edit router: http.Router<Text>) {
   accounts.add_routes(edit router)
   pupils.add_routes(edit router)
+  ratios.add_routes(edit router)
   router.health("/healthz", () => true)
 }
 
