@@ -6,10 +6,11 @@ import json { Json }
 import keys
 import sql { Row }
 import server/auth
+import server/db { Tx }
 import server/http
 import server/tables
 import server/verbs
-import ./ids { AccountId }
+import ./ids { AccountId, TripId }
 
 // ## Callers
 
@@ -45,10 +46,25 @@ pub type Leader = verbs.HasRole<Text, 2>
 
 expect Int(Role.admin) == 3 and Int(Role.leader) == 2
 
-fn is_admin(leader: Leader) -> Bool { leader.caller.role == Int(Role.admin) }
+fn is_admin(caller: http.SignedIn<Text>) -> Bool { caller.role == Int(Role.admin) }
 
-fn account_id(caller: http.SignedIn<Text>) -> AccountId {
+pub fn account_id(caller: http.SignedIn<Text>) -> AccountId {
   AccountId(caller.id.to_int() else panic("sign_in only gives an account's id"))
+}
+
+// The trip in the path, whose leader or an administrator is calling. Other leaders get 404.
+pub check OwnTrip { pub readonly id: TripId }
+
+data TripPath { trip_id: TripId }
+
+pub OwnTrip is verbs.Caller<Text> {
+  checks = ["leads_trip"]
+  role = Int(Role.leader)
+
+  fn admit(take by: http.SignedIn<Text>, given: TripPath, edit tx: Tx) -> OwnTrip {
+    id = tx.one<TripId>("select id from {trips_open_to(by)} where id = {given.trip_id}")
+    OwnTrip { id: error.found(id) }
+  }
 }
 
 // No other role counts as a guardian, however high its rank.
@@ -85,10 +101,22 @@ Guardianships is tables.Shared { name = "guardianship" }
 pub type Kinds {}
 Kinds is tables.Shared { name = "activity_kind" }
 
+pub type Trips {}
+
+Trips is tables.Shared {
+  name = "trip"
+  fixed = ["title", "leader_id"]
+}
+
 // Rows that a caller may read and write.
 pub type Editable<T> = sql.Writable<T, sql.Everyone>
 
 fn open_accounts() -> Editable<Accounts> { Accounts.rows().where("not is_closed") }
+
+fn trips_open_to(caller: http.SignedIn<Text>) -> sql.Rows<Trips> {
+  if is_admin(caller) { return Trips.rows().read_only() }
+  Trips.rows().read_only().where("leader_id = {account_id(caller)}")
+}
 
 // ## What an administrator reaches
 
@@ -105,13 +133,22 @@ pub fn kinds_to_edit(_: Admin) -> Editable<Kinds> { Kinds.rows() }
 
 // Administrators see every open account, and leaders those of the school's staff.
 pub fn accounts(leader: Leader) -> sql.Rows<Accounts> {
-  if is_admin(leader) { return open_accounts().read_only() }
+  if is_admin(leader.caller) { return open_accounts().read_only() }
   open_accounts().where("role <> 'guardian'").read_only()
 }
 
 pub fn pupils(_: Leader) -> sql.Rows<Pupils> { Pupils.rows().read_only() }
 pub fn guardianships(_: Leader) -> sql.Rows<Guardianships> { Guardianships.rows().read_only() }
 pub fn kinds(_: Leader) -> sql.Rows<Kinds> { Kinds.rows().read_only() }
+pub fn trips(leader: Leader) -> sql.Rows<Trips> { trips_open_to(leader.caller) }
+
+pub fn trips_to_add(leader: Leader) -> Editable<Trips> {
+  Trips.rows().restrict_to("leader_id = {account_id(leader.caller)}")
+}
+
+// ## What a trip's leader reaches
+
+pub fn OwnTrip.row(self) -> Editable<Trips> { Trips.rows().where("id = {@id}") }
 
 // ## What a guardian reaches
 

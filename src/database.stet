@@ -49,5 +49,15 @@ pub Migrations is db.Schema {
           pupils_per_adult bigint not null check (pupils_per_adult >= 1))
         """,
     ),
+    db.step(
+      "create_trip",
+      """
+        create table trip (
+          id bigserial primary key,
+          title text not null,
+          leader_id bigint not null references account);
+        create index trip_by_leader on trip (leader_id, id)
+        """,
+    ),
   ]
 }

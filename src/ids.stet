@@ -7,3 +7,6 @@ pub AccountId is Json, Row
 
 pub type PupilId = distinct Int
 pub PupilId is Json, Row
+
+pub type TripId = distinct Int
+pub TripId is Json, Row

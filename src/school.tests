@@ -2,7 +2,7 @@
 import json
 import keys { FakeKeys }
 import server/db { Schema }
-import server/scenarios { TestClient, as_user }
+import server/scenarios { Reply, TestClient, as_user }
 import server/test_db
 import ./database
 import ./main
@@ -44,3 +44,15 @@ pub fn add_family(name: Str) -> Family {
   pupil_id = admin().post("/pupils", named(name)).int_at("id")
   Family { pupil_id, guardian: add_guardian("{name}'s mother", pupil_id) }
 }
+
+// A trip, whose methods send requests as its leader.
+pub data Outing { id: Int, leader: Person }
+
+pub fn start_trip(title: Str) -> Outing {
+  leader = add_person("{title}'s leader", "leader")
+  reply = leader.client.post("/trips", json.object().put("title", title).finish())
+  Outing { id: reply.int_at("id"), leader }
+}
+
+pub fn Outing.path(self, rest: Str) -> Text { "/trips/{@id}{rest}" }
+pub fn Outing.get(self, rest: Str) -> Reply { @leader.client.get(@path(rest)) }

@@ -1,0 +1,36 @@
+// Leaders start trips, and look at the ones that they lead.
+import json { Json }
+import sql { Row }
+import server/db { Page, Tx }
+import server/http { Created }
+import server/row
+import server/verbs { Verbs }
+import ./access { Leader, OwnTrip }
+import ./fields { Added, Name, Paging }
+import ./ids { AccountId, TripId }
+
+pub fn add_routes(edit router: http.Router<Text>) {
+  router.change("POST /trips", add_trip)
+  router.read("GET /trips", list_trips)
+  router.query("GET /trips/:trip_id", show_trip)
+}
+
+data NewTrip is Json { title: Name }
+
+fn add_trip(leader: Leader, edit tx: Tx, new: NewTrip) -> Created<Added<TripId>> {
+  id = row.required(tx.execute_one<TripId>("""
+    insert into {access.trips_to_add(leader)} (title, leader_id)
+    values ({new.title}, {access.account_id(leader.caller)}) returning id
+    """))
+  Created(Added { id })
+}
+
+data Trip is Json, Row { id: TripId, title: Text, leader_id: AccountId }
+
+fn list_trips(leader: Leader, paging: Paging) -> Page<Trip> {
+  db.page<Trip>(access.trips(leader), "id", paging.page())
+}
+
+fn show_trip(trip: OwnTrip, edit tx: Tx) -> Trip {
+  row.required(tx.find<Trip>(trip.row(), trip.id))
+}
