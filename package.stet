@@ -8,3 +8,6 @@ limits src/main.stet
   // One file says which rows a statement can reach. Plain SQL can reach any.
   only src/access may use server/tables
   nobody may use db.unchecked
+
+  // One function makes every change to a trip's plan.
+  only src/access, src/revisions may use src/access.OwnTrip.plan_tables

@@ -108,6 +108,20 @@ Trips is tables.Shared {
   fixed = ["title", "leader_id"]
 }
 
+pub type Subgroups {}
+
+Subgroups is tables.Shared {
+  name = "subgroup"
+  fixed = ["trip_id"]
+}
+
+pub type Participants {}
+
+Participants is tables.Shared {
+  name = "participant"
+  fixed = ["trip_id", "pupil_id"]
+}
+
 // Rows that a caller may read and write.
 pub type Editable<T> = sql.Writable<T, sql.Everyone>
 
@@ -149,6 +163,24 @@ pub fn trips_to_add(leader: Leader) -> Editable<Trips> {
 // ## What a trip's leader reaches
 
 pub fn OwnTrip.row(self) -> Editable<Trips> { Trips.rows().where("id = {@id}") }
+pub fn OwnTrip.subgroups(self) -> sql.Rows<Subgroups> { @plan_tables().subgroups.read_only() }
+
+pub fn OwnTrip.participants(self) -> sql.Rows<Participants> {
+  @plan_tables().participants.read_only()
+}
+
+// A leader may take any of the school's pupils.
+pub fn OwnTrip.school_pupils(self) -> sql.Rows<Pupils> { Pupils.rows().read_only() }
+
+pub data PlanTables { subgroups: Editable<Subgroups>, participants: Editable<Participants> }
+
+// package.stet lets only revisions.stet call this.
+pub fn OwnTrip.plan_tables(self) -> PlanTables {
+  PlanTables {
+    subgroups: Subgroups.rows().restrict_to("trip_id = {@id}"),
+    participants: Participants.rows().restrict_to("trip_id = {@id}"),
+  }
+}
 
 // ## What a guardian reaches
 

@@ -59,5 +59,23 @@ pub Migrations is db.Schema {
         create index trip_by_leader on trip (leader_id, id)
         """,
     ),
+    db.step(
+      "create_subgroup",
+      """
+        alter table trip add revision bigint not null default 0;
+        create table subgroup (
+          id bigserial primary key,
+          trip_id bigint not null references trip,
+          name text not null,
+          unique (trip_id, id));
+        create table participant (
+          trip_id bigint not null references trip,
+          pupil_id bigint not null references pupil,
+          subgroup_id bigint, -- null once the pupil has been taken off the trip
+          primary key (trip_id, pupil_id),
+          foreign key (trip_id, subgroup_id) references subgroup (trip_id, id));
+        create index participant_by_pupil on participant (pupil_id, trip_id)
+        """,
+    ),
   ]
 }

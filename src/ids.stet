@@ -10,3 +10,6 @@ pub PupilId is Json, Row
 
 pub type TripId = distinct Int
 pub TripId is Json, Row
+
+pub type SubgroupId = distinct Int
+pub SubgroupId is Json, Row

@@ -11,6 +11,7 @@ import server/http
 import ./access
 import ./accounts
 import ./database
+import ./subgroups
 import ./trips
 import ./ratios
 import ./pupils
@@ -20,6 +21,7 @@ fn add_routes(edit router: http.Router<Text>) {
   pupils.add_routes(edit router)
   ratios.add_routes(edit router)
   trips.add_routes(edit router)
+  subgroups.add_routes(edit router)
   router.health("/healthz", () => true)
 }
 

@@ -56,3 +56,12 @@ pub fn start_trip(title: Str) -> Outing {
 
 pub fn Outing.path(self, rest: Str) -> Text { "/trips/{@id}{rest}" }
 pub fn Outing.get(self, rest: Str) -> Reply { @leader.client.get(@path(rest)) }
+pub fn Outing.post(self, rest: Str, body: Str) -> Reply { @leader.client.post(@path(rest), body) }
+pub fn Outing.put(self, rest: Str, body: Str) -> Reply { @leader.client.put(@path(rest), body) }
+pub fn Outing.delete(self, rest: Str) -> Reply { @leader.client.delete(@path(rest)) }
+
+pub fn Outing.add_subgroup(self, name: Str) -> Int { @post("/subgroups", named(name)).int_at("id") }
+
+pub fn Outing.place(self, family: Family, subgroup_id: Int) -> Reply {
+  @put("/pupils/{family.pupil_id}", json.object().put("subgroup_id", subgroup_id).finish())
+}

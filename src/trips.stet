@@ -1,4 +1,5 @@
 // Leaders start trips, and look at the ones that they lead.
+import format
 import json { Json }
 import sql { Row }
 import server/db { Page, Tx }
@@ -8,6 +9,8 @@ import server/verbs { Verbs }
 import ./access { Leader, OwnTrip }
 import ./fields { Added, Name, Paging }
 import ./ids { AccountId, TripId }
+import ./load
+import ./plan { Plan }
 
 pub fn add_routes(edit router: http.Router<Text>) {
   router.change("POST /trips", add_trip)
@@ -25,12 +28,17 @@ fn add_trip(leader: Leader, edit tx: Tx, new: NewTrip) -> Created<Added<TripId>>
   Created(Added { id })
 }
 
-data Trip is Json, Row { id: TripId, title: Text, leader_id: AccountId }
+data Trip is Json, Row { id: TripId, title: Text, leader_id: AccountId, revision: Int }
 
 fn list_trips(leader: Leader, paging: Paging) -> Page<Trip> {
   db.page<Trip>(access.trips(leader), "id", paging.page())
 }
 
-fn show_trip(trip: OwnTrip, edit tx: Tx) -> Trip {
-  row.required(tx.find<Trip>(trip.row(), trip.id))
+data TripWithPlan is Json { trip: format.Flat<Trip>, plan: format.Flat<Plan> }
+
+fn show_trip(trip: OwnTrip, edit tx: Tx) -> TripWithPlan {
+  TripWithPlan {
+    trip: format.Flat(row.required(tx.find<Trip>(trip.row(), trip.id))),
+    plan: format.Flat(load.plan_of(edit tx, trip)),
+  }
 }

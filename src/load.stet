@@ -1,0 +1,15 @@
+// Reads a trip's rows into the plain values that the rules work on.
+import server/db { Tx }
+import ./access { OwnTrip }
+import ./plan { Participant, Plan, Subgroup }
+
+pub fn plan_of(edit tx: Tx, trip: OwnTrip) -> Plan {
+  subgroups = tx.all<Subgroup>("select id, name from {trip.subgroups()} order by id")
+  pupils = tx.all<Participant>("""
+    select pupil_id, name, subgroup_id
+    from {trip.participants()} join {trip.school_pupils()} on pupil.id = participant.pupil_id
+    where subgroup_id is not null order by pupil_id
+    """)
+
+  Plan { subgroups, pupils }
+}

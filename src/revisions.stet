@@ -1,0 +1,67 @@
+// Every change to a trip's plan goes through `revise`, since package.stet lets no other module get
+// its tables for writing.
+import error
+import format
+import json { Json }
+import server/db { Tx }
+import server/row
+import ./access { OwnTrip, PlanTables }
+import ./load
+import ./plan { Plan }
+
+const max_subgroups = 100
+const max_pupils = 1_000
+
+// What a change did to the trip.
+pub data Revised { revision: Int }
+pub Revised is Json
+
+// The same, for a change that added a row.
+pub data RevisedWith<Id> { id: Id, revised: format.Flat<Revised> }
+pub RevisedWith<Id: Json> is Json
+
+// Makes a change, and counts it as a revision unless it left the plan as it was.
+pub fn revise(
+  edit tx: Tx,
+  trip: OwnTrip,
+  change: fn(edit Tx, PlanTables) fails error.Error,
+) -> Revised {
+  var revision = row.required(tx.one<Int>("select revision from {trip.row()}"))
+  before = load.plan_of(edit tx, trip)
+  change(edit tx, trip.plan_tables())
+  after = load.plan_of(edit tx, trip)
+  check_size(after)
+
+  if after != before {
+    revision += 1
+    tx.must_change("update {trip.row()} set revision = {revision}")
+  }
+
+  Revised { revision }
+}
+
+// Like `revise`, for a change that returns the id of the row that it added.
+pub fn revise_by_adding<Id: Plain>(
+  edit tx: Tx,
+  trip: OwnTrip,
+  add: fn(edit Tx, PlanTables) -> Id fails error.Error,
+) -> RevisedWith<Id> {
+  var added: Id? = none
+  revised = revise(edit tx, trip, (same, tables) => added = add(edit same, tables))
+  RevisedWith {
+    id: added else panic("revise always calls its change"),
+    revised: format.Flat(revised),
+  }
+}
+
+// Each change reads the whole plan, so its size has a limit.
+fn check_size(revised: Plan) {
+  check_quota(revised.subgroups.size, max_subgroups, "subgroups")
+  check_quota(revised.pupils.size, max_pupils, "pupils")
+}
+
+fn check_quota(count: Int, most: Int, what: Literal) {
+  if count > most {
+    fail error.conflict("A trip can have at most {most} {what}.", code: "too_large")
+  }
+}
