@@ -122,6 +122,13 @@ Participants is tables.Shared {
   fixed = ["trip_id", "pupil_id"]
 }
 
+pub type Slots {}
+
+Slots is tables.Shared {
+  name = "slot"
+  fixed = ["trip_id", "subgroup_id"]
+}
+
 // Rows that a caller may read and write.
 pub type Editable<T> = sql.Writable<T, sql.Everyone>
 
@@ -169,16 +176,24 @@ pub fn OwnTrip.participants(self) -> sql.Rows<Participants> {
   @plan_tables().participants.read_only()
 }
 
-// A leader may take any of the school's pupils.
-pub fn OwnTrip.school_pupils(self) -> sql.Rows<Pupils> { Pupils.rows().read_only() }
+pub fn OwnTrip.slots(self) -> sql.Rows<Slots> { @plan_tables().slots.read_only() }
 
-pub data PlanTables { subgroups: Editable<Subgroups>, participants: Editable<Participants> }
+// A leader may take any of the school's pupils, and plan any kind of activity.
+pub fn OwnTrip.school_pupils(self) -> sql.Rows<Pupils> { Pupils.rows().read_only() }
+pub fn OwnTrip.school_kinds(self) -> sql.Rows<Kinds> { Kinds.rows().read_only() }
+
+pub data PlanTables {
+  subgroups: Editable<Subgroups>,
+  participants: Editable<Participants>,
+  slots: Editable<Slots>,
+}
 
 // package.stet lets only revisions.stet call this.
 pub fn OwnTrip.plan_tables(self) -> PlanTables {
   PlanTables {
     subgroups: Subgroups.rows().restrict_to("trip_id = {@id}"),
     participants: Participants.rows().restrict_to("trip_id = {@id}"),
+    slots: Slots.rows().restrict_to("trip_id = {@id}"),
   }
 }
 

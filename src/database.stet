@@ -77,5 +77,25 @@ pub Migrations is db.Schema {
         create index participant_by_pupil on participant (pupil_id, trip_id)
         """,
     ),
+    db.step(
+      "create_slot",
+      """
+        create table slot (
+          id bigserial primary key,
+          trip_id bigint not null,
+          subgroup_id bigint not null,
+          starts_at timestamptz not null,
+          ends_at timestamptz not null check (starts_at < ends_at),
+          kind text not null references activity_kind,
+          title text not null,
+          place text not null,
+          unique (trip_id, id),
+          foreign key (trip_id, subgroup_id) references subgroup (trip_id, id) on delete cascade,
+          -- The id is made a range, so that this needs no extension.
+          constraint subgroup_is_in_one_place exclude using gist (
+            int8range(subgroup_id, subgroup_id, '[]') with &&,
+            tstzrange(starts_at, ends_at) with &&))
+        """,
+    ),
   ]
 }

@@ -13,3 +13,6 @@ pub TripId is Json, Row
 
 pub type SubgroupId = distinct Int
 pub SubgroupId is Json, Row
+
+pub type SlotId = distinct Int
+pub SlotId is Json, Row

@@ -1,7 +1,7 @@
 // Reads a trip's rows into the plain values that the rules work on.
 import server/db { Tx }
 import ./access { OwnTrip }
-import ./plan { Participant, Plan, Subgroup }
+import ./plan { Participant, Plan, Slot, Subgroup }
 
 pub fn plan_of(edit tx: Tx, trip: OwnTrip) -> Plan {
   subgroups = tx.all<Subgroup>("select id, name from {trip.subgroups()} order by id")
@@ -10,6 +10,10 @@ pub fn plan_of(edit tx: Tx, trip: OwnTrip) -> Plan {
     from {trip.participants()} join {trip.school_pupils()} on pupil.id = participant.pupil_id
     where subgroup_id is not null order by pupil_id
     """)
+  slots = tx.all<Slot>("""
+    select id, subgroup_id, starts_at, ends_at, kind, title, place
+    from {trip.slots()} order by starts_at, id
+    """)
 
-  Plan { subgroups, pupils }
+  Plan { subgroups, pupils, slots }
 }

@@ -11,6 +11,7 @@ import server/http
 import ./access
 import ./accounts
 import ./database
+import ./itinerary
 import ./subgroups
 import ./trips
 import ./ratios
@@ -22,6 +23,7 @@ fn add_routes(edit router: http.Router<Text>) {
   ratios.add_routes(edit router)
   trips.add_routes(edit router)
   subgroups.add_routes(edit router)
+  itinerary.add_routes(edit router)
   router.health("/healthz", () => true)
 }
 

@@ -1,7 +1,8 @@
 // A trip's plan, as plain values.
 import json { Json }
 import sql { Row }
-import ./ids { PupilId, SubgroupId }
+import ./fields { Kind, Name }
+import ./ids { PupilId, SlotId, SubgroupId }
 
 pub data Subgroup { id: SubgroupId, name: Text }
 pub Subgroup is Json, Row
@@ -10,5 +11,15 @@ pub Subgroup is Json, Row
 pub data Participant { pupil_id: PupilId, name: Text, subgroup_id: SubgroupId }
 pub Participant is Json, Row
 
-pub data Plan { subgroups: List<Subgroup>, pupils: List<Participant> }
+// What is done, where and when. It includes its start, and not its end.
+pub data Activity { starts_at: Moment, ends_at: Moment, kind: Kind, title: Name, place: Name }
+  where starts_at < ends_at, "must end after it starts"
+
+pub Activity is Json, Row
+
+pub data Slot { id: SlotId, subgroup_id: SubgroupId, activity: Activity }
+pub Slot is Json, Row
+
+// The slots are in order of their start.
+pub data Plan { subgroups: List<Subgroup>, pupils: List<Participant>, slots: List<Slot> }
 pub Plan is Json

@@ -11,6 +11,7 @@ import ./plan { Plan }
 
 const max_subgroups = 100
 const max_pupils = 1_000
+const max_slots = 1_000
 
 // What a change did to the trip.
 pub data Revised { revision: Int }
@@ -58,6 +59,7 @@ pub fn revise_by_adding<Id: Plain>(
 fn check_size(revised: Plan) {
   check_quota(revised.subgroups.size, max_subgroups, "subgroups")
   check_quota(revised.pupils.size, max_pupils, "pupils")
+  check_quota(revised.slots.size, max_slots, "slots")
 }
 
 fn check_quota(count: Int, most: Int, what: Literal) {

@@ -65,3 +65,32 @@ pub fn Outing.add_subgroup(self, name: Str) -> Int { @post("/subgroups", named(n
 pub fn Outing.place(self, family: Family, subgroup_id: Int) -> Reply {
   @put("/pupils/{family.pupil_id}", json.object().put("subgroup_id", subgroup_id).finish())
 }
+
+pub fn set_ratio(kind: Str, pupils_per_adult: Int) {
+  body = json.object().put("pupils_per_adult", pupils_per_adult).finish()
+  expect admin().put("/activity-kinds/{kind}", body).status() == 204
+}
+
+// That hour on the day of the trip.
+pub fn at(hour: Int) -> Text { "2027-06-01T{hour.zero_pad(2)}:00:00.000Z" }
+
+pub fn activity(
+  from: Int,
+  to: Int,
+  kind: Str = "walk",
+  title: Str = "Tour",
+  place: Str = "Park",
+) -> Text {
+  json.object()
+    .put("starts_at", at(from))
+    .put("ends_at", at(to))
+    .put("kind", kind)
+    .put("title", title)
+    .put("place", place)
+    .finish()
+}
+
+// Adds a walk between two hours, and returns its slot's id.
+pub fn Outing.schedule(self, subgroup_id: Int, from: Int, to: Int) -> Int {
+  @post("/subgroups/{subgroup_id}/slots", activity(from, to)).int_at("id")
+}

@@ -34,6 +34,7 @@ fn add_subgroup(trip: OwnTrip, edit tx: Tx, new: NewSubgroup) -> Created<Revised
   }))
 }
 
+// Its slots go with it.
 fn remove_subgroup(trip: OwnTrip, edit tx: Tx, subgroup_id: SubgroupId) -> Revised {
   revise(edit tx, trip, (same, tables) => {
     member = same.one<PupilId>(

@@ -1,0 +1,58 @@
+// Leaders schedule each subgroup's activities.
+import error
+import server/db { Tx }
+import server/http { Created }
+import server/row
+import server/verbs { Verbs }
+import ./access { OwnTrip }
+import ./ids { SlotId, SubgroupId }
+import ./plan { Activity }
+import ./revisions { Revised, RevisedWith, revise, revise_by_adding }
+import ./subgroups { check_subgroup }
+
+pub fn add_routes(edit router: http.Router<Text>) {
+  router.change("POST /trips/:trip_id/subgroups/:subgroup_id/slots", add_slot)
+  router.change("PUT /trips/:trip_id/slots/:slot_id", replace_slot)
+  router.change("DELETE /trips/:trip_id/slots/:slot_id", remove_slot)
+}
+
+fn check_kind(edit tx: Tx, trip: OwnTrip, kind: Str) {
+  known = tx.one<Text>("select kind from {trip.school_kinds()} where kind = {kind}")
+  _ = error.check_field("kind", known, "has no ratio yet")
+}
+
+// If the subgroup is busy at that time, the database refuses the row, and the reply is a 409.
+fn add_slot(
+  trip: OwnTrip,
+  edit tx: Tx,
+  subgroup_id: SubgroupId,
+  new: Activity,
+) -> Created<RevisedWith<SlotId>> {
+  Created(revise_by_adding(edit tx, trip, (same, tables) => {
+    check_subgroup(edit same, trip, subgroup_id)
+    check_kind(edit same, trip, new.kind)
+    row.required(same.execute_one<SlotId>("""
+      insert into {tables.slots} (trip_id, subgroup_id, starts_at, ends_at, kind, title, place)
+      values ({trip.id}, {subgroup_id}, {new.starts_at}, {new.ends_at}, {new.kind}, {new.title}, {new.place})
+      returning id
+      """))
+  }))
+}
+
+fn replace_slot(trip: OwnTrip, edit tx: Tx, slot_id: SlotId, new: Activity) -> Revised {
+  revise(edit tx, trip, (same, tables) => {
+    check_kind(edit same, trip, new.kind)
+    same.must_change("""
+      update {tables.slots}
+      set starts_at = {new.starts_at}, ends_at = {new.ends_at},
+        kind = {new.kind}, title = {new.title}, place = {new.place}
+      where id = {slot_id}
+      """)
+  })
+}
+
+fn remove_slot(trip: OwnTrip, edit tx: Tx, slot_id: SlotId) -> Revised {
+  revise(edit tx, trip, (same, tables) => {
+    same.must_change("delete from {tables.slots} where id = {slot_id}")
+  })
+}

@@ -1,0 +1,66 @@
+import keys
+import server/scenarios
+import ./school { activity, set_ratio, start_trip, with_server }
+
+with scenarios
+with Keys, keys.KeyChecks = school.test_keys()
+
+test "slots are listed in order of time, and can be replaced and removed" {
+  with_server(() => {
+    set_ratio("walk", 8)
+    zoo = start_trip("Zoo")
+    red = zoo.add_subgroup("Red")
+    (late, early) = (zoo.schedule(red, 11, 12), zoo.schedule(red, 9, 10))
+    expect zoo.get("").int_at("slots.0.id") == early
+
+    expect zoo.put("/slots/{late}", activity(8, 9, place: "Pond")).status() == 200
+    expect zoo.get("").text_at("slots.0.activity.place") == "Pond"
+
+    expect zoo.delete("/slots/{late}").status() == 200
+    expect zoo.get("").int_at("slots.size") == 1
+    expect zoo.delete("/subgroups/{red}").status() == 200
+    expect zoo.get("").int_at("slots.size") == 0
+  })
+}
+
+test "a subgroup is in one place at a time" {
+  with_server(() => {
+    set_ratio("walk", 8)
+    zoo = start_trip("Zoo")
+    (red, blue) = (zoo.add_subgroup("Red"), zoo.add_subgroup("Blue"))
+    _ = zoo.schedule(red, 9, 11)
+    expect zoo.post("/subgroups/{red}/slots", activity(10, 12)).status() == 409
+    expect zoo.post("/subgroups/{blue}/slots", activity(10, 12)).status() == 201
+
+    next = zoo.schedule(red, 11, 12)
+    expect zoo.put("/slots/{next}", activity(10, 12)).status() == 409
+  })
+}
+
+test "a slot ends after it starts, has a known kind, and belongs to one trip" {
+  with_server(() => {
+    set_ratio("walk", 8)
+    (zoo, farm) = (start_trip("Zoo"), start_trip("Farm"))
+    red = zoo.add_subgroup("Red")
+    for body in [activity(9, 9), activity(10, 9), activity(9, 10, kind: "caving")] {
+      expect zoo.post("/subgroups/{red}/slots", body).status() == 400
+    }
+
+    slot = zoo.schedule(red, 9, 10)
+    expect farm.post("/subgroups/{red}/slots", activity(11, 12)).status() == 404
+    expect farm.put("/slots/{slot}", activity(11, 12)).status() == 404
+    expect farm.delete("/slots/{slot}").status() == 404
+  })
+}
+
+test "the earliest and the latest time are kept exactly" {
+  with_server(() => {
+    set_ratio("walk", 8)
+    zoo = start_trip("Zoo")
+    (first, last) = ("0000-01-01T00:00:00Z", "9999-12-31T23:59:59.999999Z")
+    body = activity(9, 10).replace(school.at(9), first).replace(school.at(10), last)
+    expect zoo.post("/subgroups/{zoo.add_subgroup("Red")}/slots", body).status() == 201
+    expect zoo.get("").text_at("slots.0.activity.starts_at") == "0000-01-01T00:00:00.000Z"
+    expect zoo.get("").text_at("slots.0.activity.ends_at") == last
+  })
+}
