@@ -1,5 +1,6 @@
 // The tables. Every statement in the program is checked against them.
 import server/db
+import server/db_rules
 import server/idempotency_sql
 
 pub type Migrations {}
@@ -96,6 +97,17 @@ pub Migrations is db.Schema {
             int8range(subgroup_id, subgroup_id, '[]') with &&,
             tstzrange(starts_at, ends_at) with &&))
         """,
+    ),
+    db.step(
+      "add_day_version",
+      """
+        alter table participant add day_version bigint not null default 0
+        """,
+    ),
+    db_rules.on_update(
+      "day_version_never_falls",
+      "participant",
+      "new.day_version >= old.day_version",
     ),
   ]
 }

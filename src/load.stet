@@ -6,7 +6,7 @@ import ./plan { Participant, Plan, Slot, Subgroup }
 pub fn plan_of(edit tx: Tx, trip: OwnTrip) -> Plan {
   subgroups = tx.all<Subgroup>("select id, name from {trip.subgroups()} order by id")
   pupils = tx.all<Participant>("""
-    select pupil_id, name, subgroup_id
+    select pupil_id, name, subgroup_id, day_version
     from {trip.participants()} join {trip.school_pupils()} on pupil.id = participant.pupil_id
     where subgroup_id is not null order by pupil_id
     """)

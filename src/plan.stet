@@ -7,8 +7,8 @@ import ./ids { PupilId, SlotId, SubgroupId }
 pub data Subgroup { id: SubgroupId, name: Text }
 pub Subgroup is Json, Row
 
-// A pupil who is on the trip.
-pub data Participant { pupil_id: PupilId, name: Text, subgroup_id: SubgroupId }
+// A pupil who is on the trip. `day_version` goes up each time that their day changes.
+pub data Participant { pupil_id: PupilId, name: Text, subgroup_id: SubgroupId, day_version: Int }
 pub Participant is Json, Row
 
 // What is done, where and when. It includes its start, and not its end.

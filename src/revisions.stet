@@ -6,6 +6,8 @@ import json { Json }
 import server/db { Tx }
 import server/row
 import ./access { OwnTrip, PlanTables }
+import ./days
+import ./ids { PupilId }
 import ./load
 import ./plan { Plan }
 
@@ -14,14 +16,15 @@ const max_pupils = 1_000
 const max_slots = 1_000
 
 // What a change did to the trip.
-pub data Revised { revision: Int }
+pub data Revised { revision: Int, affected_pupil_ids: List<PupilId> }
 pub Revised is Json
 
 // The same, for a change that added a row.
 pub data RevisedWith<Id> { id: Id, revised: format.Flat<Revised> }
 pub RevisedWith<Id: Json> is Json
 
-// Makes a change, and counts it as a revision unless it left the plan as it was.
+// Makes a change, and counts it as a revision unless it left the plan as it was. Each pupil whom it
+// affects gets a new version of their day, which voids any consent to an earlier one.
 pub fn revise(
   edit tx: Tx,
   trip: OwnTrip,
@@ -33,12 +36,17 @@ pub fn revise(
   after = load.plan_of(edit tx, trip)
   check_size(after)
 
+  affected_pupil_ids = days.affected_pupils(before, after)
   if after != before {
     revision += 1
     tx.must_change("update {trip.row()} set revision = {revision}")
+    tx.execute("""
+      update {trip.plan_tables().participants} set day_version = day_version + 1
+      where pupil_id = any({affected_pupil_ids})
+      """)
   }
 
-  Revised { revision }
+  Revised { revision, affected_pupil_ids }
 }
 
 // Like `revise`, for a change that returns the id of the row that it added.

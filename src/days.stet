@@ -1,0 +1,95 @@
+// Whose day a change affects. A pupil's day is all that their subgroup does on the trip, however
+// many dates that spans. Who else is there, and what the subgroup is called, aren't part of it.
+import ./ids { PupilId, SubgroupId }
+import ./plan { Activity, Participant, Plan }
+
+// Returns the pupils whose day differs between the two plans, and those who have just joined.
+pub fn affected_pupils(before: Plan, after: Plan) -> List<PupilId> {
+  claim every now in after.pupils { result.has(now.pupil_id) or keeps_day(before, after, now) }
+  claim every id in result {
+    any now in after.pupils { now.pupil_id == id and not keeps_day(before, after, now) }
+  }
+
+  var is_same_day = Map<Move, Bool>(), affected = List<PupilId>()
+  for at, now in after.pupils {
+    invariant is_right(is_same_day, before, after)
+    invariant every done in after.pupils[..at] {
+      affected.has(done.pupil_id) or keeps_day(before, after, done)
+    }
+
+    invariant every id in affected {
+      any done in after.pupils { done.pupil_id == id and not keeps_day(before, after, done) }
+    }
+
+    if not is_unaffected(before, after, now, edit is_same_day) { affected.push(now.pupil_id) }
+  }
+
+  affected
+}
+
+// The subgroup that a pupil was in, and the one that they're in now.
+type Move = (SubgroupId, SubgroupId)
+
+// Most pupils make the same move as others, so `is_same_day` keeps the comparisons made so far.
+fn is_unaffected(
+  before: Plan,
+  after: Plan,
+  now: Participant,
+  edit is_same_day: Map<Move, Bool>,
+) -> Bool {
+  proved require is_right(is_same_day, before, after)
+  claim is_right(is_same_day, before, after)
+  claim result == keeps_day(before, after, now)
+
+  for was in before.pupils {
+    if was.pupil_id != now.pupil_id { continue }
+    move = (was.subgroup_id, now.subgroup_id)
+    if not is_same_day.has(move) {
+      is_same_day[move] = day_of(before, move.0) == day_of(after, move.1)
+    }
+
+    if is_same_day[move] { return true }
+  }
+
+  false
+}
+
+fn day_of(trip: Plan, subgroup_id: SubgroupId) -> List<Activity> {
+  claim result == activities(trip, subgroup_id)
+
+  trip.slots.filter(slot => slot.subgroup_id == subgroup_id).map(slot => slot.activity)
+}
+
+// ## What the claims say
+
+spec fn activities(trip: Plan, subgroup_id: SubgroupId) -> [Activity] {
+  trip.slots.filter(slot => slot.subgroup_id == subgroup_id).map(slot => slot.activity)
+}
+
+spec fn keeps_day(before: Plan, after: Plan, now: Participant) -> Bool {
+  any was in before.pupils {
+    was.pupil_id == now.pupil_id
+      and activities(before, was.subgroup_id) == activities(after, now.subgroup_id)
+  }
+}
+
+spec fn is_right(is_same_day: Map<Move, Bool>, before: Plan, after: Plan) -> Bool {
+  every move, is_same in is_same_day {
+    is_same == (activities(before, move.0) == activities(after, move.1))
+  }
+}
+
+spec fn does(trip: Plan, pupil: Participant, activity: Activity) -> Bool {
+  any slot in trip.slots {
+    slot.subgroup_id == pupil.subgroup_id and slot.activity == activity
+  }
+}
+
+// A pupil who isn't affected does nothing that they weren't down for, and misses nothing that they
+// were.
+pub proof fn nothing_slips_past(before: Plan, after: Plan, now: Participant, activity: Activity) {
+  require after.pupils.has(now)
+  claim affected_pupils(before, after).has(now.pupil_id) or any was in before.pupils {
+    was.pupil_id == now.pupil_id and does(before, was, activity) == does(after, now, activity)
+  }
+}
