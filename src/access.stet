@@ -10,7 +10,7 @@ import server/db { Tx }
 import server/http
 import server/tables
 import server/verbs
-import ./ids { AccountId, TripId }
+import ./ids { AccountId, PupilId, TripId }
 
 // ## Callers
 
@@ -81,6 +81,22 @@ pub Guardian is verbs.Caller<Text> {
 fn Guardian.of(caller: http.SignedIn<Text>) -> Guardian {
   if caller.role != Int(Role.guardian) { fail error.forbidden() }
   Guardian { id: account_id(caller) }
+}
+
+// The pupil in the path, whose guardian is calling. Another family's child gets 404, just as one
+// who doesn't exist does.
+pub check OwnChild { pub readonly id: PupilId, pub readonly guardian_id: AccountId }
+
+data ChildPath { pupil_id: PupilId }
+
+pub OwnChild is verbs.Caller<Text> {
+  checks = ["guardian", "own_child"]
+
+  fn admit(take by: http.SignedIn<Text>, given: ChildPath, edit tx: Tx) -> OwnChild {
+    guardian = Guardian.of(by)
+    id = tx.one<PupilId>("select id from {children_of(guardian)} where id = {given.pupil_id}")
+    OwnChild { id: error.found(id), guardian_id: guardian.id }
+  }
 }
 
 // ## Tables
@@ -204,5 +220,22 @@ pub fn children_of(guardian: Guardian) -> sql.Rows<Pupils> {
     pupil.id in (
       select guardianship.pupil_id from {Guardianships.rows()}
       where guardianship.guardian_id = {guardian.id})
+    """)
+}
+
+// The child's place on each trip that they're still on.
+pub fn OwnChild.places(self) -> sql.Rows<Participants> {
+  Participants.rows().read_only().where("pupil_id = {@id} and subgroup_id is not null")
+}
+
+pub fn OwnChild.trips(self) -> sql.Rows<Trips> {
+  Trips.rows().read_only().where("trip.id in (select participant.trip_id from {@places()})")
+}
+
+// The slots of the child's own subgroup.
+pub fn OwnChild.slots(self, trip_id: TripId) -> sql.Rows<Slots> {
+  Slots.rows().read_only().where("""
+    slot.trip_id = {trip_id} and slot.subgroup_id in (
+      select participant.subgroup_id from {@places()} where participant.trip_id = {trip_id})
     """)
 }

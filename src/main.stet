@@ -11,6 +11,7 @@ import server/http
 import ./access
 import ./accounts
 import ./database
+import ./families
 import ./itinerary
 import ./subgroups
 import ./trips
@@ -24,6 +25,7 @@ fn add_routes(edit router: http.Router<Text>) {
   trips.add_routes(edit router)
   subgroups.add_routes(edit router)
   itinerary.add_routes(edit router)
+  families.add_routes(edit router)
   router.health("/healthz", () => true)
 }
 

@@ -94,3 +94,8 @@ pub fn activity(
 pub fn Outing.schedule(self, subgroup_id: Int, from: Int, to: Int) -> Int {
   @post("/subgroups/{subgroup_id}/slots", activity(from, to)).int_at("id")
 }
+
+pub fn Family.path(self, trip: Outing) -> Text { "/children/{@pupil_id}/trips/{trip.id}" }
+
+// The child's day, as their guardian sees it.
+pub fn Family.view(self, trip: Outing) -> Reply { @guardian.client.get(@path(trip)) }
