@@ -145,6 +145,9 @@ Slots is tables.Shared {
   fixed = ["trip_id", "subgroup_id"]
 }
 
+pub type Answers {}
+Answers is tables.Shared { name = "answer" }
+
 // Rows that a caller may read and write.
 pub type Editable<T> = sql.Writable<T, sql.Everyone>
 
@@ -153,6 +156,20 @@ fn open_accounts() -> Editable<Accounts> { Accounts.rows().where("not is_closed"
 fn trips_open_to(caller: http.SignedIn<Text>) -> sql.Rows<Trips> {
   if is_admin(caller) { return Trips.rows().read_only() }
   Trips.rows().read_only().where("leader_id = {account_id(caller)}")
+}
+
+// The answers that count: the latest of each guardian, as long as they still are one.
+fn standing_answers() -> sql.Rows<Answers> {
+  Answers.rows().read_only().where("""
+    exists (
+      select 1 from {Guardianships.rows()}
+      where guardianship.pupil_id = answer.pupil_id
+        and guardianship.guardian_id = answer.guardian_id)
+    and not exists (
+      select 1 from {Answers.rows()} later
+      where later.trip_id = answer.trip_id and later.pupil_id = answer.pupil_id
+        and later.guardian_id = answer.guardian_id and later.number > answer.number)
+    """)
 }
 
 // ## What an administrator reaches
@@ -238,4 +255,15 @@ pub fn OwnChild.slots(self, trip_id: TripId) -> sql.Rows<Slots> {
     slot.trip_id = {trip_id} and slot.subgroup_id in (
       select participant.subgroup_id from {@places()} where participant.trip_id = {trip_id})
     """)
+}
+
+// The caller's own answers for the child.
+pub fn OwnChild.answers(self, trip_id: TripId) -> Editable<Answers> {
+  Answers.rows()
+    .restrict_to("trip_id = {trip_id} and pupil_id = {@id} and guardian_id = {@guardian_id}")
+}
+
+// These include the answers of the child's other guardians.
+pub fn OwnChild.standing_answers(self, trip_id: TripId) -> sql.Rows<Answers> {
+  standing_answers().where("trip_id = {trip_id} and pupil_id = {@id}")
 }

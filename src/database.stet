@@ -109,5 +109,21 @@ pub Migrations is db.Schema {
       "participant",
       "new.day_version >= old.day_version",
     ),
+    db.step(
+      "create_answer",
+      """
+        create table answer (
+          trip_id bigint not null,
+          pupil_id bigint not null,
+          guardian_id bigint not null references account,
+          number bigint not null, -- counts this guardian's answers for this pupil and trip
+          decision text not null check (decision in ('consent', 'refuse')),
+          day_version bigint not null,
+          day jsonb not null, -- the pupil's activities at that version
+          answered_at timestamptz not null default now(),
+          primary key (trip_id, pupil_id, guardian_id, number),
+          foreign key (trip_id, pupil_id) references participant)
+        """,
+    ),
   ]
 }

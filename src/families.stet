@@ -1,4 +1,4 @@
-// What a guardian sees of their child's trips.
+// What a guardian sees of their child's trips, and how they answer.
 import error
 import format
 import json { Json }
@@ -7,6 +7,7 @@ import server/db { Page, Tx }
 import server/http
 import server/verbs { Verbs }
 import ./access { OwnChild }
+import ./consent { Answer, Decision }
 import ./fields { Paging }
 import ./ids { TripId }
 import ./plan { Activity }
@@ -14,6 +15,7 @@ import ./plan { Activity }
 pub fn add_routes(edit router: http.Router<Text>) {
   router.query("GET /children/:pupil_id/trips", list_trips)
   router.query("GET /children/:pupil_id/trips/:trip_id", show_day)
+  router.change("POST /children/:pupil_id/trips/:trip_id/answers", give_answer)
 }
 
 data ChildTrip is Json, Row { id: TripId, title: Text, day_version: Int }
@@ -35,9 +37,62 @@ fn day_of(edit tx: Tx, child: OwnChild, trip_id: TripId) -> List<Activity> {
     """)
 }
 
-data Day is Json { trip: format.Flat<ChildTrip>, day: List<Activity> }
+fn consent_of(edit tx: Tx, child: OwnChild, trip: ChildTrip) -> consent.Status {
+  answers = tx.all<Answer>("select decision, day_version from {child.standing_answers(trip.id)}")
+  consent.status(trip.day_version, answers)
+}
+
+data Day is Json { trip: format.Flat<ChildTrip>, consent: consent.Status, day: List<Activity> }
 
 fn show_day(child: OwnChild, edit tx: Tx, trip_id: TripId) -> Day {
   trip = error.found(tx.find<ChildTrip>(trips_of(child), trip_id))
-  Day { trip: format.Flat(trip), day: day_of(edit tx, child, trip_id) }
+  Day {
+    trip: format.Flat(trip),
+    consent: consent_of(edit tx, child, trip),
+    day: day_of(edit tx, child, trip_id),
+  }
+}
+
+data NewAnswer is Json { decision: Decision, day_version: Int? }
+data Answered is Json { consent: consent.Status }
+
+// Consent has to name the version of the day that the guardian was shown. A refusal needn't, so
+// that nothing can keep a guardian from withdrawing.
+fn give_answer(child: OwnChild, edit tx: Tx, trip_id: TripId, new: NewAnswer) -> Answered {
+  trip = error.found(tx.find<ChildTrip>(trips_of(child), trip_id))
+  if new.decision == :consent {
+    seen = error.check_field("day_version", new.day_version, "is needed to consent")
+    if seen != trip.day_version {
+      fail error.conflict("The day has changed, so look at it again.", code: "day_changed")
+    }
+  }
+
+  record(edit tx, child, trip_id, Answer { decision: new.decision, day_version: trip.day_version })
+  Answered { consent: consent_of(edit tx, child, trip) }
+}
+
+// This limits what one guardian can store. A refusal is still taken past it.
+const max_answers = 1_000
+
+data Numbered is Row { number: Int, answer: Answer }
+
+// Saves the answer with a copy of the day that it's about, unless it repeats the last one.
+fn record(edit tx: Tx, child: OwnChild, trip_id: TripId, answer: Answer) {
+  last = tx.one<Numbered>("""
+    select number, decision, day_version from {child.answers(trip_id)} order by number desc limit 1
+    """)
+  if last?.answer == some(answer) { return }
+
+  number = (last?.number else 0) + 1
+  if number > max_answers and answer.decision == :consent {
+    fail error.conflict("You've answered too many times.", code: "too_many_answers")
+  }
+
+  day = json.AsText(day_of(edit tx, child, trip_id))
+  tx.execute("""
+    insert into {child.answers(trip_id)}
+      (trip_id, pupil_id, guardian_id, number, decision, day_version, day)
+    values
+      ({trip_id}, {child.id}, {child.guardian_id}, {number}, {answer.decision}, {answer.day_version}, {day})
+    """)
 }

@@ -99,3 +99,37 @@ pub fn Family.path(self, trip: Outing) -> Text { "/children/{@pupil_id}/trips/{t
 
 // The child's day, as their guardian sees it.
 pub fn Family.view(self, trip: Outing) -> Reply { @guardian.client.get(@path(trip)) }
+pub fn Family.status(self, trip: Outing) -> Text { @view(trip).text_at("consent") }
+
+pub fn Family.answer(self, trip: Outing, body: Str) -> Reply {
+  @guardian.client.post("{@path(trip)}/answers", body)
+}
+
+pub fn Family.consent_to(self, trip: Outing, day_version: Int) -> Reply {
+  @answer(trip, json.object().put("decision", "consent").put("day_version", day_version).finish())
+}
+
+pub fn Family.consent(self, trip: Outing) -> Reply {
+  @consent_to(trip, @view(trip).int_at("day_version"))
+}
+
+pub fn Family.refuse(self, trip: Outing) -> Reply { @answer(trip, `{"decision":"refuse"}`) }
+
+// A pupil who has a subgroup to themselves, and its one slot.
+pub data Traveler { family: Family, subgroup: Int, slot: Int }
+
+pub fn Outing.add_traveler(self, name: Str) -> Traveler {
+  (family, subgroup) = (add_family(name), @add_subgroup("{name}'s group"))
+  slot = @schedule(subgroup, 9, 11)
+  expect @place(family, subgroup).status() == 200
+  Traveler { family, subgroup, slot }
+}
+
+// Ann and Bo each walk from 9 to 11, in subgroups of their own. Nobody has answered or been
+// assigned.
+pub fn small_trip() -> (Outing, Traveler, Traveler) {
+  set_ratio("walk", 8)
+  zoo = start_trip("Zoo")
+  (ann, bo) = (zoo.add_traveler("Ann"), zoo.add_traveler("Bo"))
+  (zoo, ann, bo)
+}

@@ -1,0 +1,93 @@
+import keys
+import server/scenarios
+import ./school { Family, activity, add_guardian, admin, small_trip, with_server }
+
+with scenarios
+with Keys, keys.KeyChecks = school.test_keys()
+
+test "a change voids the consent of those it affects, and undoing it doesn't bring that back" {
+  with_server(() => {
+    (zoo, ann, bo) = small_trip()
+    expect ann.family.status(zoo) == "unanswered"
+    expect ann.family.consent(zoo).text_at("consent") == "valid"
+    _ = bo.family.consent(zoo)
+
+    _ = zoo.put("/slots/{ann.slot}", activity(9, 11, place: "Cliffs"))
+    expect ann.family.status(zoo) == "voided" and bo.family.status(zoo) == "valid"
+
+    _ = zoo.put("/slots/{ann.slot}", activity(9, 11))
+    expect ann.family.status(zoo) == "voided"
+    expect ann.family.consent(zoo).text_at("consent") == "valid"
+  })
+}
+
+test "consent has to name the day that the guardian saw" {
+  with_server(() => {
+    (zoo, ann, _) = small_trip()
+    seen = ann.family.view(zoo).int_at("day_version")
+    _ = zoo.put("/slots/{ann.slot}", activity(9, 11, place: "Cliffs"))
+
+    for version in [seen, seen + 2] {
+      expect ann.family.consent_to(zoo, version).text_at("code") == "day_changed"
+    }
+
+    expect ann.family.answer(zoo, `{"decision":"consent"}`).status() == 400
+    expect ann.family.status(zoo) == "unanswered"
+  })
+}
+
+test "a pupil who rejoins a trip needs new consent" {
+  with_server(() => {
+    (zoo, ann, _) = small_trip()
+    _ = ann.family.consent(zoo)
+    _ = zoo.delete("/pupils/{ann.family.pupil_id}")
+    expect ann.family.consent_to(zoo, 1).status() == 404
+
+    _ = zoo.place(ann.family, ann.subgroup)
+    expect ann.family.status(zoo) == "voided"
+  })
+}
+
+test "a refusal outweighs another guardian's consent, and outlasts changes, until it's lifted" {
+  with_server(() => {
+    (zoo, ann, _) = small_trip()
+    pupil_id = ann.family.pupil_id
+    father = Family { pupil_id, guardian: add_guardian("Ann's father", pupil_id) }
+    _ = father.consent(zoo)
+    expect ann.family.status(zoo) == "valid"
+    expect father.refuse(zoo).text_at("consent") == "refused"
+
+    _ = zoo.delete("/pupils/{pupil_id}")
+    _ = zoo.place(father, ann.subgroup)
+    _ = zoo.put("/slots/{ann.slot}", activity(9, 12))
+    expect ann.family.consent(zoo).text_at("consent") == "refused"
+    expect father.consent(zoo).text_at("consent") == "valid"
+  })
+}
+
+test "the answer of someone who is no longer a guardian doesn't count" {
+  with_server(() => {
+    (zoo, ann, _) = small_trip()
+    pupil_id = ann.family.pupil_id
+    father = Family { pupil_id, guardian: add_guardian("Ann's father", pupil_id) }
+    _ = father.consent(zoo)
+    _ = admin().delete("/pupils/{pupil_id}/guardians/{father.guardian.id}")
+    expect ann.family.status(zoo) == "unanswered"
+  })
+}
+
+test "nobody else answers for a child, and consent to one trip isn't consent to another" {
+  with_server(() => {
+    (zoo, ann, bo) = small_trip()
+    (path, body) = ("{ann.family.path(zoo)}/answers", `{"decision":"consent","day_version":1}`)
+    expect bo.family.guardian.client.post(path, body).status() == 404
+    expect zoo.leader.client.post(path, body).status() == 403
+    expect admin().post(path, body).status() == 403
+    expect ann.family.status(zoo) == "unanswered"
+
+    farm = school.start_trip("Farm")
+    _ = farm.place(ann.family, farm.add_subgroup("Red"))
+    expect ann.family.guardian.client.post(path, body).status() == 200
+    expect ann.family.status(farm) == "unanswered"
+  })
+}
