@@ -211,6 +211,10 @@ pub fn OwnTrip.participants(self) -> sql.Rows<Participants> {
 
 pub fn OwnTrip.slots(self) -> sql.Rows<Slots> { @plan_tables().slots.read_only() }
 
+pub fn OwnTrip.answers(self) -> sql.Rows<Answers> {
+  Answers.rows().read_only().where("trip_id = {@id}")
+}
+
 // A leader may take any of the school's pupils, and plan any kind of activity.
 pub fn OwnTrip.school_pupils(self) -> sql.Rows<Pupils> { Pupils.rows().read_only() }
 pub fn OwnTrip.school_kinds(self) -> sql.Rows<Kinds> { Kinds.rows().read_only() }

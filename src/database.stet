@@ -125,5 +125,7 @@ pub Migrations is db.Schema {
           foreign key (trip_id, pupil_id) references participant)
         """,
     ),
+    db_rules.on_update("answer_is_never_altered", "answer", "false"),
+    db_rules.on_delete("answer_is_never_deleted", "answer", "false"),
   ]
 }

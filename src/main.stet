@@ -11,6 +11,7 @@ import server/http
 import ./access
 import ./accounts
 import ./database
+import ./history
 import ./families
 import ./itinerary
 import ./subgroups
@@ -26,6 +27,7 @@ fn add_routes(edit router: http.Router<Text>) {
   subgroups.add_routes(edit router)
   itinerary.add_routes(edit router)
   families.add_routes(edit router)
+  history.add_routes(edit router)
   router.health("/healthz", () => true)
 }
 

@@ -1,0 +1,53 @@
+import keys
+import server/db { Db }
+import server/scenarios
+import server/test_db
+import ./school { Family, activity, add_guardian, small_trip, with_server }
+
+with scenarios
+with Keys, keys.KeyChecks = school.test_keys()
+
+test "each answer is kept with its day, even after the pupil leaves the trip" {
+  with_server(() => {
+    (zoo, ann, _) = small_trip()
+    _ = (ann.family.consent(zoo), ann.family.consent(zoo))
+    _ = zoo.put("/slots/{ann.slot}", activity(9, 11, place: "Cliffs"))
+    _ = ann.family.refuse(zoo)
+    _ = zoo.delete("/pupils/{ann.family.pupil_id}")
+
+    past = zoo.get("/pupils/{ann.family.pupil_id}/answers")
+    expect past.int_at("items.size") == 2
+    expect past.text_at("items.0.decision") == "consent"
+      and past.json_at("items.0.day") == "[{activity(9, 11)}]"
+    expect past.text_at("items.1.decision") == "refuse"
+      and past.text_at("items.1.day.0.place") == "Cliffs"
+    expect ann.family.guardian.client.get("{ann.family.path(zoo)}/answers").body == past.body
+  })
+}
+
+test "a guardian reads only their own answers" {
+  with_server(() => {
+    (zoo, ann, bo) = small_trip()
+    (pupil_id, path) = (ann.family.pupil_id, "{ann.family.path(zoo)}/answers")
+    father = Family { pupil_id, guardian: add_guardian("Ann's father", pupil_id) }
+    _ = (father.consent(zoo), bo.family.consent(zoo))
+    expect father.guardian.client.get(path).int_at("items.size") == 1
+    expect ann.family.guardian.client.get(path).int_at("items.size") == 0
+    expect bo.family.guardian.client.get(path).status() == 404
+  })
+}
+
+test "the database refuses to alter or delete an answer, or to revive one" {
+  with_server(() => {
+    (zoo, ann, _) = small_trip()
+    _ = ann.family.consent(zoo)
+    with db.Pool = db.new_pool(), Db = test_db.of_scene() {
+      expect db.transaction(tx => tx.execute("update answer set decision = 'refuse'")) fails _
+      expect db.transaction(tx => tx.execute("delete from answer")) fails _
+      expect db.transaction(tx => tx.execute("update participant set day_version = 0")) fails _
+      db.transaction(tx => tx.execute("update participant set day_version = 2"))
+    }
+
+    expect test_db.rows("select decision from answer") == [[some("consent")]]
+  })
+}
