@@ -44,7 +44,10 @@ pub type Admin = verbs.HasRole<Text, 3>
 // A leader or an administrator.
 pub type Leader = verbs.HasRole<Text, 2>
 
-expect Int(Role.admin) == 3 and Int(Role.leader) == 2
+// Anyone who works at the school.
+pub type Staff = verbs.HasRole<Text, 1>
+
+expect Int(Role.admin) == 3 and Int(Role.leader) == 2 and Int(Role.staff) == 1
 
 fn is_admin(caller: http.SignedIn<Text>) -> Bool { caller.role == Int(Role.admin) }
 
@@ -148,10 +151,17 @@ Slots is tables.Shared {
 pub type Answers {}
 Answers is tables.Shared { name = "answer" }
 
+pub type Duties {}
+Duties is tables.Shared { name = "duty" }
+
 // Rows that a caller may read and write.
 pub type Editable<T> = sql.Writable<T, sql.Everyone>
 
 fn open_accounts() -> Editable<Accounts> { Accounts.rows().where("not is_closed") }
+
+fn staff_accounts() -> sql.Rows<Accounts> {
+  open_accounts().where("role <> 'guardian'").read_only()
+}
 
 fn trips_open_to(caller: http.SignedIn<Text>) -> sql.Rows<Trips> {
   if is_admin(caller) { return Trips.rows().read_only() }
@@ -188,7 +198,7 @@ pub fn kinds_to_edit(_: Admin) -> Editable<Kinds> { Kinds.rows() }
 // Administrators see every open account, and leaders those of the school's staff.
 pub fn accounts(leader: Leader) -> sql.Rows<Accounts> {
   if is_admin(leader.caller) { return open_accounts().read_only() }
-  open_accounts().where("role <> 'guardian'").read_only()
+  staff_accounts()
 }
 
 pub fn pupils(_: Leader) -> sql.Rows<Pupils> { Pupils.rows().read_only() }
@@ -211,18 +221,22 @@ pub fn OwnTrip.participants(self) -> sql.Rows<Participants> {
 
 pub fn OwnTrip.slots(self) -> sql.Rows<Slots> { @plan_tables().slots.read_only() }
 
+pub fn OwnTrip.duties(self) -> sql.Rows<Duties> { @plan_tables().duties.read_only() }
+
 pub fn OwnTrip.answers(self) -> sql.Rows<Answers> {
   Answers.rows().read_only().where("trip_id = {@id}")
 }
 
-// A leader may take any of the school's pupils, and plan any kind of activity.
+// A leader may take any of the school's pupils and staff, and plan any kind of activity.
 pub fn OwnTrip.school_pupils(self) -> sql.Rows<Pupils> { Pupils.rows().read_only() }
+pub fn OwnTrip.school_staff(self) -> sql.Rows<Accounts> { staff_accounts() }
 pub fn OwnTrip.school_kinds(self) -> sql.Rows<Kinds> { Kinds.rows().read_only() }
 
 pub data PlanTables {
   subgroups: Editable<Subgroups>,
   participants: Editable<Participants>,
   slots: Editable<Slots>,
+  duties: Editable<Duties>,
 }
 
 // package.stet lets only revisions.stet call this.
@@ -231,7 +245,17 @@ pub fn OwnTrip.plan_tables(self) -> PlanTables {
     subgroups: Subgroups.rows().restrict_to("trip_id = {@id}"),
     participants: Participants.rows().restrict_to("trip_id = {@id}"),
     slots: Slots.rows().restrict_to("trip_id = {@id}"),
+    duties: Duties.rows().restrict_to("trip_id = {@id}"),
   }
+}
+
+// ## What a member of staff reaches
+
+pub fn slots_on_duty(staff: Staff) -> sql.Rows<Slots> {
+  Slots.rows().read_only().where("""
+    slot.id in (
+      select duty.slot_id from {Duties.rows()} where duty.adult_id = {account_id(staff.caller)})
+    """)
 }
 
 // ## What a guardian reaches

@@ -127,5 +127,17 @@ pub Migrations is db.Schema {
     ),
     db_rules.on_update("answer_is_never_altered", "answer", "false"),
     db_rules.on_delete("answer_is_never_deleted", "answer", "false"),
+    db.step(
+      "create_duty",
+      """
+        create table duty (
+          trip_id bigint not null,
+          slot_id bigint not null,
+          adult_id bigint not null references account,
+          primary key (trip_id, slot_id, adult_id),
+          foreign key (trip_id, slot_id) references slot (trip_id, id) on delete cascade);
+        create index duty_by_adult on duty (adult_id, slot_id)
+        """,
+    ),
   ]
 }

@@ -11,6 +11,7 @@ import server/http
 import ./access
 import ./accounts
 import ./database
+import ./staffing
 import ./history
 import ./families
 import ./itinerary
@@ -28,6 +29,7 @@ fn add_routes(edit router: http.Router<Text>) {
   itinerary.add_routes(edit router)
   families.add_routes(edit router)
   history.add_routes(edit router)
+  staffing.add_routes(edit router)
   router.health("/healthz", () => true)
 }
 

@@ -2,7 +2,7 @@
 import json { Json }
 import sql { Row }
 import ./fields { Kind, Name }
-import ./ids { PupilId, SlotId, SubgroupId }
+import ./ids { AccountId, PupilId, SlotId, SubgroupId }
 
 pub data Subgroup { id: SubgroupId, name: Text }
 pub Subgroup is Json, Row
@@ -17,7 +17,7 @@ pub data Activity { starts_at: Moment, ends_at: Moment, kind: Kind, title: Name,
 
 pub Activity is Json, Row
 
-pub data Slot { id: SlotId, subgroup_id: SubgroupId, activity: Activity }
+pub data Slot { id: SlotId, subgroup_id: SubgroupId, activity: Activity, adult_ids: Set<AccountId> }
 pub Slot is Json, Row
 
 // The slots are in order of their start.

@@ -14,6 +14,7 @@ import ./plan { Plan }
 const max_subgroups = 100
 const max_pupils = 1_000
 const max_slots = 1_000
+const max_duties = 5_000
 
 // What a change did to the trip.
 pub data Revised { revision: Int, affected_pupil_ids: List<PupilId> }
@@ -68,6 +69,7 @@ fn check_size(revised: Plan) {
   check_quota(revised.subgroups.size, max_subgroups, "subgroups")
   check_quota(revised.pupils.size, max_pupils, "pupils")
   check_quota(revised.slots.size, max_slots, "slots")
+  check_quota(revised.slots.sum(slot => slot.adult_ids.size), max_duties, "duties")
 }
 
 fn check_quota(count: Int, most: Int, what: Literal) {

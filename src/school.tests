@@ -95,6 +95,10 @@ pub fn Outing.schedule(self, subgroup_id: Int, from: Int, to: Int) -> Int {
   @post("/subgroups/{subgroup_id}/slots", activity(from, to)).int_at("id")
 }
 
+pub fn Outing.assign(self, slot_id: Int, adult: Person) -> Reply {
+  @put("/slots/{slot_id}/adults/{adult.id}", "")
+}
+
 pub fn Family.path(self, trip: Outing) -> Text { "/children/{@pupil_id}/trips/{trip.id}" }
 
 // The child's day, as their guardian sees it.

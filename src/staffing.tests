@@ -1,0 +1,36 @@
+import keys
+import server/scenarios
+import ./school { add_person, admin, small_trip, start_trip, with_server }
+
+with scenarios
+with Keys, keys.KeyChecks = school.test_keys()
+
+test "staff are assigned to slots and list their own, and no consent is voided" {
+  with_server(() => {
+    (zoo, ann, _) = small_trip()
+    (sam, tess) = (add_person("Sam", "staff"), add_person("Tess", "staff"))
+    _ = ann.family.consent(zoo)
+    expect zoo.assign(ann.slot, sam).status() == 200 and zoo.assign(ann.slot, sam).status() == 200
+    expect zoo.get("").json_at("slots.0.adult_ids") == "[{sam.id}]"
+    expect sam.client.get("/duties").int_at("items.0.slot_id") == ann.slot
+    expect tess.client.get("/duties").json_at("items") == "[]"
+
+    expect zoo.delete("/slots/{ann.slot}/adults/{sam.id}").status() == 200
+    expect sam.client.get("/duties").json_at("items") == "[]"
+    expect ann.family.status(zoo) == "valid"
+  })
+}
+
+test "only the school's current staff can supervise, and only in the trip's own slots" {
+  with_server(() => {
+    (zoo, ann, _) = small_trip()
+    sam = add_person("Sam", "staff")
+    expect zoo.assign(ann.slot, ann.family.guardian).status() == 404
+    expect start_trip("Farm").assign(ann.slot, sam).status() == 404
+
+    _ = zoo.assign(ann.slot, sam)
+    _ = admin().delete("/accounts/{sam.id}")
+    expect zoo.get("").json_at("slots.0.adult_ids") == "[]"
+    expect zoo.assign(ann.slot, sam).status() == 404
+  })
+}
