@@ -11,12 +11,12 @@ pub fn plan_of(edit tx: Tx, trip: OwnTrip) -> Plan {
     where subgroup_id is not null order by pupil_id
     """)
   slots = tx.all<Slot>("""
-    select id, subgroup_id, starts_at, ends_at, kind, title, place,
+    select id, subgroup_id, starts_at, ends_at, kind, title, place, pupils_per_adult,
       array(
         select adult_id
         from {trip.duties()} join {trip.school_staff()} on account.id = duty.adult_id
         where duty.slot_id = slot.id order by adult_id) as adult_ids
-    from {trip.slots()} order by starts_at, id
+    from {trip.slots()} join {trip.school_kinds()} using (kind) order by starts_at, id
     """)
 
   Plan { subgroups, pupils, slots }

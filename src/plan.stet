@@ -1,7 +1,7 @@
 // A trip's plan, as plain values.
 import json { Json }
 import sql { Row }
-import ./fields { Kind, Name }
+import ./fields { Kind, Name, Ratio }
 import ./ids { AccountId, PupilId, SlotId, SubgroupId }
 
 pub data Subgroup { id: SubgroupId, name: Text }
@@ -17,7 +17,14 @@ pub data Activity { starts_at: Moment, ends_at: Moment, kind: Kind, title: Name,
 
 pub Activity is Json, Row
 
-pub data Slot { id: SlotId, subgroup_id: SubgroupId, activity: Activity, adult_ids: Set<AccountId> }
+pub data Slot {
+  id: SlotId,
+  subgroup_id: SubgroupId,
+  activity: Activity,
+  pupils_per_adult: Ratio,
+  adult_ids: Set<AccountId>,
+}
+
 pub Slot is Json, Row
 
 // The slots are in order of their start.

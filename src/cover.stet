@@ -1,0 +1,147 @@
+// Whether each subgroup has enough adults in each of its slots.
+import json { Json }
+import sql { Row }
+import ./fields { Ratio }
+import ./ids { AccountId, SlotId, SubgroupId }
+import ./plan { Plan, Slot }
+
+// A time at which an adult is on duty on another trip.
+pub data OtherDuty { adult_id: AccountId, starts_at: Moment, ends_at: Moment }
+pub OtherDuty is Row
+
+// A slot in which a subgroup is short of adults.
+pub data Shortfall {
+  subgroup_id: SubgroupId,
+  slot_id: SlotId,
+  starts_at: Moment,
+  ends_at: Moment,
+  pupils: Int,
+  adults_needed: Int,
+  adults_counted: Int,
+  double_booked_ids: List<AccountId>,
+}
+
+pub Shortfall is Json
+
+pub fn shortfalls(trip: Plan, elsewhere: [OtherDuty]) -> List<Shortfall> {
+  claim every slot in trip.slots {
+    is_covered(trip, elsewhere, slot) or any short in result { describes(short, slot) }
+  }
+
+  claim every short in result {
+    any slot in trip.slots {
+      describes(short, slot) and not is_covered(trip, elsewhere, slot)
+    }
+  }
+
+  trip.slots.filter_map(slot => shortfall(trip, elsewhere, slot))
+}
+
+fn shortfall(trip: Plan, elsewhere: [OtherDuty], slot: Slot) -> Shortfall? {
+  claim (result is none) == is_covered(trip, elsewhere, slot)
+  claim if result is some(short) { describes(short, slot) }
+
+  pupils = trip.pupils.count(pupil => pupil.subgroup_id == slot.subgroup_id)
+  needed = adults_needed(pupils, slot.pupils_per_adult)
+  adults = slot.adult_ids.keys()
+  counted = adults.count(adult => not is_double_booked(trip, elsewhere, slot, adult))
+  if counted >= needed { return none }
+
+  Shortfall {
+    subgroup_id: slot.subgroup_id,
+    slot_id: slot.id,
+    starts_at: slot.activity.starts_at,
+    ends_at: slot.activity.ends_at,
+    pupils,
+    adults_needed: needed,
+    adults_counted: counted,
+    double_booked_ids: adults.filter(adult => is_double_booked(trip, elsewhere, slot, adult)),
+  }
+}
+
+fn adults_needed(pupils: Size, pupils_per_adult: Ratio) -> Int {
+  claim (result - 1) * pupils_per_adult < pupils <= result * pupils_per_adult
+
+  pupils.ceil_div(pupils_per_adult)
+}
+
+// Such an adult counts in neither place, since nobody knows which one they'll be in.
+fn is_double_booked(trip: Plan, elsewhere: [OtherDuty], slot: Slot, adult: AccountId) -> Bool {
+  claim result == not is_free(trip, elsewhere, slot, adult)
+
+  (start, end) = (slot.activity.starts_at, slot.activity.ends_at)
+  trip.slots.any(other => {
+    other.activity.starts_at < end
+      and start < other.activity.ends_at
+      and other.id != slot.id
+      and other.adult_ids.has(adult)
+  })
+    or elsewhere.any(
+      duty => duty.adult_id == adult and duty.starts_at < end and start < duty.ends_at
+    )
+}
+
+// ## What the claims say
+
+// The adults who have nowhere else to be can supervise all of the subgroup's pupils between them.
+pub spec fn is_covered(trip: Plan, elsewhere: [OtherDuty], slot: Slot) -> Bool {
+  adults = slot.adult_ids.keys().count(adult => is_free(trip, elsewhere, slot, adult))
+  trip.pupils.count(pupil => pupil.subgroup_id == slot.subgroup_id)
+    <= adults * slot.pupils_per_adult
+}
+
+// Each of the adult's other duties is over before the slot, or begins after it.
+spec fn is_free(trip: Plan, elsewhere: [OtherDuty], slot: Slot, adult: AccountId) -> Bool {
+  (every other in trip.slots {
+    if other.id != slot.id and other.adult_ids.has(adult) {
+      is_apart(slot, other.activity.starts_at, other.activity.ends_at)
+    }
+  })
+    and (every duty in elsewhere {
+      if duty.adult_id == adult { is_apart(slot, duty.starts_at, duty.ends_at) }
+    })
+}
+
+spec fn is_apart(slot: Slot, starts_at: Moment, ends_at: Moment) -> Bool {
+  ends_at <= slot.activity.starts_at or slot.activity.ends_at <= starts_at
+}
+
+pub spec fn describes(short: Shortfall, slot: Slot) -> Bool {
+  short.slot_id == slot.id
+    and short.subgroup_id == slot.subgroup_id
+    and short.starts_at == slot.activity.starts_at
+    and short.ends_at == slot.activity.ends_at
+}
+
+// At any instant of a slot that an adult counts in, they aren't due anywhere else.
+pub proof fn nobody_counts_twice(
+  trip: Plan,
+  elsewhere: [OtherDuty],
+  slot: Slot,
+  adult: AccountId,
+  instant: Moment,
+) {
+  require not is_double_booked(trip, elsewhere, slot, adult)
+  require slot.activity.starts_at <= instant < slot.activity.ends_at
+
+  claim every other in trip.slots {
+    if other.adult_ids.has(adult) and other.activity.starts_at <= instant < other.activity.ends_at {
+      other.id == slot.id
+    }
+  }
+
+  claim not any duty in elsewhere {
+    duty.adult_id == adult and duty.starts_at <= instant < duty.ends_at
+  }
+}
+
+// However generous the ratio, no pupil is left without an adult unless that's reported.
+pub proof fn nobody_is_left_alone(trip: Plan, elsewhere: [OtherDuty]) {
+  require shortfalls(trip, elsewhere).is_empty()
+
+  claim every pupil in trip.pupils {
+    every slot in trip.slots {
+      if slot.subgroup_id == pupil.subgroup_id { not slot.adult_ids.is_empty() }
+    }
+  }
+}
