@@ -10,6 +10,7 @@ import server/db { Tx }
 import server/http
 import server/tables
 import server/verbs
+import ./cover { OtherDuty }
 import ./ids { AccountId, PupilId, TripId }
 
 // ## Callers
@@ -225,6 +226,22 @@ pub fn OwnTrip.duties(self) -> sql.Rows<Duties> { @plan_tables().duties.read_onl
 
 pub fn OwnTrip.answers(self) -> sql.Rows<Answers> {
   Answers.rows().read_only().where("trip_id = {@id}")
+}
+
+pub fn OwnTrip.standing_answers(self) -> sql.Rows<Answers> {
+  standing_answers().where("trip_id = {@id}")
+}
+
+// When this trip's adults are on other trips. It doesn't say which trips, or what they do there.
+pub fn OwnTrip.other_duties(self) -> sql.Rows<OtherDuty> {
+  """
+    select duty.adult_id, slot.starts_at, slot.ends_at
+    from {Duties.rows()} join {Slots.rows()} on slot.id = duty.slot_id
+    where duty.trip_id <> {@id}
+      and duty.adult_id in (select own.adult_id from {@duties()} own)
+      and slot.ends_at > (select min(own.starts_at) from {@slots()} own)
+      and slot.starts_at < (select max(own.ends_at) from {@slots()} own)
+    """
 }
 
 // A leader may take any of the school's pupils and staff, and plan any kind of activity.

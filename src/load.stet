@@ -1,7 +1,9 @@
 // Reads a trip's rows into the plain values that the rules work on.
 import server/db { Tx }
 import ./access { OwnTrip }
+import ./cover { OtherDuty }
 import ./plan { Participant, Plan, Slot, Subgroup }
+import ./readiness { Facts, PupilAnswer, Readiness }
 
 pub fn plan_of(edit tx: Tx, trip: OwnTrip) -> Plan {
   subgroups = tx.all<Subgroup>("select id, name from {trip.subgroups()} order by id")
@@ -20,4 +22,14 @@ pub fn plan_of(edit tx: Tx, trip: OwnTrip) -> Plan {
     """)
 
   Plan { subgroups, pupils, slots }
+}
+
+pub fn readiness_of(edit tx: Tx, trip: OwnTrip) -> Readiness {
+  readiness.assess(Facts {
+    plan: plan_of(edit tx, trip),
+    answers: tx.all<PupilAnswer>(
+      "select pupil_id, decision, day_version from {trip.standing_answers()}"
+    ),
+    elsewhere: tx.all<OtherDuty>("select * from {trip.other_duties()}"),
+  })
 }

@@ -10,14 +10,15 @@ import ./days
 import ./ids { PupilId }
 import ./load
 import ./plan { Plan }
+import ./readiness { Readiness }
 
 const max_subgroups = 100
 const max_pupils = 1_000
 const max_slots = 1_000
 const max_duties = 5_000
 
-// What a change did to the trip.
-pub data Revised { revision: Int, affected_pupil_ids: List<PupilId> }
+// What a change did to the trip, and how the trip stands after it.
+pub data Revised { revision: Int, affected_pupil_ids: List<PupilId>, readiness: Readiness }
 pub Revised is Json
 
 // The same, for a change that added a row.
@@ -47,7 +48,7 @@ pub fn revise(
       """)
   }
 
-  Revised { revision, affected_pupil_ids }
+  Revised { revision, affected_pupil_ids, readiness: load.readiness_of(edit tx, trip) }
 }
 
 // Like `revise`, for a change that returns the id of the row that it added.

@@ -137,3 +137,14 @@ pub fn small_trip() -> (Outing, Traveler, Traveler) {
   (ann, bo) = (zoo.add_traveler("Ann"), zoo.add_traveler("Bo"))
   (zoo, ann, bo)
 }
+
+pub fn Outing.is_ready(self) -> Bool { @get("/readiness").json_at("is_ready") == "true" }
+
+// The same trip, with both pupils' consent. Its leader is with Ann, and another adult with Bo.
+pub fn ready_trip() -> (Outing, Traveler, Traveler) {
+  (zoo, ann, bo) = small_trip()
+  _ = (zoo.assign(ann.slot, zoo.leader), zoo.assign(bo.slot, add_person("Tess", "staff")))
+  _ = (ann.family.consent(zoo), bo.family.consent(zoo))
+  expect zoo.is_ready()
+  (zoo, ann, bo)
+}

@@ -11,11 +11,13 @@ import ./fields { Added, Name, Paging }
 import ./ids { AccountId, TripId }
 import ./load
 import ./plan { Plan }
+import ./readiness { Readiness }
 
 pub fn add_routes(edit router: http.Router<Text>) {
   router.change("POST /trips", add_trip)
   router.read("GET /trips", list_trips)
   router.query("GET /trips/:trip_id", show_trip)
+  router.query("GET /trips/:trip_id/readiness", show_readiness)
 }
 
 data NewTrip is Json { title: Name }
@@ -42,3 +44,5 @@ fn show_trip(trip: OwnTrip, edit tx: Tx) -> TripWithPlan {
     plan: format.Flat(load.plan_of(edit tx, trip)),
   }
 }
+
+fn show_readiness(trip: OwnTrip, edit tx: Tx) -> Readiness { load.readiness_of(edit tx, trip) }

@@ -1,0 +1,102 @@
+// Whether a trip is ready, and if not, why. It's worked out on each request and never stored, so it
+// can't go stale.
+import json { Json }
+import sql { Row }
+import server/row_ids
+import ./consent { Answer }
+import ./cover { OtherDuty, Shortfall }
+import ./ids { PupilId }
+import ./plan { Participant, Plan }
+
+pub data PupilAnswer { pupil_id: PupilId, answer: Answer }
+pub PupilAnswer is Row
+
+// All that a trip's readiness depends on. `answers` has the latest of each current guardian.
+pub data Facts { plan: Plan, answers: List<PupilAnswer>, elsewhere: List<OtherDuty> }
+
+pub data LackingConsent { pupil_id: PupilId, name: Text, consent: consent.Status }
+pub LackingConsent is Json
+
+// A pupil is never deleted, so a repeated reply may show their name.
+pub LackingConsent is row_ids.Searchable { skip name }
+
+pub data Readiness {
+  is_ready: Bool,
+  lacking_consent: List<LackingConsent>,
+  short_of_adults: List<Shortfall>,
+  unscheduled_pupil_ids: List<PupilId>,
+}
+
+pub Readiness is Json
+
+pub fn assess(facts: Facts) -> Readiness {
+  claim result.is_ready == is_ready(facts)
+  claim result.short_of_adults == cover.shortfalls(facts.plan, facts.elsewhere)
+  claim result.lacking_consent == lacking_consent(facts)
+
+  lacking = lacking_consent(facts)
+  short = cover.shortfalls(facts.plan, facts.elsewhere)
+
+  // A pupil with no slots is short of adults in none of them, yet nobody is looking after them.
+  unscheduled = facts.plan.pupils
+    .filter(pupil => not facts.plan.slots.any(slot => slot.subgroup_id == pupil.subgroup_id))
+    .map(pupil => pupil.pupil_id)
+
+  Readiness {
+    is_ready: not facts.plan.pupils.is_empty()
+      and lacking.is_empty()
+      and short.is_empty()
+      and unscheduled.is_empty(),
+    lacking_consent: lacking,
+    short_of_adults: short,
+    unscheduled_pupil_ids: unscheduled,
+  }
+}
+
+fn lacking_consent(facts: Facts) -> List<LackingConsent> {
+  claim every pupil in facts.plan.pupils {
+    has_consent(facts, pupil) or any listed in result { listed.pupil_id == pupil.pupil_id }
+  }
+
+  claim every listed in result {
+    any pupil in facts.plan.pupils {
+      listed.pupil_id == pupil.pupil_id and not has_consent(facts, pupil)
+    }
+  }
+
+  facts.plan.pupils.filter_map(pupil => {
+    status = status_of(facts, pupil)
+    if status == :valid { return none }
+    LackingConsent { pupil_id: pupil.pupil_id, name: pupil.name, consent: status }
+  })
+}
+
+fn status_of(facts: Facts, pupil: Participant) -> consent.Status {
+  claim (result == :valid) == has_consent(facts, pupil)
+
+  own = facts.answers.filter(given => given.pupil_id == pupil.pupil_id).map(given => given.answer)
+  consent.status(pupil.day_version, own)
+}
+
+// ## What the claims say
+
+spec fn is_ready(facts: Facts) -> Bool {
+  facts.plan.pupils.size > 0
+    and (every pupil in facts.plan.pupils { has_consent(facts, pupil) })
+    and (every pupil in facts.plan.pupils {
+      any slot in facts.plan.slots { slot.subgroup_id == pupil.subgroup_id }
+    })
+    and (every slot in facts.plan.slots { cover.is_covered(facts.plan, facts.elsewhere, slot) })
+}
+
+// Only answers about this very pupil matter.
+spec fn has_consent(facts: Facts, pupil: Participant) -> Bool {
+  (any given in facts.answers {
+    given.pupil_id == pupil.pupil_id
+      and given.answer.decision == :consent
+      and given.answer.day_version == pupil.day_version
+  })
+    and not (any given in facts.answers {
+      given.pupil_id == pupil.pupil_id and given.answer.decision == :refuse
+    })
+}

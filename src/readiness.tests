@@ -1,0 +1,88 @@
+import keys
+import server/scenarios
+import ./school {
+  activity, add_family, add_person, admin, at, ready_trip, set_ratio, small_trip, start_trip,
+  with_server,
+}
+
+with scenarios
+with Keys, keys.KeyChecks = school.test_keys()
+
+test "the administrator is told who lacks consent, and which subgroup is short and when" {
+  with_server(() => {
+    (zoo, ann, bo) = small_trip()
+    _ = (ann.family.consent(zoo), zoo.assign(bo.slot, zoo.leader))
+
+    report = admin().get(zoo.path("/readiness"))
+    expect report.json_at("is_ready") == "false"
+    expect report.json_at("lacking_consent")
+      == `[{"pupil_id":2,"name":"Bo","consent":"unanswered"}]`
+    expect report.int_at("short_of_adults.size") == 1
+    expect report.int_at("short_of_adults.0.subgroup_id") == ann.subgroup
+    expect report.text_at("short_of_adults.0.starts_at") == at(9)
+    expect report.text_at("short_of_adults.0.ends_at") == at(11)
+    expect report.int_at("short_of_adults.0.adults_needed") == 1
+    expect report.int_at("short_of_adults.0.adults_counted") == 0
+    expect ann.family.guardian.client.get(zoo.path("/readiness")).status() == 403
+  })
+}
+
+test "a change's reply rechecks both consent and cover" {
+  with_server(() => {
+    (zoo, ann, bo) = ready_trip()
+    _ = zoo.assign(zoo.schedule(ann.subgroup, 11, 12), zoo.leader)
+    _ = ann.family.consent(zoo)
+    _ = zoo.delete("/slots/{bo.slot}")
+    slot = zoo.schedule(bo.subgroup, 12, 13)
+    _ = bo.family.consent(zoo)
+    expect zoo.assign(slot, zoo.leader).json_at("readiness.is_ready") == "true"
+
+    moved = zoo.put("/slots/{slot}", activity(11, 13))
+    expect moved.json_at("readiness.is_ready") == "false"
+    expect moved.json_at("readiness.lacking_consent")
+      == `[{"pupil_id":2,"name":"Bo","consent":"voided"}]`
+    expect moved.int_at("readiness.short_of_adults.size") == 2
+    expect moved.json_at("readiness.short_of_adults.0.double_booked_ids") == "[{zoo.leader.id}]"
+  })
+}
+
+test "a trip stops being ready when consent is withdrawn, or the ratio is tightened" {
+  with_server(() => {
+    (zoo, ann, bo) = ready_trip()
+    _ = ann.family.refuse(zoo)
+    expect not zoo.is_ready()
+
+    _ = (ann.family.consent(zoo), zoo.place(bo.family, ann.subgroup))
+    expect zoo.is_ready()
+    set_ratio("walk", 1)
+    expect not zoo.is_ready()
+  })
+}
+
+test "an adult who is on another trip at that time, or has left the school, doesn't count" {
+  with_server(() => {
+    (zoo, ann, _) = ready_trip()
+    (farm, sam) = (start_trip("Farm"), add_person("Sam", "staff"))
+    slot = farm.schedule(farm.add_subgroup("Red"), 10, 12)
+    _ = farm.assign(slot, zoo.leader)
+    expect not zoo.is_ready()
+    _ = farm.put("/slots/{slot}", activity(11, 12))
+    expect zoo.is_ready()
+
+    _ = (zoo.assign(ann.slot, sam), zoo.delete("/slots/{ann.slot}/adults/{zoo.leader.id}"))
+    expect zoo.is_ready()
+    _ = admin().delete("/accounts/{sam.id}")
+    expect not zoo.is_ready()
+  })
+}
+
+test "a trip with no pupils isn't ready, and nor is one whose pupil has nothing scheduled" {
+  with_server(() => {
+    (zoo, ann) = (start_trip("Zoo"), add_family("Ann"))
+    expect not zoo.is_ready()
+
+    _ = (zoo.place(ann, zoo.add_subgroup("Red")), ann.consent(zoo))
+    expect not zoo.is_ready()
+    expect zoo.get("/readiness").json_at("unscheduled_pupil_ids") == "[{ann.pupil_id}]"
+  })
+}
