@@ -66,8 +66,13 @@ pub OwnTrip is verbs.Caller<Text> {
   role = Int(Role.leader)
 
   fn admit(take by: http.SignedIn<Text>, given: TripPath, edit tx: Tx) -> OwnTrip {
-    id = tx.one<TripId>("select id from {trips_open_to(by)} where id = {given.trip_id}")
-    OwnTrip { id: error.found(id) }
+    find_trip(edit tx, by, given.trip_id)
+  }
+}
+
+fn find_trip(edit tx: Tx, caller: http.SignedIn<Text>, id: TripId) -> OwnTrip {
+  OwnTrip {
+    id: error.found(tx.one<TripId>("select id from {trips_open_to(caller)} where id = {id}")),
   }
 }
 
@@ -193,6 +198,10 @@ pub fn accounts_to_edit(_: Admin) -> Editable<Accounts> {
 pub fn pupils_to_edit(_: Admin) -> Editable<Pupils> { Pupils.rows() }
 pub fn guardianships_to_edit(_: Admin) -> Editable<Guardianships> { Guardianships.rows() }
 pub fn kinds_to_edit(_: Admin) -> Editable<Kinds> { Kinds.rows() }
+
+pub fn trip_for_admin(edit tx: Tx, admin: Admin, id: TripId) -> OwnTrip {
+  find_trip(edit tx, admin.caller, id)
+}
 
 // ## What a leader reaches
 

@@ -139,5 +139,11 @@ pub Migrations is db.Schema {
         create index duty_by_adult on duty (adult_id, slot_id)
         """,
     ),
+    db.step(
+      "add_approval",
+      """
+        alter table trip add approved_revision bigint
+        """,
+    ),
   ]
 }

@@ -1,9 +1,14 @@
 // Reads a trip's rows into the plain values that the rules work on.
 import server/db { Tx }
+import server/row
 import ./access { OwnTrip }
 import ./cover { OtherDuty }
 import ./plan { Participant, Plan, Slot, Subgroup }
-import ./readiness { Facts, PupilAnswer, Readiness }
+import ./readiness { Facts, PupilAnswer, Readiness, TripState }
+
+pub fn state_of(edit tx: Tx, trip: OwnTrip) -> TripState {
+  row.required(tx.one<TripState>("select * from {trip.row()}"))
+}
 
 pub fn plan_of(edit tx: Tx, trip: OwnTrip) -> Plan {
   subgroups = tx.all<Subgroup>("select id, name from {trip.subgroups()} order by id")
@@ -26,6 +31,7 @@ pub fn plan_of(edit tx: Tx, trip: OwnTrip) -> Plan {
 
 pub fn readiness_of(edit tx: Tx, trip: OwnTrip) -> Readiness {
   readiness.assess(Facts {
+    state: state_of(edit tx, trip),
     plan: plan_of(edit tx, trip),
     answers: tx.all<PupilAnswer>(
       "select pupil_id, decision, day_version from {trip.standing_answers()}"

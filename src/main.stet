@@ -11,6 +11,7 @@ import server/http
 import ./access
 import ./accounts
 import ./database
+import ./approval
 import ./staffing
 import ./history
 import ./families
@@ -30,6 +31,7 @@ fn add_routes(edit router: http.Router<Text>) {
   families.add_routes(edit router)
   history.add_routes(edit router)
   staffing.add_routes(edit router)
+  approval.add_routes(edit router)
   router.health("/healthz", () => true)
 }
 

@@ -11,8 +11,16 @@ import ./plan { Participant, Plan }
 pub data PupilAnswer { pupil_id: PupilId, answer: Answer }
 pub PupilAnswer is Row
 
+pub data TripState { revision: Int, approved_revision: Int? }
+pub TripState is Row
+
 // All that a trip's readiness depends on. `answers` has the latest of each current guardian.
-pub data Facts { plan: Plan, answers: List<PupilAnswer>, elsewhere: List<OtherDuty> }
+pub data Facts {
+  state: TripState,
+  plan: Plan,
+  answers: List<PupilAnswer>,
+  elsewhere: List<OtherDuty>,
+}
 
 pub data LackingConsent { pupil_id: PupilId, name: Text, consent: consent.Status }
 pub LackingConsent is Json
@@ -21,7 +29,9 @@ pub LackingConsent is Json
 pub LackingConsent is row_ids.Searchable { skip name }
 
 pub data Readiness {
+  revision: Int,
   is_ready: Bool,
+  is_approved: Bool,
   lacking_consent: List<LackingConsent>,
   short_of_adults: List<Shortfall>,
   unscheduled_pupil_ids: List<PupilId>,
@@ -31,6 +41,8 @@ pub Readiness is Json
 
 pub fn assess(facts: Facts) -> Readiness {
   claim result.is_ready == is_ready(facts)
+  claim result.is_approved
+    == (is_ready(facts) and facts.state.approved_revision == some(facts.state.revision))
   claim result.short_of_adults == cover.shortfalls(facts.plan, facts.elsewhere)
   claim result.lacking_consent == lacking_consent(facts)
 
@@ -42,11 +54,15 @@ pub fn assess(facts: Facts) -> Readiness {
     .filter(pupil => not facts.plan.slots.any(slot => slot.subgroup_id == pupil.subgroup_id))
     .map(pupil => pupil.pupil_id)
 
+  ready = not facts.plan.pupils.is_empty()
+    and lacking.is_empty()
+    and short.is_empty()
+    and unscheduled.is_empty()
+
   Readiness {
-    is_ready: not facts.plan.pupils.is_empty()
-      and lacking.is_empty()
-      and short.is_empty()
-      and unscheduled.is_empty(),
+    revision: facts.state.revision,
+    is_ready: ready,
+    is_approved: ready and facts.state.approved_revision == some(facts.state.revision),
     lacking_consent: lacking,
     short_of_adults: short,
     unscheduled_pupil_ids: unscheduled,

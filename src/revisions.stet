@@ -4,7 +4,6 @@ import error
 import format
 import json { Json }
 import server/db { Tx }
-import server/row
 import ./access { OwnTrip, PlanTables }
 import ./days
 import ./ids { PupilId }
@@ -18,7 +17,7 @@ const max_slots = 1_000
 const max_duties = 5_000
 
 // What a change did to the trip, and how the trip stands after it.
-pub data Revised { revision: Int, affected_pupil_ids: List<PupilId>, readiness: Readiness }
+pub data Revised { affected_pupil_ids: List<PupilId>, readiness: Readiness }
 pub Revised is Json
 
 // The same, for a change that added a row.
@@ -32,7 +31,6 @@ pub fn revise(
   trip: OwnTrip,
   change: fn(edit Tx, PlanTables) fails error.Error,
 ) -> Revised {
-  var revision = row.required(tx.one<Int>("select revision from {trip.row()}"))
   before = load.plan_of(edit tx, trip)
   change(edit tx, trip.plan_tables())
   after = load.plan_of(edit tx, trip)
@@ -40,15 +38,14 @@ pub fn revise(
 
   affected_pupil_ids = days.affected_pupils(before, after)
   if after != before {
-    revision += 1
-    tx.must_change("update {trip.row()} set revision = {revision}")
+    tx.must_change("update {trip.row()} set revision = revision + 1")
     tx.execute("""
       update {trip.plan_tables().participants} set day_version = day_version + 1
       where pupil_id = any({affected_pupil_ids})
       """)
   }
 
-  Revised { revision, affected_pupil_ids, readiness: load.readiness_of(edit tx, trip) }
+  Revised { affected_pupil_ids, readiness: load.readiness_of(edit tx, trip) }
 }
 
 // Like `revise`, for a change that returns the id of the row that it added.

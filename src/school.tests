@@ -148,3 +148,10 @@ pub fn ready_trip() -> (Outing, Traveler, Traveler) {
   expect zoo.is_ready()
   (zoo, ann, bo)
 }
+
+pub fn Outing.revision(self) -> Int { @get("/readiness").int_at("revision") }
+pub fn Outing.is_approved(self) -> Bool { @get("/readiness").json_at("is_approved") == "true" }
+
+pub fn Outing.approve(self, revision: Int) -> Reply {
+  admin().post(@path("/approval"), json.object().put("revision", revision).finish())
+}

@@ -9,9 +9,9 @@ test "a pupil is in one subgroup at a time, and only a real change is a revision
   with_server(() => {
     (zoo, ann) = (start_trip("Zoo"), add_family("Ann"))
     (red, blue) = (zoo.add_subgroup("Red"), zoo.add_subgroup("Blue"))
-    expect zoo.place(ann, red).int_at("revision") == 3
-    expect zoo.place(ann, red).int_at("revision") == 3
-    expect zoo.place(ann, blue).int_at("revision") == 4
+    expect zoo.place(ann, red).int_at("readiness.revision") == 3
+    expect zoo.place(ann, red).int_at("readiness.revision") == 3
+    expect zoo.place(ann, blue).int_at("readiness.revision") == 4
     expect zoo.get("").int_at("pupils.size") == 1
     expect zoo.get("").int_at("pupils.0.subgroup_id") == blue
   })

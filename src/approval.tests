@@ -1,0 +1,45 @@
+import keys
+import server/scenarios
+import ./school { add_person, admin, ready_trip, with_server }
+
+with scenarios
+with Keys, keys.KeyChecks = school.test_keys()
+
+test "only an administrator approves, and only a trip that's ready" {
+  with_server(() => {
+    (zoo, ann, _) = ready_trip()
+    body = `{"revision":8}`
+    expect zoo.post("/approval", body).status() == 403
+    expect admin().post("/trips/99/approval", body).status() == 404
+
+    _ = ann.family.refuse(zoo)
+    expect admin().post(zoo.path("/approval"), body).text_at("code") == "not_ready"
+    _ = ann.family.consent(zoo)
+    expect not zoo.is_approved()
+    expect admin().post(zoo.path("/approval"), body).status() == 204
+    expect zoo.is_approved()
+  })
+}
+
+test "an approval is for one revision of the plan" {
+  with_server(() => {
+    (zoo, ann, _) = ready_trip()
+    seen = zoo.revision()
+    expect zoo.approve(seen).status() == 204
+
+    _ = zoo.assign(ann.slot, add_person("Sam", "staff"))
+    expect zoo.is_ready() and not zoo.is_approved()
+    expect zoo.approve(seen).text_at("code") == "plan_changed"
+    expect zoo.approve(zoo.revision()).status() == 204 and zoo.is_approved()
+  })
+}
+
+test "an approval only holds while the trip is ready" {
+  with_server(() => {
+    (zoo, ann, _) = ready_trip()
+    _ = (zoo.approve(zoo.revision()), ann.family.refuse(zoo))
+    expect not zoo.is_approved()
+    _ = ann.family.consent(zoo)
+    expect zoo.is_approved()
+  })
+}
