@@ -169,6 +169,13 @@ fn staff_accounts() -> sql.Rows<Accounts> {
   open_accounts().where("role <> 'guardian'").read_only()
 }
 
+// A canceled trip takes up nobody's time.
+fn live_duties() -> sql.Rows<Duties> {
+  Duties.rows().read_only().where("""
+    exists (select 1 from {Trips.rows()} where trip.id = duty.trip_id and not trip.is_canceled)
+    """)
+}
+
 fn trips_open_to(caller: http.SignedIn<Text>) -> sql.Rows<Trips> {
   if is_admin(caller) { return Trips.rows().read_only() }
   Trips.rows().read_only().where("leader_id = {account_id(caller)}")
@@ -245,7 +252,7 @@ pub fn OwnTrip.standing_answers(self) -> sql.Rows<Answers> {
 pub fn OwnTrip.other_duties(self) -> sql.Rows<OtherDuty> {
   """
     select duty.adult_id, slot.starts_at, slot.ends_at
-    from {Duties.rows()} join {Slots.rows()} on slot.id = duty.slot_id
+    from {live_duties()} join {Slots.rows()} on slot.id = duty.slot_id
     where duty.trip_id <> {@id}
       and duty.adult_id in (select own.adult_id from {@duties()} own)
       and slot.ends_at > (select min(own.starts_at) from {@slots()} own)
@@ -280,7 +287,7 @@ pub fn OwnTrip.plan_tables(self) -> PlanTables {
 pub fn slots_on_duty(staff: Staff) -> sql.Rows<Slots> {
   Slots.rows().read_only().where("""
     slot.id in (
-      select duty.slot_id from {Duties.rows()} where duty.adult_id = {account_id(staff.caller)})
+      select duty.slot_id from {live_duties()} where duty.adult_id = {account_id(staff.caller)})
     """)
 }
 

@@ -145,5 +145,11 @@ pub Migrations is db.Schema {
         alter table trip add approved_revision bigint
         """,
     ),
+    db.step(
+      "add_cancellation",
+      """
+        alter table trip add is_canceled boolean not null default false
+        """,
+    ),
   ]
 }

@@ -18,11 +18,11 @@ pub fn add_routes(edit router: http.Router<Text>) {
   router.change("POST /children/:pupil_id/trips/:trip_id/answers", give_answer)
 }
 
-data ChildTrip is Json, Row { id: TripId, title: Text, day_version: Int }
+data ChildTrip is Json, Row { id: TripId, title: Text, is_canceled: Bool, day_version: Int }
 
 fn trips_of(child: OwnChild) -> sql.Rows<ChildTrip> {
   """
-    select id, title, day_version
+    select id, title, is_canceled, day_version
     from {child.trips()} join {child.places()} on participant.trip_id = trip.id
     """
 }
@@ -61,6 +61,10 @@ data Answered is Json { consent: consent.Status }
 fn give_answer(child: OwnChild, edit tx: Tx, trip_id: TripId, new: NewAnswer) -> Answered {
   trip = error.found(tx.find<ChildTrip>(trips_of(child), trip_id))
   if new.decision == :consent {
+    if trip.is_canceled {
+      fail error.conflict("The trip is canceled.", code: "canceled")
+    }
+
     seen = error.check_field("day_version", new.day_version, "is needed to consent")
     if seen != trip.day_version {
       fail error.conflict("The day has changed, so look at it again.", code: "day_changed")

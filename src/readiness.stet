@@ -11,7 +11,7 @@ import ./plan { Participant, Plan }
 pub data PupilAnswer { pupil_id: PupilId, answer: Answer }
 pub PupilAnswer is Row
 
-pub data TripState { revision: Int, approved_revision: Int? }
+pub data TripState { revision: Int, approved_revision: Int?, is_canceled: Bool }
 pub TripState is Row
 
 // All that a trip's readiness depends on. `answers` has the latest of each current guardian.
@@ -32,6 +32,7 @@ pub data Readiness {
   revision: Int,
   is_ready: Bool,
   is_approved: Bool,
+  is_canceled: Bool,
   lacking_consent: List<LackingConsent>,
   short_of_adults: List<Shortfall>,
   unscheduled_pupil_ids: List<PupilId>,
@@ -54,7 +55,8 @@ pub fn assess(facts: Facts) -> Readiness {
     .filter(pupil => not facts.plan.slots.any(slot => slot.subgroup_id == pupil.subgroup_id))
     .map(pupil => pupil.pupil_id)
 
-  ready = not facts.plan.pupils.is_empty()
+  ready = not facts.state.is_canceled
+    and not facts.plan.pupils.is_empty()
     and lacking.is_empty()
     and short.is_empty()
     and unscheduled.is_empty()
@@ -63,6 +65,7 @@ pub fn assess(facts: Facts) -> Readiness {
     revision: facts.state.revision,
     is_ready: ready,
     is_approved: ready and facts.state.approved_revision == some(facts.state.revision),
+    is_canceled: facts.state.is_canceled,
     lacking_consent: lacking,
     short_of_adults: short,
     unscheduled_pupil_ids: unscheduled,
@@ -97,7 +100,8 @@ fn status_of(facts: Facts, pupil: Participant) -> consent.Status {
 // ## What the claims say
 
 spec fn is_ready(facts: Facts) -> Bool {
-  facts.plan.pupils.size > 0
+  not facts.state.is_canceled
+    and facts.plan.pupils.size > 0
     and (every pupil in facts.plan.pupils { has_consent(facts, pupil) })
     and (every pupil in facts.plan.pupils {
       any slot in facts.plan.slots { slot.subgroup_id == pupil.subgroup_id }

@@ -31,6 +31,10 @@ pub fn revise(
   trip: OwnTrip,
   change: fn(edit Tx, PlanTables) fails error.Error,
 ) -> Revised {
+  if load.state_of(edit tx, trip).is_canceled {
+    fail error.conflict("The trip is canceled.", code: "canceled")
+  }
+
   before = load.plan_of(edit tx, trip)
   change(edit tx, trip.plan_tables())
   after = load.plan_of(edit tx, trip)

@@ -1,4 +1,4 @@
-// Leaders start trips, and look at the ones that they lead.
+// Leaders start and cancel trips, and look at the ones that they lead.
 import format
 import json { Json }
 import sql { Row }
@@ -18,6 +18,7 @@ pub fn add_routes(edit router: http.Router<Text>) {
   router.read("GET /trips", list_trips)
   router.query("GET /trips/:trip_id", show_trip)
   router.query("GET /trips/:trip_id/readiness", show_readiness)
+  router.change("POST /trips/:trip_id/cancellation", cancel)
 }
 
 data NewTrip is Json { title: Name }
@@ -30,7 +31,13 @@ fn add_trip(leader: Leader, edit tx: Tx, new: NewTrip) -> Created<Added<TripId>>
   Created(Added { id })
 }
 
-data Trip is Json, Row { id: TripId, title: Text, leader_id: AccountId, revision: Int }
+data Trip is Json, Row {
+  id: TripId,
+  title: Text,
+  leader_id: AccountId,
+  revision: Int,
+  is_canceled: Bool,
+}
 
 fn list_trips(leader: Leader, paging: Paging) -> Page<Trip> {
   db.page<Trip>(access.trips(leader), "id", paging.page())
@@ -46,3 +53,8 @@ fn show_trip(trip: OwnTrip, edit tx: Tx) -> TripWithPlan {
 }
 
 fn show_readiness(trip: OwnTrip, edit tx: Tx) -> Readiness { load.readiness_of(edit tx, trip) }
+
+// This is final. It frees the trip's adults, and keeps its plan and its answers.
+fn cancel(trip: OwnTrip, edit tx: Tx) {
+  tx.must_change("update {trip.row()} set is_canceled = true")
+}

@@ -1,6 +1,6 @@
 import keys
 import server/scenarios
-import ./school { add_person, admin, start_trip, with_server }
+import ./school { add_person, admin, ready_trip, start_trip, with_server }
 
 with scenarios
 with Keys, keys.KeyChecks = school.test_keys()
@@ -19,5 +19,31 @@ test "a trip is seen by its leader and by administrators, and by nobody else" {
       expect other.get(zoo.path("")).status() == 403
       expect other.post("/trips", `{"title":"Beach"}`).status() == 403
     }
+  })
+}
+
+test "a canceled trip isn't ready or approved, and can't be changed or consented to" {
+  with_server(() => {
+    (zoo, ann, _) = ready_trip()
+    _ = zoo.approve(zoo.revision())
+    expect zoo.post("/cancellation", "").status() == 204
+
+    expect not zoo.is_ready() and not zoo.is_approved()
+    expect zoo.delete("/slots/{ann.slot}").text_at("code") == "canceled"
+    expect ann.family.view(zoo).json_at("is_canceled") == "true"
+    expect ann.family.consent(zoo).text_at("code") == "canceled"
+  })
+}
+
+test "canceling a trip frees its adults" {
+  with_server(() => {
+    (zoo, _, _) = ready_trip()
+    farm = start_trip("Farm")
+    _ = farm.assign(farm.schedule(farm.add_subgroup("Red"), 9, 11), zoo.leader)
+    expect not zoo.is_ready()
+
+    _ = farm.post("/cancellation", "")
+    expect zoo.is_ready()
+    expect zoo.leader.client.get("/duties").int_at("items.size") == 1
   })
 }
