@@ -1,0 +1,123 @@
+// These tests find each route by themselves, so they cover any that's added later.
+import keys
+import server/access_test { Customer }
+import server/request_search
+import server/scenarios { anonymous }
+import server/two_worlds
+import ./school {
+  Family, Outing, Person, activity, add_family, add_guardian, admin, set_ratio, start_trip,
+  with_server,
+}
+
+with scenarios
+with Keys, keys.KeyChecks = school.test_keys()
+
+const for_staff: List<Text> = [
+  "/accounts/*", "/activity-kinds/*", "/duties", "/pupils/*", "/trips/*",
+]
+
+// Every family's child is in the one subgroup of this trip, whose ids are all 1.
+fn with_shared_trip(scene: fn()) {
+  with_server(() => {
+    set_ratio("walk", 8)
+    zoo = start_trip("Zoo")
+    _ = zoo.schedule(zoo.add_subgroup("Red"), 9, 11)
+    scene()
+  })
+}
+
+fn set_up_family(name: Str) -> Customer {
+  zoo = Outing { id: 1, leader: Person { id: 1, client: admin() } }
+  family = add_family(name)
+  _ = (zoo.place(family, 1), family.refuse(zoo), family.consent(zoo))
+  Customer { people: [family.guardian.client], staff: [admin()], staff_only: for_staff }
+}
+
+test "each route keeps families apart" {
+  set_time_limit(5m)
+  access_test.run(with_shared_trip, set_up_family)
+}
+
+test "a former guardian loses every route to the child" {
+  with_server(() => {
+    (zoo, ann, _) = school.ready_trip()
+    (former, pupil_id) = (ann.family.guardian, ann.family.pupil_id)
+    _ = admin().delete("/pupils/{pupil_id}/guardians/{former.id}")
+
+    expect former.client.get("/children").json_at("items") == "[]"
+    for path in [
+      "/children/{pupil_id}/trips",
+      ann.family.path(zoo),
+      "{ann.family.path(zoo)}/answers",
+    ] {
+      expect former.client.get(path).status() == 404
+    }
+
+    expect ann.family.refuse(zoo).status() == 404 and ann.family.consent_to(zoo, 1).status() == 404
+  })
+}
+
+fn set_up_leader(name: Str) -> Customer {
+  set_ratio("walk", 8)
+  trip = start_trip(name)
+  pupil = trip.add_traveler("Pupil")
+  _ = (trip.put("/slots/{pupil.slot}", activity(9, 11, title: name)), trip.add_subgroup(name))
+  _ = (trip.assign(pupil.slot, trip.leader), pupil.family.consent(trip))
+
+  Customer {
+    people: [trip.leader.client],
+    staff: [admin()],
+    staff_only: [
+      "POST DELETE /accounts/*",
+      "PUT /activity-kinds/*",
+      "POST PUT DELETE /pupils/*",
+      "POST /trips/:trip_id/approval",
+    ],
+  }
+}
+
+test "each route keeps leaders' trips apart" {
+  set_time_limit(5m)
+  access_test.run(with_server, set_up_leader, [
+    // Every leader may choose from all of the school's pupils, staff and kinds of activity.
+    :shared_reply("GET /accounts"),
+    :shared_reply("GET /pupils"),
+    :shared_reply("GET /activity-kinds"),
+    :shared_input("PUT /trips/:trip_id/pupils/:pupil_id", "pupil_id"),
+    :shared_input("PUT /trips/:trip_id/slots/:slot_id/adults/:adult_id", "adult_id"),
+    :untested("/children/*"),  // The test above covers these.
+  ])
+}
+
+test "a guardian can't tell how another family answered, or that its child's day changed" {
+  set_time_limit(5m)
+  two_worlds.run(with_server, worlds => {
+    (zoo, ann, bo) = school.small_trip()
+    _ = worlds.secretly(
+      owner: ann.family.guardian.client,
+      outsiders: [bo.family.guardian.client, anonymous()],
+      () => {
+        _ = zoo.put("/slots/{ann.slot}", activity(9, 12))
+        ann.family.refuse(zoo)
+      },
+    )
+    _ = bo.family.consent(zoo)
+  })
+}
+
+fn set_up_everyone(name: Str) -> Customer {
+  set_ratio("walk", 1)
+  trip = start_trip(name)
+  pupil = trip.add_traveler(name)
+  _ = (
+    trip.assign(pupil.slot, trip.leader),
+    pupil.family.consent(trip),
+    trip.approve(trip.revision()),
+  )
+  Customer { people: [admin(), trip.leader.client, pupil.family.guardian.client] }
+}
+
+test "no request panics or breaks one of the database's rules" (seed: request_search.Seed) {
+  set_time_limit(5m)
+  request_search.run(with_server, seed, set_up_everyone, requests: 250)
+}
