@@ -1,0 +1,106 @@
+// Requests that reach one trip at the same time, or meet a failure partway.
+import keys
+import tasks
+import server/scenarios
+import ./school { Family, activity, add_guardian, ready_trip, small_trip, start_trip, with_server }
+
+with scenarios
+with Keys, keys.KeyChecks = school.test_keys()
+
+test "consent that races with a change never covers the new day" {
+  with_server(() => {
+    (zoo, ann, _) = small_trip()
+    (answered, changed) = simulate(
+      only: [],
+      () => tasks.all(
+        () => ann.family.consent_to(zoo, 1).status(),
+        () => zoo.put("/slots/{ann.slot}", activity(9, 11, place: "Cliffs")).status(),
+      ),
+    )
+
+    expect changed == 200
+    expect (answered, ann.family.status(zoo)) is (200, "voided") | (409, "unanswered")
+  })
+}
+
+test "a pupil who is moved while the new subgroup's day changes doesn't keep their consent" {
+  with_server(() => {
+    (zoo, ann, bo) = ready_trip()
+    statuses = simulate(
+      only: [],
+      () => tasks.all(
+        () => zoo.place(ann.family, bo.subgroup).status(),
+        () => zoo.put("/slots/{bo.slot}", activity(9, 11, place: "Cliffs")).status(),
+      ),
+    )
+
+    expect statuses == (200, 200)
+    expect ann.family.status(zoo) == "voided" and bo.family.status(zoo) == "voided"
+  })
+}
+
+test "an approval that races with a change doesn't cover it" {
+  with_server(() => {
+    (zoo, ann, bo) = ready_trip()
+    seen = zoo.revision()
+    (approved, moved) = simulate(
+      only: [],
+      () => tasks.all(
+        () => zoo.approve(seen).status(),
+        () => zoo.place(ann.family, bo.subgroup).status(),
+      ),
+    )
+
+    expect approved is 204 | 409 and moved == 200
+    expect zoo.is_ready() and not zoo.is_approved()
+  })
+}
+
+test "when two guardians answer at once, both answers are kept and the refusal wins" {
+  with_server(() => {
+    (zoo, ann, _) = small_trip()
+    pupil_id = ann.family.pupil_id
+    father = Family { pupil_id, guardian: add_guardian("Ann's father", pupil_id) }
+    statuses = simulate(
+      only: [],
+      () => tasks.all(
+        () => father.refuse(zoo).status(),
+        () => ann.family.consent_to(zoo, 1).status(),
+      ),
+    )
+
+    expect statuses == (200, 200) and father.status(zoo) == "refused"
+    expect zoo.get("/pupils/{pupil_id}/answers").int_at("items.size") == 2
+  })
+}
+
+test "a guardian who answers several times at once has each request taken" {
+  with_server(() => {
+    (zoo, ann, _) = small_trip()
+    statuses = simulate(only: [], () => tasks.map_index(3, _ => ann.family.refuse(zoo).status()))
+    expect statuses == [200, 200, 200]
+    expect zoo.get("/pupils/{ann.family.pupil_id}/answers").int_at("items.size") == 1
+  })
+}
+
+test "whatever fails, a slot never changes without voiding its pupils' consent" {
+  set_time_limit(2m)
+  with_server(() => {
+    (zoo, ann, _) = small_trip()
+    _ = ann.family.consent(zoo)
+    _ = simulate(() => zoo.put("/slots/{ann.slot}", activity(9, 11, place: "Cliffs")))
+
+    view = ann.family.view(zoo)
+    expect (view.text_at("day.0.place"), view.text_at("consent")) is ("Park", "valid")
+      | ("Cliffs", "voided")
+  })
+}
+
+test "a change that would pass a quota is refused, and leaves nothing behind" {
+  with_server(() => {
+    zoo = start_trip("Zoo")
+    for n in 0..100 { _ = zoo.add_subgroup("Group {n}") }
+    expect zoo.post("/subgroups", `{"name":"One more"}`).text_at("code") == "too_large"
+    expect zoo.get("").int_at("subgroups.size") == 100 and zoo.revision() == 100
+  })
+}
