@@ -45,7 +45,9 @@ pub fn main() {
     fail config.invalid("ADMIN_TOKEN", "it's under 16 bytes, so it could be guessed")
   }
 
-  http_config = http.Config { max_body: 65_536 }
+  // Checking the largest trip takes about 60 ms, and more for each other trip that shares its
+  // adults.
+  http_config = http.Config { max_body: 65_536, cpu: 2s }
 
   // Check the settings first, since a migration can't be undone.
   http_config.validate(host)

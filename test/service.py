@@ -1,0 +1,184 @@
+#!/usr/bin/env python3
+"""Runs two copies of the built program on one real database. It has many callers act at once, and
+then sends the largest trip that the quotas allow through each route."""
+
+import concurrent.futures
+import json
+import os
+import secrets
+import shutil
+import subprocess
+import time
+import urllib.error
+import urllib.request
+
+ADMIN = secrets.token_hex(16)
+PORTS = [int(os.environ["PORT"]), int(os.environ["PORT"]) + 1]
+
+
+def call(token, method, path, body=None, status=200, copy=0):
+    request = urllib.request.Request(
+        f"http://127.0.0.1:{PORTS[copy % 2]}{path}",
+        method=method,
+        data=None if body is None else json.dumps(body).encode(),
+        headers={"Authorization": f"Bearer {token}", "Content-Type": "application/json"},
+    )
+    try:
+        reply = urllib.request.urlopen(request, timeout=60)
+    except urllib.error.HTTPError as refusal:
+        reply = refusal
+    text = reply.read()
+    assert reply.status == status, f"{method} {path}: {reply.status} {text[:200]}"
+    return json.loads(text) if text else None
+
+
+def timed(token, method, path, body=None, status=200):
+    start = time.monotonic()
+    reply = call(token, method, path, body, status)
+    print(f"{time.monotonic() - start:6.3f} s  {method} {path}")
+    return reply
+
+
+def wait_until_up(copy):
+    for _ in range(300):
+        try:
+            return call(ADMIN, "GET", "/accounts", copy=copy)
+        except OSError:
+            time.sleep(0.1)
+    raise AssertionError("the server didn't start")
+
+
+def at_once(action, items):
+    with concurrent.futures.ThreadPoolExecutor(30) as pool:
+        return list(pool.map(action, items))
+
+
+def add_account(role):
+    return call(ADMIN, "POST", "/accounts", {"name": role, "role": role}, 201)
+
+
+def add_guardian(pupil):
+    guardian = add_account("guardian")
+    call(ADMIN, "PUT", f"/pupils/{pupil}/guardians/{guardian['id']}", status=204)
+    return guardian["token"]
+
+
+def walk(day, place):
+    return {
+        "starts_at": f"{day}T09:00:00Z",
+        "ends_at": f"{day}T11:00:00Z",
+        "kind": "walk",
+        "title": "Tour",
+        "place": place,
+    }
+
+
+def check_a_busy_trip():
+    """A class of 30 is placed at once, and its guardians all answer at once, on both copies."""
+    call(ADMIN, "PUT", "/activity-kinds/walk", {"pupils_per_adult": 30}, 204)
+    leader = add_account("leader")
+    token = leader["token"]
+    trip = "/trips/%d" % call(token, "POST", "/trips", {"title": "Zoo"}, 201)["id"]
+    group = call(token, "POST", f"{trip}/subgroups", {"name": "Red"}, 201)["id"]
+    slot = call(token, "POST", f"{trip}/subgroups/{group}/slots", walk("2027-06-01", "Zoo"), 201)
+    slot = f"{trip}/slots/{slot['id']}"
+    call(token, "PUT", f"{slot}/adults/{leader['id']}")
+
+    pupils = [call(ADMIN, "POST", "/pupils", {"name": "Pupil"}, 201)["id"] for _ in range(30)]
+    guardians = {pupil: add_guardian(pupil) for pupil in pupils}
+    at_once(lambda p: call(token, "PUT", f"{trip}/pupils/{p}", {"subgroup_id": group}, copy=p), pupils)
+    yes = {"decision": "consent", "day_version": 1}
+    at_once(lambda p: call(guardians[p], "POST", f"/children/{p}{trip}/answers", yes, copy=p), pupils)
+
+    report = call(ADMIN, "GET", f"{trip}/readiness")
+    assert report["is_ready"] and report["revision"] == 33, report
+    call(ADMIN, "POST", f"{trip}/approval", {"revision": 33}, 204)
+
+    moved = call(token, "PUT", slot, walk("2027-06-01", "Cliffs"), copy=1)
+    assert moved["affected_pupil_ids"] == pupils and not moved["readiness"]["is_approved"], moved
+
+
+# Two trips at every quota, which share their adults and their times. Sending this through the API
+# would take minutes. In the first, all of the slots are one subgroup's. In the second, they're
+# spread over all of its subgroups. Every text is as long as it can be.
+LARGEST_TRIPS = """
+create temp view long_text as select repeat(chr(128512), 200) as words;
+insert into account (id, name, role) select n, 'Staff', 'staff' from generate_series(1000, 1004) n;
+insert into account (id, name, role) select n, 'Guardian', 'guardian' from generate_series(2000, 2999) n;
+insert into pupil select n, words from generate_series(1000, 1999) n, long_text;
+insert into guardianship select n, n + 1000 from generate_series(1000, 1999) n;
+insert into trip (id, title, leader_id) values (10, 'One day', 1), (11, 'Many days', 1);
+insert into subgroup select n, n / 100, words from generate_series(1000, 1199) n, long_text;
+insert into participant select 10, n, 1000, 1 from generate_series(1000, 1999) n;
+insert into participant select 11, n, 1100 + n % 100, 1 from generate_series(1000, 1999) n;
+insert into slot
+  select n, n / 1000, case when n < 11000 then 1000 else 1100 + n % 100 end,
+    start, start + interval '1 hour', 'walk', words, words
+  from generate_series(10000, 11999) n, long_text,
+    lateral (select timestamptz '2028-01-01Z' + n % 1000 * interval '1 hour' as start) times;
+insert into duty
+  select n / 1000, n, adult from generate_series(10000, 11999) n, generate_series(1000, 1004) adult;
+insert into answer (trip_id, pupil_id, guardian_id, number, decision, day_version, day)
+  select trip_id, pupil_id, pupil_id + 1000, 1, 'consent', 1, '[]' from participant where trip_id >= 10;
+"""
+
+
+def check_the_largest_trips():
+    psql = ["psql", "-q", "-v", "ON_ERROR_STOP=1", os.environ["DATABASE_URL"]]
+    subprocess.run(psql, input=LARGEST_TRIPS, text=True, check=True)
+    spare_pupil, spare_adult = 1, 1
+
+    for id, group, affected in [(10, 1000, 1000), (11, 1100, 10)]:
+        trip, slot = f"/trips/{id}", f"/trips/{id}/slots/{id * 1000 + 900}"
+        assert len(timed(ADMIN, "GET", trip)["slots"]) == 1000
+        report = timed(ADMIN, "GET", f"{trip}/readiness")
+        assert report["lacking_consent"] == [], report["lacking_consent"][:1]
+
+        # Every adult is double-booked, until the first round moves one slot out of the way.
+        assert len(report["short_of_adults"]) == (1000 if id == 10 else 999)
+        timed(ADMIN, "POST", f"{trip}/approval", {"revision": 0}, 409)
+
+        for method, path, body in [
+            ("POST", f"{trip}/subgroups", {"name": "One more"}),
+            ("POST", f"{trip}/subgroups/{group}/slots", walk("2029-01-01", "Zoo")),
+            ("PUT", f"{trip}/pupils/{spare_pupil}", {"subgroup_id": group}),
+            ("PUT", f"{slot}/adults/{spare_adult}", None),
+        ]:
+            assert timed(ADMIN, method, path, body, 409)["code"] == "too_large"
+
+        moved = timed(ADMIN, "PUT", slot, walk(f"20{id}-01-01", "Zoo"))
+        assert len(moved["affected_pupil_ids"]) == affected
+        timed(ADMIN, "PUT", f"{trip}/pupils/1001", {"subgroup_id": group + 2})
+        timed(ADMIN, "DELETE", f"{trip}/pupils/1001")
+        timed(ADMIN, "DELETE", f"{slot}/adults/1000")
+
+    guardian, child = add_guardian(1000), "/children/1000/trips/10"
+    day = timed(guardian, "GET", child)
+    assert len(day["day"]) == 1000
+    for decision in ["refuse", "consent"] * 5:
+        answer = {"decision": decision, "day_version": day["day_version"]}
+        call(guardian, "POST", f"{child}/answers", answer)
+    assert len(timed(guardian, "GET", f"{child}/answers")["items"]) == 10
+    assert len(timed(ADMIN, "GET", "/trips/10/pupils/1000/answers")["items"]) == 10
+
+
+servers = [
+    subprocess.Popen(
+        [os.environ["PROGRAM"]],
+        env={**os.environ, "PORT": str(port), "ADMIN_TOKEN": ADMIN},
+    )
+    for port in PORTS
+]
+try:
+    wait_until_up(0)
+    wait_until_up(1)
+    check_a_busy_trip()
+    if shutil.which("psql"):
+        check_the_largest_trips()
+    else:
+        with open(os.environ["SKIP_FILE"], "w") as reason:
+            reason.write("the largest trips need psql, which isn't on the PATH")
+finally:
+    for server in servers:
+        server.terminate()
+        server.wait()
