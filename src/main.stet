@@ -10,16 +10,16 @@ import server/db { Db }
 import server/http
 import ./access
 import ./accounts
-import ./database
 import ./approval
-import ./staffing
-import ./history
+import ./database
 import ./families
+import ./history
 import ./itinerary
+import ./pupils
+import ./ratios
+import ./staffing
 import ./subgroups
 import ./trips
-import ./ratios
-import ./pupils
 
 fn add_routes(edit router: http.Router<Text>) {
   accounts.add_routes(edit router)
