@@ -20,3 +20,29 @@ The spec leaves these open. Each says what the service does until the owner deci
    short of adults in any slot.
 5. No adult is counted in two places at once.
 6. An answer that I gave is never altered or lost.
+
+## Other rules
+- A pupil's day is the times, kind, title and place of every slot of their subgroup, on all of the
+  trip's dates. Changing staff, ratios or companions voids nothing, and nor does a move to a subgroup
+  with the same day.
+- Undoing a change doesn't bring a voided consent back. A pupil who rejoins a trip needs new consent.
+- Consent to a `day_version` that isn't the current one gets 409. A refusal needs no version.
+- Repeating one's last answer for the same day records nothing new.
+- Once someone is no longer a pupil's guardian, their consent or refusal doesn't count, though it's
+  kept. It counts again if they're made a guardian again.
+- A guardian sees their child's overall consent, but not the other guardians' answers.
+- A member of staff who is also a parent needs a second account, as a guardian.
+- Any open account but a guardian's can supervise. A leader counts only in slots they're assigned to.
+- A closed account drops out of its slots and guardianships. The first administrator's can't be closed.
+- A slot belongs to one subgroup, and a subgroup's slots can't overlap. Subgroups that go somewhere
+  together each need their own slot and their own adults.
+- An adult who is double-booked for part of a slot counts for none of it.
+- A subgroup with no pupils needs no adults. One that has pupils can't be removed.
+- A new ratio applies at once to every trip, including approved and past ones.
+- Any change to the plan, even of staff, needs a new approval. If a trip stops being ready for another
+  reason, such as a refusal, its approval returns when it's ready again.
+- Canceling is final. The trip can't be changed or consented to, and its adults are free.
+- Nothing depends on today's date, so a past trip can still be changed and answered for.
+- A trip has at most 100 subgroups, 1,000 pupils, 1,000 slots and 5,000 assignments of an adult to a
+  slot. Names, titles and places have at most 200 characters. After 1,000 answers for one child on one
+  trip, a guardian can only refuse.

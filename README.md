@@ -1,3 +1,100 @@
 # School trip consent service
 
-An HTTP service on Postgres that tracks guardians' consent and staff cover for school trips.
+An HTTP service on Postgres. Leaders plan trips, guardians consent for their own children, and an
+administrator approves a trip once every pupil has consent and every subgroup has enough adults.
+Each change to a plan voids the consent of just the pupils whose day it alters, and rechecks the trip.
+
+## Running it
+
+It needs Postgres 14 or later. `stet build` writes the program to tmp/main.
+
+    export ADMIN_TOKEN=$(openssl rand -hex 16)   # the first administrator's token
+    kit/bin/with-database tmp/main               # serves 127.0.0.1:8080, on a development database
+
+In production, run the program itself with `DATABASE_URL`, and set `HOST`, `PORT` and `HOSTS` (the
+names that it answers to) as needed. It creates its tables, and several copies can share them.
+
+This takes a trip from nothing to approved, on a new database and with the same `ADMIN_TOKEN`:
+
+    api() { curl -s -X "$2" "127.0.0.1:8080$3" -H "Authorization: Bearer $1" ${4:+--json "$4"}; echo; }
+    token() { sed 's/.*"token":"\([^"]*\)".*/\1/'; }
+
+    LEE=$(api $ADMIN_TOKEN POST /accounts '{"name":"Lee","role":"leader"}' | token)      # account 2
+    GAIL=$(api $ADMIN_TOKEN POST /accounts '{"name":"Gail","role":"guardian"}' | token)  # account 3
+    api $ADMIN_TOKEN POST /pupils '{"name":"Ann"}'
+    api $ADMIN_TOKEN PUT /pupils/1/guardians/3
+    api $ADMIN_TOKEN PUT /activity-kinds/walk '{"pupils_per_adult":8}'
+
+    api $LEE POST /trips '{"title":"Zoo"}'
+    api $LEE POST /trips/1/subgroups '{"name":"Red"}'
+    api $LEE POST /trips/1/subgroups/1/slots '{"kind":"walk","title":"Tour","place":"City Zoo",
+      "starts_at":"2027-06-01T09:00:00Z","ends_at":"2027-06-01T11:00:00Z"}'
+    api $LEE PUT /trips/1/pupils/1 '{"subgroup_id":1}'
+    api $ADMIN_TOKEN GET /trips/1/readiness   # Ann lacks consent, and Red is short from 9 to 11
+
+    api $LEE PUT /trips/1/slots/1/adults/2
+    api $GAIL GET /children/1/trips/1
+    api $GAIL POST /children/1/trips/1/answers '{"decision":"consent","day_version":1}'
+    api $ADMIN_TOKEN POST /trips/1/approval '{"revision":4}'
+    api $ADMIN_TOKEN GET /trips/1/readiness   # ready and approved
+
+## Routes
+
+Every route but `GET /healthz` takes `Authorization: Bearer TOKEN`. An account's role is `admin`,
+`leader`, `staff` or `guardian`. An administrator can do all that a leader can, on any trip, and a
+leader all that staff can. Only a guardian can answer for a child.
+
+| Who | Route | Body, or what it gives |
+|-|-|-|
+| Administrator | `POST /accounts` | `name`, `role`. Gives the `id` and the `token` |
+| | `POST /accounts/:id/token` | Gives a new token, which ends the last |
+| | `DELETE /accounts/:id` | Closes the account |
+| | `POST /pupils` | `name` |
+| | `PUT`, `DELETE /pupils/:id/guardians/:account` | |
+| | `PUT /activity-kinds/:kind` | `pupils_per_adult`. A kind is small letters, digits and hyphens |
+| | `POST /trips/:id/approval` | `revision`, from the readiness that they looked at |
+| Leader | `GET /accounts`, `/pupils`, `/activity-kinds`, `/trips` | Lists |
+| | `POST /trips` | `title` |
+| The trip's leader | `GET /trips/:id` | Its subgroups, pupils and slots |
+| | `GET /trips/:id/readiness` | See below |
+| | `POST /trips/:id/subgroups` | `name` |
+| | `DELETE /trips/:id/subgroups/:subgroup` | |
+| | `PUT`, `DELETE /trips/:id/pupils/:pupil` | `subgroup_id`, to add or move the pupil |
+| | `POST /trips/:id/subgroups/:subgroup/slots` | `starts_at`, `ends_at`, `kind`, `title`, `place` |
+| | `PUT`, `DELETE /trips/:id/slots/:slot` | The same, to replace it |
+| | `PUT`, `DELETE /trips/:id/slots/:slot/adults/:account` | |
+| | `GET /trips/:id/pupils/:pupil/answers` | Every past answer, with the day that it was about |
+| | `POST /trips/:id/cancellation` | |
+| Staff | `GET /duties` | Their own slots |
+| Guardian | `GET /children`, `/children/:id/trips` | Lists |
+| | `GET /children/:id/trips/:trip` | The child's `day`, its `day_version`, and their `consent` |
+| | `POST /children/:id/trips/:trip/answers` | `decision` (`consent` or `refuse`), and `day_version` to consent |
+| | `GET /children/:id/trips/:trip/answers` | Their own past answers |
+
+A readiness has `revision`, `is_ready`, `is_approved`, `is_canceled`, and three lists:
+- `lacking_consent`: each such pupil, and whether theirs is `unanswered`, `refused` or `voided`.
+- `short_of_adults`: each such slot, with its subgroup, its times, the adults needed and counted,
+  and any who are double-booked.
+- `unscheduled_pupil_ids`: those whose subgroup has no slots.
+
+A change to a plan replies with its `affected_pupil_ids` and the new `readiness`. A list has `items`
+and `next`, which is the `?after=` for its next page. A write may carry an `Idempotency-Key`. Times
+are RFC 3339. NOTES.md has the finer rules.
+
+## What's proved, and what isn't
+
+These are proved of the functions that decide them, for any plan and answers that they're given:
+- The pupils whom a change affects are exactly those who joined, or whose activities differ.
+- Consent is valid exactly when a guardian consented to the current version of that pupil's day,
+  and none refuses.
+- A slot is reported short exactly when its adults can't supervise its pupils at its ratio, leaving
+  out any adult who is due somewhere else at any time during it.
+- A trip is ready exactly when it has pupils and isn't canceled, each pupil has valid consent and a
+  slot, and no slot is short. It's approved only while it's ready, and at the approved revision.
+
+The SQL around them is only tested: loading the plan, each guardian's latest answer and other trips'
+duties, and saving new versions of days and plans. So are the counts of adults in a report. The tests
+include a comparison with a plain model, races, injected faults, and two real copies of the server.
+
+That a guardian can't reach another family's child is tested on every route, and not proved. The
+database itself refuses to alter or delete an answer, or to put a subgroup in two slots at once.
