@@ -1,5 +1,7 @@
 import keys
+import server/db { Db }
 import server/scenarios
+import server/test_db
 import ./school { activity, set_ratio, start_trip, with_server }
 
 with scenarios
@@ -29,11 +31,17 @@ test "a subgroup is in one place at a time" {
     zoo = start_trip("Zoo")
     (red, blue) = (zoo.add_subgroup("Red"), zoo.add_subgroup("Blue"))
     _ = zoo.schedule(red, 9, 11)
-    expect zoo.post("/subgroups/{red}/slots", activity(10, 12)).status() == 409
+    expect zoo.post("/subgroups/{red}/slots", activity(10, 12)).text_at("code") == "overlap"
     expect zoo.post("/subgroups/{blue}/slots", activity(10, 12)).status() == 201
 
     next = zoo.schedule(red, 11, 12)
-    expect zoo.put("/slots/{next}", activity(10, 12)).status() == 409
+    expect zoo.put("/slots/{next}", activity(10, 12)).text_at("code") == "overlap"
+
+    with db.Pool = db.new_pool(), Db = test_db.of_scene() {
+      expect db.transaction(
+        tx => tx.execute("update slot set starts_at = starts_at - {1h} where id = {next}")
+      ) fails error.Error { status: 409, .. }
+    }
   })
 }
 
