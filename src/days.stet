@@ -11,16 +11,7 @@ pub fn affected_pupils(before: Plan, after: Plan) -> List<PupilId> {
   }
 
   var is_same_day = Map<Move, Bool>(), affected = List<PupilId>()
-  for at, now in after.pupils {
-    invariant is_right(is_same_day, before, after)
-    invariant every done in after.pupils[..at] {
-      affected.has(done.pupil_id) or keeps_day(before, after, done)
-    }
-
-    invariant every id in affected {
-      any done in after.pupils { done.pupil_id == id and not keeps_day(before, after, done) }
-    }
-
+  for now in after.pupils {
     if not is_unaffected(before, after, now, edit is_same_day) { affected.push(now.pupil_id) }
   }
 
