@@ -30,8 +30,18 @@ pub fn shortfalls(trip: Plan, elsewhere: [OtherDuty]) -> List<Shortfall> {
 
   claim every short in result {
     any slot in trip.slots {
-      describes(short, slot) and not is_covered(trip, elsewhere, slot)
+      describes(short, slot)
+        and not is_covered(trip, elsewhere, slot)
+        and has_right_numbers(short, trip, elsewhere, slot)
     }
+  }
+
+  // Nothing is listed twice.
+  claim result.size == trip.slots.count(slot => not is_covered(trip, elsewhere, slot))
+
+  // The administrator is never told that a short subgroup has all the adults that it needs.
+  claim every short in result {
+    0 <= short.adults_counted < short.adults_needed <= short.pupils
   }
 
   trip.slots.filter_map(slot => shortfall(trip, elsewhere, slot))
@@ -39,7 +49,11 @@ pub fn shortfalls(trip: Plan, elsewhere: [OtherDuty]) -> List<Shortfall> {
 
 fn shortfall(trip: Plan, elsewhere: [OtherDuty], slot: Slot) -> Shortfall? {
   claim (result is none) == is_covered(trip, elsewhere, slot)
-  claim if result is some(short) { describes(short, slot) }
+  claim if result is some(short) {
+    describes(short, slot)
+      and has_right_numbers(short, trip, elsewhere, slot)
+      and 0 <= short.adults_counted < short.adults_needed <= short.pupils
+  }
 
   pupils = trip.pupils.count(pupil => pupil.subgroup_id == slot.subgroup_id)
   needed = adults_needed(pupils, slot.pupils_per_adult)
@@ -111,6 +125,22 @@ pub spec fn describes(short: Shortfall, slot: Slot) -> Bool {
     and short.subgroup_id == slot.subgroup_id
     and short.starts_at == slot.activity.starts_at
     and short.ends_at == slot.activity.ends_at
+}
+
+// The adults needed are the fewest who could supervise the subgroup. Each adult who is assigned is
+// either counted, or named as double-booked.
+spec fn has_right_numbers(
+  short: Shortfall,
+  trip: Plan,
+  elsewhere: [OtherDuty],
+  slot: Slot,
+) -> Bool {
+  adults = slot.adult_ids.keys()
+  short.pupils == trip.pupils.count(pupil => pupil.subgroup_id == slot.subgroup_id)
+    and (short.adults_needed - 1) * slot.pupils_per_adult < short.pupils
+    and short.pupils <= short.adults_needed * slot.pupils_per_adult
+    and short.adults_counted == adults.count(adult => is_free(trip, elsewhere, slot, adult))
+    and short.double_booked_ids == adults.filter(adult => not is_free(trip, elsewhere, slot, adult))
 }
 
 // At any instant of a slot that an adult counts in, they aren't due anywhere else.

@@ -46,6 +46,16 @@ pub fn assess(facts: Facts) -> Readiness {
     == (is_ready(facts) and facts.state.approved_revision == some(facts.state.revision))
   claim result.short_of_adults == cover.shortfalls(facts.plan, facts.elsewhere)
   claim result.lacking_consent == lacking_consent(facts)
+  claim result.unscheduled_pupil_ids
+    == facts.plan.pupils.filter(pupil => not has_a_slot(facts, pupil)).map(pupil => pupil.pupil_id)
+  claim result.revision == facts.state.revision and result.is_canceled == facts.state.is_canceled
+
+  // An administrator is never left without a reason why a trip that has pupils isn't ready.
+  claim result.is_ready
+    or result.is_canceled
+    or facts.plan.pupils.is_empty()
+    or result.lacking_consent.size + result.short_of_adults.size + result.unscheduled_pupil_ids.size
+      > 0
 
   lacking = lacking_consent(facts)
   short = cover.shortfalls(facts.plan, facts.elsewhere)
@@ -79,9 +89,15 @@ fn lacking_consent(facts: Facts) -> List<LackingConsent> {
 
   claim every listed in result {
     any pupil in facts.plan.pupils {
-      listed.pupil_id == pupil.pupil_id and not has_consent(facts, pupil)
+      listed.pupil_id == pupil.pupil_id
+        and not has_consent(facts, pupil)
+        and listed.name == pupil.name
+        and is_true_of(listed.consent, facts, pupil)
     }
   }
+
+  // Nobody is listed twice.
+  claim result.size == facts.plan.pupils.count(pupil => not has_consent(facts, pupil))
 
   facts.plan.pupils.filter_map(pupil => {
     status = status_of(facts, pupil)
@@ -92,6 +108,7 @@ fn lacking_consent(facts: Facts) -> List<LackingConsent> {
 
 fn status_of(facts: Facts, pupil: Participant) -> consent.Status {
   claim (result == :valid) == has_consent(facts, pupil)
+  claim is_true_of(result, facts, pupil)
 
   own = facts.answers.filter(given => given.pupil_id == pupil.pupil_id).map(given => given.answer)
   consent.status(pupil.day_version, own)
@@ -103,10 +120,12 @@ spec fn is_ready(facts: Facts) -> Bool {
   not facts.state.is_canceled
     and facts.plan.pupils.size > 0
     and (every pupil in facts.plan.pupils { has_consent(facts, pupil) })
-    and (every pupil in facts.plan.pupils {
-      any slot in facts.plan.slots { slot.subgroup_id == pupil.subgroup_id }
-    })
+    and (every pupil in facts.plan.pupils { has_a_slot(facts, pupil) })
     and (every slot in facts.plan.slots { cover.is_covered(facts.plan, facts.elsewhere, slot) })
+}
+
+spec fn has_a_slot(facts: Facts, pupil: Participant) -> Bool {
+  any slot in facts.plan.slots { slot.subgroup_id == pupil.subgroup_id }
 }
 
 // Only answers about this very pupil matter.
@@ -119,4 +138,19 @@ spec fn has_consent(facts: Facts, pupil: Participant) -> Bool {
     and not (any given in facts.answers {
       given.pupil_id == pupil.pupil_id and given.answer.decision == :refuse
     })
+}
+
+// What each status tells its reader. Just one is true of a pupil.
+spec fn is_true_of(status: consent.Status, facts: Facts, pupil: Participant) -> Bool {
+  is_answered = any given in facts.answers { given.pupil_id == pupil.pupil_id }
+  is_refused = any given in facts.answers {
+    given.pupil_id == pupil.pupil_id and given.answer.decision == :refuse
+  }
+
+  match status {
+    :valid => has_consent(facts, pupil)
+    :refused => is_refused
+    :voided => is_answered and not is_refused and not has_consent(facts, pupil)
+    :unanswered => not is_answered
+  }
 }
