@@ -33,7 +33,8 @@ The spec leaves these open. Each says what the service does until the owner deci
 - A guardian sees their child's overall consent, but not the other guardians' answers.
 - A member of staff who is also a parent needs a second account, as a guardian.
 - Any open account but a guardian's can supervise. A leader counts only in slots they're assigned to.
-- A closed account drops out of its slots and guardianships. The first administrator's can't be closed.
+- A closed account drops out of its slots and guardianships. That changes the plan of each trip that it
+  had a slot on, even a past one. The first administrator's can't be closed.
 - A slot belongs to one subgroup, and a subgroup's slots can't overlap. Subgroups that go somewhere
   together each need their own slot and their own adults.
 - An adult who is double-booked for part of a slot counts for none of it.

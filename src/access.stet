@@ -210,6 +210,13 @@ pub fn trip_for_admin(edit tx: Tx, admin: Admin, id: TripId) -> OwnTrip {
   find_trip(edit tx, admin.caller, id)
 }
 
+// The trips on which the adult has a duty, apart from canceled ones.
+pub fn trips_staffed_by(edit tx: Tx, _: Admin, adult_id: AccountId) -> List<OwnTrip> {
+  tx.all<TripId>(
+    "select distinct trip_id from {live_duties()} where adult_id = {adult_id} order by trip_id"
+  ).map(id => OwnTrip { id })
+}
+
 // ## What a leader reaches
 
 // Administrators see every open account, and leaders those of the school's staff.

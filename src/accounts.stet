@@ -9,6 +9,7 @@ import server/verbs { Verbs }
 import ./access { Admin, Leader, Role }
 import ./fields { Name, Paging }
 import ./ids { AccountId }
+import ./staffing
 
 pub fn add_routes(edit router: http.Router<Text>) {
   router.change("POST /accounts", add_account)
@@ -40,6 +41,8 @@ fn list_accounts(leader: Leader, paging: Paging) -> Page<Account> {
 
 // The row is kept, so that past records can still name the account.
 fn close_account(admin: Admin, edit tx: Tx, id: AccountId) {
+  // This comes first, since a plan doesn't show a closed account, and so wouldn't seem to change.
+  staffing.release(edit tx, admin, id)
   tx.must_change("""
     update {access.accounts_to_edit(admin)} set is_closed = true, token_hash = null where id = {id}
     """)

@@ -43,3 +43,17 @@ test "an approval only holds while the trip is ready" {
     expect zoo.is_approved()
   })
 }
+
+test "closing an adult's account is a change of staff, so it needs a new approval" {
+  with_server(() => {
+    (zoo, ann, _) = ready_trip()
+    (sam, idle) = (add_person("Sam", "staff"), add_person("Ida", "staff"))
+    seen = zoo.assign(ann.slot, sam).int_at("readiness.revision")
+    _ = zoo.approve(seen)
+    expect admin().delete("/accounts/{idle.id}").status() == 204 and zoo.is_approved()
+
+    expect admin().delete("/accounts/{sam.id}").status() == 204
+    expect zoo.is_ready() and not zoo.is_approved()
+    expect zoo.approve(seen).text_at("code") == "plan_changed"
+  })
+}

@@ -56,6 +56,23 @@ test "an approval that races with a change doesn't cover it" {
   })
 }
 
+test "an adult whose account closes as they're assigned is left with no duty" {
+  with_server(() => {
+    (zoo, ann, _) = small_trip()
+    (sam, seen) = (school.add_person("Sam", "staff"), zoo.revision())
+    (assigned, closed) = simulate(
+      only: [],
+      () => tasks.all(
+        () => zoo.assign(ann.slot, sam).status(),
+        () => school.admin().delete("/accounts/{sam.id}").status(),
+      ),
+    )
+
+    expect closed == 204 and zoo.get("").json_at("slots.0.adult_ids") == "[]"
+    expect (assigned, zoo.revision() - seen) is (200, 2) | (404, 0)
+  })
+}
+
 test "when two guardians answer at once, both answers are kept and the refusal wins" {
   with_server(() => {
     (zoo, ann, _) = small_trip()

@@ -5,7 +5,7 @@ import sql { Row }
 import server/db { Page, Tx }
 import server/http
 import server/verbs { Verbs }
-import ./access { OwnTrip, Staff }
+import ./access { Admin, OwnTrip, Staff }
 import ./fields { Paging }
 import ./ids { AccountId, SlotId, TripId }
 import ./plan { Activity }
@@ -33,10 +33,21 @@ fn assign(trip: OwnTrip, edit tx: Tx, slot_id: SlotId, adult_id: AccountId) -> R
 
 fn unassign(trip: OwnTrip, edit tx: Tx, slot_id: SlotId, adult_id: AccountId) -> Revised {
   revise(edit tx, trip, (same, tables) => {
-    same.must_change(
-      "delete from {tables.duties} where slot_id = {slot_id} and adult_id = {adult_id}"
-    )
+    same.must_change("""
+      delete from {tables.duties}
+      where slot_id = {slot_id} and adult_id = {adult_id}
+        and adult_id in (select account.id from {trip.school_staff()})
+      """)
   })
+}
+
+// Takes the adult out of all of their slots, which is a revision of each of those trips.
+pub fn release(edit tx: Tx, admin: Admin, adult_id: AccountId) {
+  for trip in access.trips_staffed_by(edit tx, admin, adult_id) {
+    _ = revise(edit tx, trip, (same, tables) => {
+      same.execute("delete from {tables.duties} where adult_id = {adult_id}")
+    })
+  }
 }
 
 data OwnDuty is Json, Row { trip_id: TripId, slot_id: SlotId, activity: Activity }

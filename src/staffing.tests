@@ -34,3 +34,12 @@ test "only the school's current staff can supervise, and only in the trip's own 
     expect zoo.assign(ann.slot, sam).status() == 404
   })
 }
+
+test "the first administrator can't be closed, and keeps their slots" {
+  with_server(() => {
+    (zoo, ann, _) = small_trip()
+    seen = zoo.put("/slots/{ann.slot}/adults/1", "").int_at("readiness.revision")
+    expect admin().delete("/accounts/1").status() == 404
+    expect zoo.get("").json_at("slots.0.adult_ids") == "[1]" and zoo.revision() == seen
+  })
+}

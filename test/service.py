@@ -152,6 +152,7 @@ def check_the_largest_trips():
         timed(ADMIN, "DELETE", f"{trip}/pupils/1001")
         timed(ADMIN, "DELETE", f"{slot}/adults/1000")
 
+    timed(ADMIN, "DELETE", "/accounts/1001", status=204)
     guardian, child = add_guardian(1000), "/children/1000/trips/10"
     day = timed(guardian, "GET", child)
     assert len(day["day"]) == 1000
