@@ -42,7 +42,8 @@ The spec leaves these open. Each says what the service does until the owner deci
 - A new ratio applies at once to every trip, including approved and past ones.
 - Any change to the plan, even of staff, needs a new approval. If a trip stops being ready for another
   reason, such as a refusal, its approval returns when it's ready again.
-- Canceling is final. The trip can't be changed or consented to, and its adults are free.
+- Canceling is final. The trip can't be changed or consented to, and its adults are free for other
+  trips. Its own readiness still lists what it would lack if it went ahead.
 - Nothing depends on today's date, so a past trip can still be changed and answered for.
 - A trip has at most 100 subgroups, 1,000 pupils, 1,000 slots and 5,000 assignments of an adult to a
   slot. Names, titles and places have at most 200 characters. After 1,000 answers for one child on one

@@ -1,201 +1,380 @@
-// Compares the whole server with a model that's written from the spec's words. The model goes hour
-// by hour, and crosses out a consent where the server compares versions.
+// Takes actions on both the server and the plain model, and compares what each person is told.
+import json { Json }
 import keys
-import server/scenarios
-import ./school {
-  Family, Outing, Person, activity, add_family, add_person, set_ratio, start_trip, with_server,
-}
+import random
+import server/scenarios { Reply }
+import ./model { Adult, Child, Group, Half, Ids, Kind, Model, Parent, Past, Slot, Trip, Visit }
+import ./school { Family, Outing, Person, add_person, admin, set_ratio, start_trip, with_server }
 
 with scenarios
 with Keys, keys.KeyChecks = school.test_keys()
 
-type Child = ann | bo
-type Adult = sam | tess
-
-// `away` is a subgroup of another trip, and has no pupils.
-type Group = red | blue | away
-
-// A subgroup has at most one slot in each half of the day.
-table Visit   | is_morning: Bool | from: Int | to: Int | place: Str {
-  early       | true             | 9         | 10      | "Park"
-  late        | true             | 10        | 11      | "Park"
-  long        | true             | 9         | 11      | "Park"
-  long_by_sea | true             | 9         | 11      | "Beach"
-  lunch       | false            | 11        | 12      | "Park"
-}
+type Choice = consent | consent_to_last_day | refuse
 
 type Action =
   | schedule(Group, Visit)
-  | unschedule(Group, Bool)
-  | toggle_duty(Group, Bool, Adult)
+  | unschedule(Group, Half)
+  | toggle_duty(Group, Half, Adult)
   | place(Child, Group)
-  | consent(Child)
-  | refuse(Child)
-  | ratio(Bool)
-
-type Actions = List<Action> where it.size <= 12
-
-data ModelSlot { id: Int, visit: Visit, adults: Set<Adult> = Set() }
-
-data Model {
-  slots: Map<(Group, Bool), ModelSlot> = Map(),
-  groups: Map<Child, Group> = Map(),
-  consented: Set<Child> = Set(),
-  ratio: Int = 2,
-}
-
-fn Model.day(self, child: Child) -> List<Visit?>? {
-  group = try @groups.get(child)
-  [true, false].map(is_morning => @slots.get((group, is_morning))?.visit)
-}
-
-fn Model.is_in_one_place(self, adult: Adult, hour: Int) -> Bool {
-  @slots.values().count(slot => slot.adults.has(adult) and slot.visit.from <= hour < slot.visit.to)
-    == 1
-}
-
-fn Model.short_slots(self) -> Set<Int> {
-  var short = Set<Int>()
-  for (group, _), slot in @slots {
-    var unwatched = @groups.values().count(each => each == group)
-    for adult in slot.adults {
-      var is_there = true
-      for hour in slot.visit.from..slot.visit.to {
-        if not @is_in_one_place(adult, hour) { is_there = false }
-      }
-
-      if is_there { unwatched -= @ratio }
-    }
-
-    if unwatched > 0 { short.add(slot.id) }
-  }
-
-  short
-}
+  | remove(Child, Trip)
+  | replace_group(Group)
+  | answer(Child, Trip, Parent, Choice)
+  | toggle_guardian(Child, Parent)
+  | ratio(Kind, is_strict: Bool)
+  | approve(Trip, is_stale: Bool)
+  | cancel(Trip)
+  | close_parent(Parent)
+  | close_adult(Adult)
 
 data World {
-  zoo: Outing,
-  farm: Outing,
-  subgroups: List<Int>,
-  families: List<Family>,
-  adults: List<Person>,
+  model: Model,
+  trips: Map<Trip, Outing>,
+  parents: Map<Parent, Person>,
+  adults: Map<Adult, Person>,
 }
 
 fn World.new() -> World {
-  set_ratio("walk", 2)
-  (zoo, farm) = (start_trip("Zoo"), start_trip("Farm"))
-  subgroups = [zoo.add_subgroup("Red"), zoo.add_subgroup("Blue"), farm.add_subgroup("Away")]
-  World {
-    zoo,
-    farm,
-    subgroups: copy subgroups[..],
-    families: Child.all.map(child => add_family(child.name)),
-    adults: Adult.all.map(adult => add_person(adult.name, "staff")),
-  }
-}
-
-fn World.trip(self, group: Group) -> Outing {
-  if group == :away { @farm } else { @zoo }
-}
-
-// Takes the action on both the server and the model.
-fn World.act(self, edit model: Model, action: Action) {
-  days_before = Child.all.map(child => model.day(child))
-  match action {
-    :schedule(group, visit) => {
-      body = activity(visit.from, visit.to, place: visit.place)
-      if edit model.slots.get((group, visit.is_morning)) is some(slot) {
-        expect @trip(group).put("/slots/{slot.id}", body).status() == 200
-        slot.visit = visit
-      } else {
-        id = @trip(group).post("/subgroups/{@subgroups[Int(group)]}/slots", body).int_at("id")
-        model.slots[(group, visit.is_morning)] = ModelSlot { id, visit }
-      }
-    }
-    :unschedule(group, is_morning) => {
-      slot = model.slots.swap_remove((group, is_morning)) else return
-      expect @trip(group).delete("/slots/{slot.id}").status() == 200
-    }
-    :toggle_duty(group, is_morning, adult) => {
-      edit slot = model.slots.get((group, is_morning)) else return
-      path = "/slots/{slot.id}/adults/{@adults[Int(adult)].id}"
-      if slot.adults.has(adult) {
-        expect @trip(group).delete(path).status() == 200
-        _ = slot.adults.swap_remove(adult)
-      } else {
-        expect @trip(group).put(path, "").status() == 200
-        slot.adults.add(adult)
-      }
-    }
-    :place(child, :away) => {
-      was_on_trip = model.groups.swap_remove(child) is not none
-      status = @zoo.delete("/pupils/{@families[Int(child)].pupil_id}").status()
-      expect status == if was_on_trip { 200 } else { 404 }
-    }
-    :place(child, group) => {
-      expect @zoo.place(@families[Int(child)], @subgroups[Int(group)]).status() == 200
-      model.groups[child] = group
-    }
-    :consent(child) => if model.groups.has(child) {
-      expect @families[Int(child)].consent(@zoo).status() == 200
-      model.consented.add(child)
-    }
-    :refuse(child) => if model.groups.has(child) {
-      expect @families[Int(child)].refuse(@zoo).status() == 200
-      _ = model.consented.swap_remove(child)
-    }
-    :ratio(is_strict) => {
-      model.ratio = if is_strict { 1 } else { 2 }
-      set_ratio("walk", model.ratio)
-    }
+  trips = Map.of(Trip.all, trip => (trip, start_trip(trip.name)))
+  parents = Map.of(Parent.all, parent => (parent, add_person(parent.name, "guardian")))
+  adults = Map.of(Adult.all, adult => (adult, add_person(adult.name, "staff")))
+  ids = Ids {
+    trips: Map.of(Trip.all, trip => (trip, trips[trip].id)),
+    groups: Map.of(Group.all, group => (group, trips[group.trip].add_subgroup(group.name))),
+    children: Map.of(Child.all, child => (child, school.add_pupil(child.name))),
+    parents: Map.of(Parent.all, parent => (parent, parents[parent].id)),
+    adults: Map.of(Adult.all, adult => (adult, adults[adult].id)),
   }
 
-  for child in Child.all {
-    if model.day(child) != days_before[Int(child)] { _ = model.consented.swap_remove(child) }
-  }
+  var world = World { model: Model { ids }, trips, parents, adults }
+  for group in Group.all { world.model.note_new_plan(group.trip) }
+  for action in opening { world.act(action) }
+  expect Trip.all.all(trip => world.trips[trip].is_approved())
+  world
 }
 
-fn ids_in(report: scenarios.Reply, list: Str, field: Str) -> Set<Int> {
-  Set.of(List.filled_by(report.int_at("{list}.size"), i => report.int_at("{list}.{i}.{field}")))
-}
-
-fn World.compare(self, model: Model) {
-  lacking = model.groups.keys().filter(child => not model.consented.has(child))
-  short = model.short_slots()
-  have_days = model.groups.keys().all(child => model.day(child) != some([none, none]))
-
-  report = @zoo.get("/readiness")
-  expect ids_in(report, "lacking_consent", "pupil_id")
-    == Set.of(lacking.map(child => @families[Int(child)].pupil_id))
-  expect ids_in(report, "short_of_adults", "slot_id") == short
-  expect report.json_at("is_ready")
-    == "{lacking.is_empty() and short.is_empty() and have_days and not model.groups.is_empty()}"
-}
-
-// Each run begins with a trip that's ready, which random actions would seldom reach.
+// Each run begins with two approved trips, which random actions would seldom reach.
 const opening: List<Action> = [
+  :ratio(:walk, false),
+  :ratio(:swim, true),
+  :toggle_guardian(:ann, :gail),
+  :toggle_guardian(:ann, :gus),
+  :toggle_guardian(:bo, :hana),
   :schedule(:red, :long),
   :schedule(:blue, :long),
-  :schedule(:away, :late),
-  :toggle_duty(:red, true, :sam),
-  :toggle_duty(:blue, true, :tess),
+  :schedule(:green, :late),
+  :toggle_duty(:red, :morning, :sam),
+  :toggle_duty(:blue, :morning, :tess),
+  :toggle_duty(:green, :morning, :uma),
   :place(:ann, :red),
   :place(:bo, :blue),
-  :consent(:ann),
-  :consent(:bo),
+  :place(:ann, :green),
+  :answer(:ann, :zoo, :gail, :consent),
+  :answer(:bo, :zoo, :hana, :consent),
+  :answer(:ann, :farm, :gus, :consent),
+  :approve(:zoo, false),
+  :approve(:farm, false),
 ]
+
+// ## Acting
+
+fn World.family(self, child: Child, parent: Parent) -> Family {
+  Family { pupil_id: @model.ids.children[child], guardian: @parents[parent] }
+}
+
+// A conflict's code, or any other reply's status.
+fn outcome(reply: Reply) -> Text {
+  if reply.status() == 409 { reply.text_at("code") } else { "{reply.status()}" }
+}
+
+// Brings the model up to date after a change to a plan, and checks the reply. A canceled trip has
+// to refuse the change, so there the model goes back to how it was.
+fn World.revised(edit self, before: Model, trip: Trip, reply: Reply) {
+  if before.canceled.has(trip) {
+    expect outcome(reply) == "canceled"
+    @model = before
+    return
+  }
+
+  affected = @model.affected(before, trip).map(child => @model.ids.children[child])
+  @model.settle(before)
+  expect reply.json_at("affected_pupil_ids") == json.encode(affected)
+  expect reply.json_at("readiness") == json.encode(@model.report(trip))
+}
+
+fn World.act(edit self, action: Action) {
+  before = copy @model
+  match action {
+    :schedule(group, visit) => {
+      (trip, body) = (@trips[group.trip], json.encode(visit.shown()))
+      if before.slots.get((group, visit.half)) is some(slot) {
+        @model.slots[(group, visit.half)].visit = visit
+        @revised(before, group.trip, trip.put("/slots/{slot.id}", body))
+      } else {
+        reply = trip.post("/subgroups/{before.ids.groups[group]}/slots", body)
+        if reply.status() == 201 {
+          @model.slots[(group, visit.half)] = Slot { id: reply.int_at("id"), visit }
+        }
+
+        @revised(before, group.trip, reply)
+      }
+    }
+    :unschedule(group, half) => {
+      slot = @model.slots.swap_remove((group, half)) else return
+      @revised(before, group.trip, @trips[group.trip].delete("/slots/{slot.id}"))
+    }
+    :toggle_duty(group, half, adult) => @toggle_duty(before, group, half, adult)
+    :place(child, group) => {
+      @model.groups[(child, group.trip)] = group
+      reply = @trips[group.trip].place(@family(child, :gail), before.ids.groups[group])
+      @revised(before, group.trip, reply)
+    }
+    :remove(child, trip) => {
+      reply = @trips[trip].delete("/pupils/{before.ids.children[child]}")
+      if @model.groups.swap_remove((child, trip)) is none and not before.canceled.has(trip) {
+        expect outcome(reply) == "404"
+      } else {
+        @revised(before, trip, reply)
+      }
+    }
+    :replace_group(group) => @replace_group(group)
+    :answer(child, trip, parent, choice) => @answer(child, trip, parent, choice)
+    :toggle_guardian(child, parent) => {
+      path = "/pupils/{before.ids.children[child]}/guardians/{@parents[parent].id}"
+      if @model.guardians.swap_remove((child, parent)) {
+        expect outcome(admin().delete(path)) == "204"
+      } else if before.closed_parents.has(parent) {
+        expect outcome(admin().put(path, "")) == "404"
+      } else {
+        expect outcome(admin().put(path, "")) == "204"
+        @model.guardians.add((child, parent))
+      }
+    }
+    :ratio(kind, is_strict) => {
+      @model.ratios[kind] = if is_strict { 1 } else { 2 }
+      set_ratio(kind.name, @model.ratios[kind])
+    }
+    :approve(trip, is_stale) => {
+      reply = @trips[trip].approve(before.revision(trip) - if is_stale { 1 } else { 0 })
+      if is_stale {
+        expect outcome(reply) == "plan_changed"
+      } else if not before.report(trip).is_ready {
+        expect outcome(reply) == "not_ready"
+      } else {
+        expect outcome(reply) == "204"
+        @model.approved.add(trip)
+      }
+    }
+    :cancel(trip) => {
+      expect outcome(@trips[trip].post("/cancellation", "")) == "204"
+      @model.canceled.add(trip)
+    }
+    :close_parent(parent) => {
+      close(@parents[parent], was_closed: before.closed_parents.has(parent))
+      @model.closed_parents.add(parent)
+      @model.guardians.retain(((_, guardian)) => guardian != parent)
+    }
+    :close_adult(adult) => {
+      close(@adults[adult], was_closed: before.closed_adults.has(adult))
+      @model.closed_adults.add(adult)
+      for key in before.slots.keys() { _ = @model.slots[key].adults.swap_remove(adult) }
+      @model.settle(before)
+
+      // A canceled trip has no more revisions.
+      for trip in before.canceled { @model.plan_changes[trip] = before.revision(trip) }
+    }
+  }
+}
+
+fn close(person: Person, was_closed: Bool) {
+  expect admin().delete("/accounts/{person.id}").status() == if was_closed { 404 } else { 204 }
+}
+
+fn World.toggle_duty(edit self, before: Model, group: Group, half: Half, adult: Adult) {
+  slot = before.slots.get((group, half)) else return
+  (trip, path) = (@trips[group.trip], "/slots/{slot.id}/adults/{@adults[adult].id}")
+  if @model.slots[(group, half)].adults.swap_remove(adult) {
+    @revised(before, group.trip, trip.delete(path))
+  } else if before.closed_adults.has(adult) and not before.canceled.has(group.trip) {
+    expect outcome(trip.put(path, "")) == "404"
+  } else {
+    @model.slots[(group, half)].adults.add(adult)
+    @revised(before, group.trip, trip.put(path, ""))
+  }
+}
+
+// Removes the subgroup with its slots, and adds an empty one in its place.
+fn World.replace_group(edit self, group: Group) {
+  reply = @trips[group.trip].delete("/subgroups/{@model.ids.groups[group]}")
+  if @model.canceled.has(group.trip) {
+    expect outcome(reply) == "canceled"
+  } else if @model.groups.values().has(group) {
+    expect outcome(reply) == "has_pupils"
+  } else {
+    expect reply.json_at("affected_pupil_ids") == "[]"
+    for half in Half.all { _ = @model.slots.swap_remove((group, half)) }
+    @model.note_new_plan(group.trip)
+
+    @model.ids.groups[group] = @trips[group.trip].add_subgroup(group.name)
+    @model.note_new_plan(group.trip)
+  }
+}
+
+// What a parent is told when they ask about a child or a trip that they may not.
+fn World.refusal(self, parent: Parent) -> Text {
+  if @model.closed_parents.has(parent) { "401" } else { "404" }
+}
+
+fn World.answer(edit self, child: Child, trip: Trip, parent: Parent, choice: Choice) {
+  (family, version) = (@family(child, parent), @model.day_version(child, trip))
+  reply = match choice {
+    :consent => family.consent_to(@trips[trip], version)
+    :consent_to_last_day => family.consent_to(@trips[trip], version - 1)
+    :refuse => family.refuse(@trips[trip])
+  }
+
+  if @model.view(child, trip, parent) is none {
+    expect outcome(reply) == @refusal(parent)
+  } else if choice != :refuse and @model.canceled.has(trip) {
+    expect outcome(reply) == "canceled"
+  } else if choice == :consent_to_last_day {
+    expect outcome(reply) == "day_changed"
+  } else {
+    @model.answer(child, trip, parent, is_consent: choice == :consent)
+    expect reply.text_at("consent") == @model.consent(child, trip)
+  }
+}
+
+// ## Comparing
+
+fn World.compare_readiness(self) {
+  for trip in Trip.all {
+    expect @trips[trip].get("/readiness").body == json.encode(@model.report(trip))
+  }
+}
+
+data Items<T> { items: List<T>, next: Text? = none }
+Items<T: Json> is Json
+
+fn all_pages<T: Json + Owned>(person: Person, path: Str) -> List<T> {
+  var all = List<T>(), after = ""
+  loop {
+    reply = person.client.get("{path}?after={after}")
+    expect reply.status() == 200
+    page = json.try_decode<Items<T>>(reply.body) else panic("it isn't a page")
+    all.append(page.items)
+    after = page.next else return all
+  }
+}
+
+data Listed is Json { id: Int }
+data Duty is Json { slot_id: Int }
+
+// Every parent asks about every child, whether or not the child is theirs.
+fn World.compare_parent(self, parent: Parent) {
+  guardian = @parents[parent]
+  for child in Child.all {
+    family = @family(child, parent)
+    is_own = @model.guardians.has((child, parent))
+    for trip in Trip.all {
+      (reply, path) = (family.view(@trips[trip]), "{family.path(@trips[trip])}/answers")
+      if @model.view(child, trip, parent) is some(view) {
+        expect reply.body == json.encode(view)
+      } else {
+        expect outcome(reply) == @refusal(parent)
+      }
+
+      if is_own {
+        expect all_pages<Past>(guardian, path) == @model.history(child, trip, parent)
+      } else {
+        expect outcome(guardian.client.get(path)) == @refusal(parent)
+      }
+    }
+
+    if is_own {
+      expect all_pages<Listed>(guardian, "/children/{family.pupil_id}/trips").map(each => each.id)
+        == Trip.all.filter_map(trip => @model.view(child, trip, parent)?.id)
+    }
+  }
+
+  if @model.closed_parents.has(parent) { return }
+  own = Child.all.filter(child => @model.guardians.has((child, parent)))
+  expect all_pages<Listed>(guardian, "/children").map(each => each.id)
+    == own.map(child => @model.ids.children[child])
+}
+
+fn World.compare_everyone(self) {
+  for parent in Parent.all { @compare_parent(parent) }
+  for trip in Trip.all {
+    for child in Child.all {
+      path = @trips[trip].path("/pupils/{@model.ids.children[child]}/answers")
+      expect all_pages<Past>(@trips[trip].leader, path)
+        == Parent.all.flat_map(parent => @model.history(child, trip, parent))
+    }
+  }
+
+  for adult in Adult.all.filter(adult => not @model.closed_adults.has(adult)) {
+    expect all_pages<Duty>(@adults[adult], "/duties").map(duty => duty.slot_id)
+      == @model.duties(adult)
+  }
+}
+
+// ## The tests
+
+type Actions = List<Action> where it.size <= 12
 
 test "the server agrees with a plain model of consent and cover" (actions: Actions) {
   set_time_limit(5m)
   with_server(() => {
-    world = World()
-    var model = Model {}
-    for action in opening { world.act(edit model, action) }
-    expect world.zoo.is_ready()
-
+    var world = World()
     for action in actions {
-      world.act(edit model, action)
-      world.compare(model)
+      world.act(action)
+      world.compare_readiness()
+    }
+
+    world.compare_everyone()
+  })
+}
+
+fn pick<T: Copy>(edit rng: random.Rng, choices: [T]) -> T { choices[rng.below(choices.size)] }
+
+// Answers are common and what can't be undone is rare, so that a long history stays interesting.
+fn draw(edit rng: random.Rng) -> Action {
+  (child, parent) = (pick(edit rng, Child.all), pick(edit rng, Parent.all))
+  (trip, group, half) =
+    (pick(edit rng, Trip.all), pick(edit rng, Group.all), pick(edit rng, Half.all))
+  adult = pick(edit rng, Adult.all)
+
+  match rng.below(100) {
+    0..=9 => :schedule(group, pick(edit rng, Visit.all))
+    10..=12 => :unschedule(group, half)
+    13..=29 => :toggle_duty(group, half, adult)
+    30..=37 => :place(child, group)
+    38..=40 => :remove(child, trip)
+    41..=42 => :replace_group(group)
+    43..=66 => :answer(child, trip, parent, :consent)
+    67..=76 => :answer(child, trip, parent, pick(edit rng, Choice.all))
+    77..=85 => :toggle_guardian(child, parent)
+    86..=89 => :ratio(pick(edit rng, Kind.all), rng.chance(0.5))
+    90..=96 => :approve(trip, rng.chance(0.2))
+    97 => :cancel(trip)
+    98 => :close_parent(parent)
+    else => :close_adult(adult)
+  }
+}
+
+type FewSeeds = u8 where it < 24
+
+test "the server agrees with the model through a long history" (seed: FewSeeds) {
+  set_time_limit(5m)
+  with_server(() => {
+    var world = World(), rng = random.new(seed)
+    for _ in 0..3 {
+      for _ in 0..25 {
+        world.act(draw(edit rng))
+        world.compare_readiness()
+      }
+
+      world.compare_everyone()
     }
   })
 }

@@ -37,11 +37,13 @@ pub fn add_guardian(name: Str, pupil_id: Int) -> Person {
   guardian
 }
 
+pub fn add_pupil(name: Str) -> Int { admin().post("/pupils", named(name)).int_at("id") }
+
 // A pupil with one guardian.
 pub data Family { pupil_id: Int, guardian: Person }
 
 pub fn add_family(name: Str) -> Family {
-  pupil_id = admin().post("/pupils", named(name)).int_at("id")
+  pupil_id = add_pupil(name)
   Family { pupil_id, guardian: add_guardian("{name}'s mother", pupil_id) }
 }
 

@@ -1,0 +1,283 @@
+// A plain model of the whole server, written from SPEC.md and NOTES.md. It shares no code with the
+// server. It goes hour by hour, and crosses out a consent or an approval where the server compares
+// versions.
+import json { Json }
+import ./school
+
+pub type Child = ann | bo
+pub type Parent = gail | gus | hana
+pub type Adult = sam | tess | uma
+pub type Kind = walk | swim
+pub type Trip = zoo | farm
+pub type Half = morning | afternoon
+
+pub table Group | trip: Trip {
+  red           | :zoo
+  blue          | :zoo
+  green         | :farm
+}
+
+// A subgroup has at most one slot in each half of the day.
+pub table Visit | half: Half | from: Int | to: Int | kind: Kind | title: Str | place: Str {
+  early         | :morning   | 9         | 10      | :walk      | "Tour"     | "Park"
+  late          | :morning   | 10        | 11      | :walk      | "Tour"     | "Park"
+  long          | :morning   | 9         | 11      | :walk      | "Tour"     | "Park"
+  long_by_sea   | :morning   | 9         | 11      | :walk      | "Tour"     | "Beach"
+  long_swim     | :morning   | 9         | 11      | :swim      | "Tour"     | "Park"
+  lunch         | :afternoon | 11        | 12      | :walk      | "Lunch"    | "Park"
+  picnic        | :afternoon | 11        | 12      | :walk      | "Picnic"   | "Park"
+}
+
+pub data Slot { id: Int, visit: Visit, adults: Set<Adult> = Set() }
+
+pub data Answer {
+  child: Child,
+  trip: Trip,
+  parent: Parent,
+  is_consent: Bool,
+  day: List<Visit>,
+  day_version: Int,
+  is_crossed_out: Bool = false,
+}
+
+// The ids that the server gave.
+pub data Ids {
+  trips: Map<Trip, Int>,
+  groups: Map<Group, Int>,
+  children: Map<Child, Int>,
+  parents: Map<Parent, Int>,
+  adults: Map<Adult, Int>,
+}
+
+pub data Model {
+  ids: Ids,
+  ratios: Map<Kind, Int> = Map(),
+  guardians: Set<(Child, Parent)> = Set(),
+  closed_parents: Set<Parent> = Set(),
+  closed_adults: Set<Adult> = Set(),
+  slots: Map<(Group, Half), Slot> = Map(),
+  groups: Map<(Child, Trip), Group> = Map(),
+  answers: List<Answer> = [],
+  day_changes: Map<(Child, Trip), Int> = Map(),
+  plan_changes: Map<Trip, Int> = Map(),
+  approved: Set<Trip> = Set(),
+  canceled: Set<Trip> = Set(),
+}
+
+// ## Changes
+
+// This is none unless the child is on the trip.
+pub fn Model.day(self, child: Child, trip: Trip) -> List<Visit>? {
+  group = try @groups.get((child, trip))
+  Half.all.filter_map(half => @slots.get((group, half))?.visit)
+}
+
+pub fn Model.day_version(self, child: Child, trip: Trip) -> Int {
+  @day_changes.get((child, trip)) else 0
+}
+
+pub fn Model.revision(self, trip: Trip) -> Int { @plan_changes.get(trip) else 0 }
+
+pub fn Model.affected(self, before: Model, trip: Trip) -> List<Child> {
+  Child.all.filter(child => {
+    @groups.has((child, trip)) and @day(child, trip) != before.day(child, trip)
+  })
+}
+
+fn Model.has_same_plan(self, before: Model, trip: Trip) -> Bool {
+  Child.all.all(child => @groups.get((child, trip)) == before.groups.get((child, trip)))
+    and Group.all.filter(group => group.trip == trip).all(group => {
+      Half.all.all(half => @slots.get((group, half)) == before.slots.get((group, half)))
+    })
+}
+
+// Crosses out whatever the last action has voided.
+pub fn Model.settle(edit self, before: Model) {
+  for trip in Trip.all {
+    if @has_same_plan(before, trip) { continue }
+    @note_new_plan(trip)
+    for child in @affected(before, trip) {
+      @day_changes.increment((child, trip))
+      for edit answer in @answers {
+        if answer.child == child and answer.trip == trip { answer.is_crossed_out = true }
+      }
+    }
+  }
+}
+
+pub fn Model.note_new_plan(edit self, trip: Trip) {
+  @plan_changes.increment(trip)
+  _ = @approved.swap_remove(trip)
+}
+
+fn Model.answers_of(self, child: Child, trip: Trip, parent: Parent) -> List<Answer> {
+  @answers.filter(given => given.child == child and given.trip == trip and given.parent == parent)
+}
+
+pub fn Model.answer(edit self, child: Child, trip: Trip, parent: Parent, is_consent: Bool) {
+  last = @answers_of(child, trip, parent).last()
+  if last is some(given) and given.is_consent == is_consent and not given.is_crossed_out { return }
+
+  day = @day(child, trip) else panic("the child is on the trip")
+  day_version = @day_version(child, trip)
+  @answers.push(Answer { child, trip, parent, is_consent, day, day_version })
+}
+
+// ## What each person should be told
+
+pub fn Model.consent(self, child: Child, trip: Trip) -> Text {
+  standing = Parent.all
+    .filter(parent => @guardians.has((child, parent)))
+    .filter_map(parent => @answers_of(child, trip, parent).last())
+
+  if standing.any(answer => not answer.is_consent) { return "refused" }
+  if standing.any(answer => not answer.is_crossed_out) { return "valid" }
+  if standing.is_empty() { "unanswered" } else { "voided" }
+}
+
+fn Model.is_in_two_places(self, adult: Adult, group: Group, visit: Visit) -> Bool {
+  for hour in visit.from..visit.to {
+    for (other, _), slot in @slots {
+      if other == group or (other.trip != group.trip and @canceled.has(other.trip)) { continue }
+      if slot.adults.has(adult) and slot.visit.from <= hour < slot.visit.to { return true }
+    }
+  }
+
+  false
+}
+
+pub data Short is Json {
+  subgroup_id: Int,
+  slot_id: Int,
+  starts_at: Text,
+  ends_at: Text,
+  pupils: Int,
+  adults_needed: Int,
+  adults_counted: Int,
+  double_booked_ids: List<Int>,
+}
+
+fn Model.short_slots(self, trip: Trip) -> List<Short> {
+  var short = List<Short>()
+  for (group, _), slot in @slots {
+    if group.trip != trip { continue }
+    pupils = @groups.values().count(each => each == group)
+    var needed = 0
+    while needed * @ratios[slot.visit.kind] < pupils { needed += 1 }
+
+    missing = Adult.all.filter(adult => {
+      slot.adults.has(adult) and @is_in_two_places(adult, group, slot.visit)
+    })
+
+    if slot.adults.size - missing.size >= needed { continue }
+
+    short.push(Short {
+      subgroup_id: @ids.groups[group],
+      slot_id: slot.id,
+      starts_at: school.at(slot.visit.from),
+      ends_at: school.at(slot.visit.to),
+      pupils,
+      adults_needed: needed,
+      adults_counted: slot.adults.size - missing.size,
+      double_booked_ids: missing.map(adult => @ids.adults[adult]),
+    })
+  }
+
+  short.sorted_by(each => (each.starts_at[..], each.slot_id))
+}
+
+pub data Lacking is Json { pupil_id: Int, name: Text, consent: Text }
+
+pub data Report is Json {
+  revision: Int,
+  is_ready: Bool,
+  is_approved: Bool,
+  is_canceled: Bool,
+  lacking_consent: List<Lacking>,
+  short_of_adults: List<Short>,
+  unscheduled_pupil_ids: List<Int>,
+}
+
+pub fn Model.report(self, trip: Trip) -> Report {
+  going = Child.all.filter(child => @groups.has((child, trip)))
+  lacking = going.filter(child => @consent(child, trip) != "valid")
+  idle = going.filter(child => @day(child, trip) == some([]))
+  short = @short_slots(trip)
+  is_ready =
+    not going.is_empty() and lacking.size + idle.size + short.size == 0 and not @canceled.has(trip)
+
+  Report {
+    revision: @revision(trip),
+    is_ready,
+    is_approved: is_ready and @approved.has(trip),
+    is_canceled: @canceled.has(trip),
+    lacking_consent: lacking.map(child => Lacking {
+      pupil_id: @ids.children[child],
+      name: child.name,
+      consent: @consent(child, trip),
+    }),
+    short_of_adults: short,
+    unscheduled_pupil_ids: idle.map(child => @ids.children[child]),
+  }
+}
+
+pub data Shown is Json { starts_at: Text, ends_at: Text, kind: Text, title: Text, place: Text }
+
+pub fn Visit.shown(self) -> Shown {
+  Shown {
+    starts_at: school.at(@from),
+    ends_at: school.at(@to),
+    kind: @kind.name,
+    title: @title,
+    place: @place,
+  }
+}
+
+pub data View is Json {
+  id: Int,
+  title: Text,
+  is_canceled: Bool,
+  day_version: Int,
+  consent: Text,
+  day: List<Shown>,
+}
+
+// This is none if the parent mustn't see it.
+pub fn Model.view(self, child: Child, trip: Trip, parent: Parent) -> View? {
+  if not @guardians.has((child, parent)) { return none }
+  View {
+    id: @ids.trips[trip],
+    title: trip.name,
+    is_canceled: @canceled.has(trip),
+    day_version: @day_version(child, trip),
+    consent: @consent(child, trip),
+    day: (try @day(child, trip)).map(visit => visit.shown()),
+  }
+}
+
+pub data Past is Json {
+  guardian_id: Int,
+  number: Int,
+  decision: Text,
+  day_version: Int,
+  day: List<Shown>,
+}
+
+pub fn Model.history(self, child: Child, trip: Trip, parent: Parent) -> List<Past> {
+  given = @answers_of(child, trip, parent)
+  List.filled_by(given.size, i => Past {
+    guardian_id: @ids.parents[parent],
+    number: i + 1,
+    decision: if given[i].is_consent { "consent" } else { "refuse" },
+    day_version: given[i].day_version,
+    day: given[i].day.map(visit => visit.shown()),
+  })
+}
+
+// The ids of the adult's slots, in order of time.
+pub fn Model.duties(self, adult: Adult) -> List<Int> {
+  @slots.entry_list()
+    .filter(entry => entry.value.adults.has(adult) and not @canceled.has(entry.key.0.trip))
+    .sorted_by(entry => (entry.value.visit.from, entry.value.id))
+    .map(entry => entry.value.id)
+}
