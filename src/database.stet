@@ -151,5 +151,47 @@ pub Migrations is db.Schema {
         alter table trip add is_canceled boolean not null default false
         """,
     ),
+    db_rules.on_insert(
+      "answer_is_by_a_guardian",
+      "answer",
+      """
+        exists (
+          select 1 from guardianship where pupil_id = new.pupil_id and guardian_id = new.guardian_id)
+        """,
+    ),
+    db_rules.on_insert(
+      "answer_names_the_current_day",
+      "answer",
+      """
+        exists (
+          select 1 from participant
+          where trip_id = new.trip_id and pupil_id = new.pupil_id
+            and subgroup_id is not null and day_version = new.day_version)
+        """,
+    ),
+    // This writes each time as a Moment's JSON does, where 1 BC is the year 0.
+    db_rules.on_insert(
+      "answer_holds_its_day",
+      "answer",
+      """
+        new.day = (
+          select coalesce(jsonb_agg(
+            jsonb_build_object('kind', slot.kind, 'title', slot.title, 'place', slot.place) || (
+              select jsonb_object_agg(
+                dated.field,
+                to_char(dated.year, case when dated.year between 0 and 9999 then 'FM0000' else 'SG000000' end)
+                  || replace(to_char(dated.utc, '-MM-DD"T"HH24:MI:SS.US"Z"'), '000Z', 'Z'))
+              from (
+                select times.field, times.utc,
+                  extract(year from times.utc) + (times.utc < '0001-01-01')::int as year
+                from (values
+                  ('starts_at', slot.starts_at at time zone 'UTC'),
+                  ('ends_at', slot.ends_at at time zone 'UTC')) times (field, utc)) dated)
+            order by slot.starts_at), '[]')
+          from participant
+            join slot on slot.trip_id = participant.trip_id and slot.subgroup_id = participant.subgroup_id
+          where participant.trip_id = new.trip_id and participant.pupil_id = new.pupil_id)
+        """,
+    ),
   ]
 }

@@ -118,8 +118,11 @@ insert into slot
     lateral (select timestamptz '2028-01-01Z' + n % 1000 * interval '1 hour' as start) times;
 insert into duty
   select n / 1000, n, adult from generate_series(10000, 11999) n, generate_series(1000, 1004) adult;
+-- These consents leave out their copies of the day, which would come to over a gigabyte.
+alter table answer disable trigger user;
 insert into answer (trip_id, pupil_id, guardian_id, number, decision, day_version, day)
   select trip_id, pupil_id, pupil_id + 1000, 1, 'consent', 1, '[]' from participant where trip_id >= 10;
+alter table answer enable trigger user;
 """
 
 
@@ -158,7 +161,7 @@ def check_the_largest_trips():
     assert len(day["day"]) == 1000
     for decision in ["refuse", "consent"] * 5:
         answer = {"decision": decision, "day_version": day["day_version"]}
-        call(guardian, "POST", f"{child}/answers", answer)
+        timed(guardian, "POST", f"{child}/answers", answer)
     assert len(timed(guardian, "GET", f"{child}/answers")["items"]) == 10
     assert len(timed(ADMIN, "GET", "/trips/10/pupils/1000/answers")["items"]) == 10
 
