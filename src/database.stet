@@ -193,5 +193,49 @@ pub Migrations is db.Schema {
           where participant.trip_id = new.trip_id and participant.pupil_id = new.pupil_id)
         """,
     ),
+    // A digest of the day that `day_version` stands for, which lets the next two rules tie that to
+    // the slots. An older build doesn't write it, so they would refuse its changes.
+    db.step(
+      "add_day_digest",
+      """
+        alter table participant
+          add day_digest bytea,
+          add constraint leaver_has_no_day check (subgroup_id is not null or day_digest is null);
+        create index slot_by_subgroup on slot (subgroup_id, starts_at);
+        create function digest_of_day(subgroup_id bigint) returns bytea stable return (
+          select sha256(convert_to(coalesce(string_agg(
+            concat_ws(' ', extract(epoch from starts_at), extract(epoch from ends_at), kind,
+              octet_length(title), title, octet_length(place), place),
+            ',' order by starts_at), ''), 'UTF8'))
+          from slot where slot.subgroup_id = digest_of_day.subgroup_id);
+        with days as materialized (select id, digest_of_day(id) as digest from subgroup)
+        update participant set day_digest = days.digest from days where days.id = subgroup_id
+        """,
+    ).block_rollback(),
+    // A rule can't call `digest_of_day`, so this repeats it. It compares arrays, since `= all`
+    // would work the digest out again for each pupil.
+    db_rules.always(
+      "day_digest_matches_the_slots",
+      "subgroup",
+      """
+        array(
+          select distinct day_digest from participant
+          where trip_id = subgroup.trip_id and subgroup_id = subgroup.id)
+        <@ array(
+          select sha256(convert_to(coalesce(string_agg(
+            concat_ws(' ', extract(epoch from starts_at), extract(epoch from ends_at), kind,
+              octet_length(title), title, octet_length(place), place),
+            ',' order by starts_at), ''), 'UTF8'))
+          from slot where subgroup_id = subgroup.id)
+        """,
+    ),
+    db_rules.on_update(
+      "day_version_counts_new_days",
+      "participant",
+      """
+        new.day_version - old.day_version
+          = (new.day_digest is not null and new.day_digest is distinct from old.day_digest)::int
+        """,
+    ),
   ]
 }

@@ -4,7 +4,8 @@ import sql
 import server/db { Db }
 import server/scenarios
 import server/test_db
-import ./school { activity, small_trip, with_server }
+import ./main
+import ./school { Outing, Person, activity, admin, small_trip, with_server }
 
 with scenarios
 with Keys, keys.KeyChecks = school.test_keys()
@@ -47,4 +48,86 @@ fn add_consent(guardian_id: Int, day_version: Int, day: Str) -> Text? {
       values (1, 1, {guardian_id}, 1, 'consent', {day_version}, {day}::text::jsonb)
       """,
   ])
+}
+
+// Gives the pupil a new version of their day, as `revise` would.
+fn raise_version(pupil_id: Int) -> sql.Statement {
+  """
+    update participant set day_version = day_version + 1, day_digest = digest_of_day(subgroup_id)
+    where pupil_id = {pupil_id}
+    """
+}
+
+test "the database takes a change to a pupil's day only with a new version of that day" {
+  with_server(() => {
+    (zoo, _, _) = small_trip()
+    school.set_ratio("swim", 4)
+    _ = zoo.put("/slots/2", activity(13, 14))
+
+    // Each of these changes the day of Ann, who is pupil 1, and not Bo's.
+    changes: List<sql.Statement> = [
+      "update slot set starts_at = starts_at + interval '1 microsecond' where id = 1",
+      "update slot set ends_at = ends_at + interval '1 microsecond' where id = 1",
+      "update slot set kind = 'swim' where id = 1",
+      "update slot set title = 'Gala' where id = 1",
+      "update slot set place = 'Lake' where id = 1",
+      "delete from slot where id = 1",
+      """
+        insert into slot (trip_id, subgroup_id, starts_at, ends_at, kind, title, place)
+        values (1, 1, '2027-06-02Z', '2027-06-03Z', 'walk', 'Tour', 'Park')
+        """,
+      "update participant set subgroup_id = 2 where pupil_id = 1",
+    ]
+    for change in changes {
+      expect broken_rule([change]) == some("day_digest_matches_the_slots")
+      expect broken_rule([change, "update participant set day_digest = digest_of_day(subgroup_id)"])
+        == some("day_version_counts_new_days")
+      expect broken_rule([change, raise_version(1), raise_version(2)])
+        == some("day_version_counts_new_days")
+      expect broken_rule([change, raise_version(1)]) is none
+    }
+  })
+}
+
+test "the database lets a pupil rejoin only with a new version of their day" {
+  with_server(() => {
+    (zoo, ann, _) = small_trip()
+    _ = zoo.delete("/pupils/{ann.family.pupil_id}")
+    rejoin: sql.Statement = "update participant set subgroup_id = 1 where pupil_id = 1"
+    expect broken_rule([rejoin]) == some("day_digest_matches_the_slots")
+    expect broken_rule([rejoin, raise_version(1)]) is none
+  })
+}
+
+// As the build before the digests could have left them. Ann has consent, Bo has left the trip, and
+// one of the slot's adults has been closed.
+const old_rows: Sql = """
+  insert into account (name, role, is_closed)
+  values ('Gail', 'guardian', false), ('Sam', 'staff', true);
+  insert into pupil (name) values ('Ann'), ('Bo');
+  insert into guardianship values (1, 2);
+  insert into activity_kind values ('walk', 8);
+  insert into trip (title, leader_id, revision, approved_revision)
+  values ('Zoo', 1, 9, 9), ('Empty', 1, 0, null);
+  insert into subgroup (trip_id, name) values (1, 'Red');
+  insert into participant values (1, 1, 1, 3), (1, 2, null, 2);
+  insert into slot (trip_id, subgroup_id, starts_at, ends_at, kind, title, place)
+  values (1, 1, '2027-06-01T09:00Z', '2027-06-01T11:00Z', 'walk', 'Tour', 'Park');
+  insert into duty values (1, 1, 1), (1, 1, 3);
+  insert into answer (trip_id, pupil_id, guardian_id, number, decision, day_version, day)
+  values (1, 1, 2, 1, 'consent', 3, '[]')
+  """
+
+const steps_of_first_build = 17
+
+test "a database from the first build keeps its consents and approvals, and can still be changed" {
+  test_db.run(main.main, Migrations.steps[..steps_of_first_build], inserts: [old_rows], () => {
+    zoo = Outing { id: 1, leader: Person { id: 1, client: admin() } }
+    expect zoo.is_approved() and zoo.revision() == 9
+    expect zoo.delete("/slots/1/adults/3").status() == 404 and zoo.is_approved()
+
+    expect zoo.put("/pupils/2", `{"subgroup_id":1}`).json_at("affected_pupil_ids") == "[2]"
+    expect zoo.put("/slots/1", activity(9, 12)).json_at("affected_pupil_ids") == "[1,2]"
+    expect test_db.rows("select day_version from participant") == [[some("4")], [some("4")]]
+  })
 }

@@ -45,7 +45,7 @@ test "the database refuses to alter or delete an answer, or to revive one" {
       expect db.transaction(tx => tx.execute("update answer set decision = 'refuse'")) fails _
       expect db.transaction(tx => tx.execute("delete from answer")) fails _
       expect db.transaction(tx => tx.execute("update participant set day_version = 0")) fails _
-      db.transaction(tx => tx.execute("update participant set day_version = 2"))
+      db.transaction(tx => tx.execute("update participant set day_version = 1"))
     }
 
     expect test_db.rows("select decision from answer") == [[some("consent")]]

@@ -6,7 +6,7 @@ import json { Json }
 import server/db { Tx }
 import ./access { OwnTrip, PlanTables }
 import ./days
-import ./ids { PupilId }
+import ./ids { PupilId, SubgroupId }
 import ./load
 import ./plan { Plan }
 import ./readiness { Readiness }
@@ -43,13 +43,27 @@ pub fn revise(
   affected_pupil_ids = days.affected_pupils(before, after)
   if after != before {
     tx.must_change("update {trip.row()} set revision = revision + 1")
-    tx.execute("""
-      update {trip.plan_tables().participants} set day_version = day_version + 1
-      where pupil_id = any({affected_pupil_ids})
-      """)
+    raise_day_versions(edit tx, trip, affected_pupil_ids)
   }
 
   Revised { affected_pupil_ids, readiness: load.readiness_of(edit tx, trip) }
+}
+
+// A day's digest is slow to work out, so that's done once for each subgroup.
+fn raise_day_versions(edit tx: Tx, trip: OwnTrip, pupil_ids: [PupilId]) {
+  if pupil_ids.is_empty() { return }
+  subgroup_ids = tx.all<SubgroupId>("""
+    select distinct subgroup_id from {trip.participants()}
+    where pupil_id = any({pupil_ids}) and subgroup_id is not null
+    """)
+
+  for subgroup_id in subgroup_ids {
+    tx.execute("""
+      update {trip.plan_tables().participants}
+      set day_version = day_version + 1, day_digest = (select digest_of_day({subgroup_id}))
+      where subgroup_id = {subgroup_id} and pupil_id = any({pupil_ids})
+      """)
+  }
 }
 
 // Like `revise`, for a change that returns the id of the row that it added.

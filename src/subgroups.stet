@@ -69,7 +69,7 @@ fn place_pupil(trip: OwnTrip, edit tx: Tx, pupil_id: PupilId, new: Placement) ->
 fn remove_pupil(trip: OwnTrip, edit tx: Tx, pupil_id: PupilId) -> Revised {
   revise(edit tx, trip, (same, tables) => {
     same.must_change("""
-      update {tables.participants} set subgroup_id = null
+      update {tables.participants} set subgroup_id = null, day_digest = null
       where pupil_id = {pupil_id} and subgroup_id is not null
       """)
   })

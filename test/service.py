@@ -102,6 +102,7 @@ def check_a_busy_trip():
 # would take minutes. In the first, all of the slots are one subgroup's. In the second, they're
 # spread over all of its subgroups. Every text is as long as it can be.
 LARGEST_TRIPS = """
+begin;
 create temp view long_text as select repeat(chr(128512), 200) as words;
 insert into account (id, name, role) select n, 'Staff', 'staff' from generate_series(1000, 1004) n;
 insert into account (id, name, role) select n, 'Guardian', 'guardian' from generate_series(2000, 2999) n;
@@ -109,15 +110,18 @@ insert into pupil select n, words from generate_series(1000, 1999) n, long_text;
 insert into guardianship select n, n + 1000 from generate_series(1000, 1999) n;
 insert into trip (id, title, leader_id) values (10, 'One day', 1), (11, 'Many days', 1);
 insert into subgroup select n, n / 100, words from generate_series(1000, 1199) n, long_text;
-insert into participant select 10, n, 1000, 1 from generate_series(1000, 1999) n;
-insert into participant select 11, n, 1100 + n % 100, 1 from generate_series(1000, 1999) n;
 insert into slot
   select n, n / 1000, case when n < 11000 then 1000 else 1100 + n % 100 end,
     start, start + interval '1 hour', 'walk', words, words
   from generate_series(10000, 11999) n, long_text,
     lateral (select timestamptz '2028-01-01Z' + n % 1000 * interval '1 hour' as start) times;
+create temp table days as select id, trip_id, digest_of_day(id) as digest from subgroup;
+insert into participant
+  select trip_id, n, id, 1, digest from generate_series(1000, 1999) n, days
+  where id in (1000, 1100 + n % 100);
 insert into duty
   select n / 1000, n, adult from generate_series(10000, 11999) n, generate_series(1000, 1004) adult;
+commit;
 -- These consents leave out their copies of the day, which would come to over a gigabyte.
 alter table answer disable trigger user;
 insert into answer (trip_id, pupil_id, guardian_id, number, decision, day_version, day)
