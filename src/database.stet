@@ -237,5 +237,59 @@ pub Migrations is db.Schema {
           = (new.day_digest is not null and new.day_digest is distinct from old.day_digest)::int
         """,
     ),
+    // The same for `revision`, and the plan that it stands for. An empty plan's is null.
+    db.step(
+      "add_plan_digest",
+      """
+        alter table trip add plan_digest bytea;
+        create function digest_of_plan(id_of_trip bigint) returns bytea stable
+        return sha256(convert_to(nullif(concat_ws(';',
+          (select string_agg(concat_ws(' ', id, octet_length(name), name), ',' order by id)
+            from subgroup where trip_id = id_of_trip),
+          (select 'pupils ' || string_agg(concat_ws(' ', pupil_id, subgroup_id), ',' order by pupil_id)
+            from participant where trip_id = id_of_trip and subgroup_id is not null),
+          (select 'slots ' || string_agg(
+              concat_ws(' ', id, subgroup_id, extract(epoch from starts_at), extract(epoch from ends_at),
+                kind, octet_length(title), title, octet_length(place), place),
+              ',' order by id)
+            from slot where trip_id = id_of_trip),
+          (select 'duties ' || string_agg(concat_ws(' ', slot_id, adult_id), ',' order by slot_id, adult_id)
+            from duty where trip_id = id_of_trip)), ''), 'UTF8'));
+        update trip set plan_digest = digest_of_plan(id)
+        """,
+    ).block_rollback(),
+    db_rules.always(
+      "plan_digest_matches_the_plan",
+      "trip",
+      """
+        plan_digest is not distinct from sha256(convert_to(nullif(concat_ws(';',
+          (select string_agg(concat_ws(' ', id, octet_length(name), name), ',' order by id)
+            from subgroup where trip_id = trip.id),
+          (select 'pupils ' || string_agg(concat_ws(' ', pupil_id, subgroup_id), ',' order by pupil_id)
+            from participant where trip_id = trip.id and subgroup_id is not null),
+          (select 'slots ' || string_agg(
+              concat_ws(' ', id, subgroup_id, extract(epoch from starts_at), extract(epoch from ends_at),
+                kind, octet_length(title), title, octet_length(place), place),
+              ',' order by id)
+            from slot where trip_id = trip.id),
+          (select 'duties ' || string_agg(concat_ws(' ', slot_id, adult_id), ',' order by slot_id, adult_id)
+            from duty where trip_id = trip.id)), ''), 'UTF8'))
+        """,
+    ),
+    db_rules.on_update(
+      "revision_counts_new_plans",
+      "trip",
+      "new.revision - old.revision = (new.plan_digest is distinct from old.plan_digest)::int",
+    ),
+    db_rules.on_update(
+      "approval_is_of_the_current_plan",
+      "trip",
+      "(new.approved_revision is not distinct from old.approved_revision or new.approved_revision = new.revision)",
+    ),
+    db_rules.on_update(
+      "canceling_is_final",
+      "trip",
+      "(not old.is_canceled or (new.is_canceled and new.revision = old.revision))",
+    ),
   ]
 }

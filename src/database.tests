@@ -50,6 +50,10 @@ fn add_consent(guardian_id: Int, day_version: Int, day: Str) -> Text? {
   ])
 }
 
+fn raise_revision() -> sql.Statement {
+  "update trip set revision = revision + 1, plan_digest = digest_of_plan(id)"
+}
+
 // Gives the pupil a new version of their day, as `revise` would.
 fn raise_version(pupil_id: Int) -> sql.Statement {
   """
@@ -79,12 +83,15 @@ test "the database takes a change to a pupil's day only with a new version of th
       "update participant set subgroup_id = 2 where pupil_id = 1",
     ]
     for change in changes {
-      expect broken_rule([change]) == some("day_digest_matches_the_slots")
-      expect broken_rule([change, "update participant set day_digest = digest_of_day(subgroup_id)"])
+      expect broken_rule([change, raise_revision()]) == some("day_digest_matches_the_slots")
+      expect broken_rule([
+        change,
+        raise_revision(),
+        "update participant set day_digest = digest_of_day(subgroup_id)",
+      ]) == some("day_version_counts_new_days")
+      expect broken_rule([change, raise_revision(), raise_version(1), raise_version(2)])
         == some("day_version_counts_new_days")
-      expect broken_rule([change, raise_version(1), raise_version(2)])
-        == some("day_version_counts_new_days")
-      expect broken_rule([change, raise_version(1)]) is none
+      expect broken_rule([change, raise_revision(), raise_version(1)]) is none
     }
   })
 }
@@ -94,8 +101,56 @@ test "the database lets a pupil rejoin only with a new version of their day" {
     (zoo, ann, _) = small_trip()
     _ = zoo.delete("/pupils/{ann.family.pupil_id}")
     rejoin: sql.Statement = "update participant set subgroup_id = 1 where pupil_id = 1"
-    expect broken_rule([rejoin]) == some("day_digest_matches_the_slots")
-    expect broken_rule([rejoin, raise_version(1)]) is none
+    expect broken_rule([rejoin, raise_revision()]) == some("day_digest_matches_the_slots")
+    expect broken_rule([rejoin, raise_revision(), raise_version(1)]) is none
+  })
+}
+
+test "the database takes a change to a plan only with a new revision, and a revision only then" {
+  with_server(() => {
+    (zoo, _, _) = small_trip()
+    school.set_ratio("swim", 4)
+    _ = zoo.schedule(zoo.add_subgroup("Nobody's"), 9, 11)
+
+    // None of these gives a pupil a new day.
+    changes: List<sql.Statement> = [
+      "insert into subgroup (trip_id, name) values (1, 'New')",
+      "update subgroup set name = 'Renamed' where id = 3",
+      "update participant set subgroup_id = 2 where pupil_id = 1",
+      "update participant set subgroup_id = null, day_digest = null where pupil_id = 1",
+      "update slot set starts_at = starts_at + interval '1 microsecond' where id = 3",
+      "update slot set ends_at = ends_at + interval '1 microsecond' where id = 3",
+      "update slot set kind = 'swim' where id = 3",
+      "update slot set title = 'Gala' where id = 3",
+      "update slot set place = 'Lake' where id = 3",
+      "insert into duty values (1, 3, 1)",
+      "update duty set adult_id = 2",
+      "delete from duty",
+      "delete from subgroup where id = 3",
+    ]
+    for change in changes {
+      expect broken_rule([change]) == some("plan_digest_matches_the_plan")
+      expect broken_rule([change, "update trip set plan_digest = digest_of_plan(id)"])
+        == some("revision_counts_new_plans")
+      expect broken_rule([change, raise_revision()]) is none
+    }
+
+    expect broken_rule([raise_revision()]) == some("revision_counts_new_plans")
+  })
+}
+
+test "the database refuses to approve another revision, or to revive or change a canceled trip" {
+  with_server(() => {
+    (zoo, _, _) = small_trip()
+    for step in [-1, 1] {
+      expect broken_rule(["update trip set approved_revision = revision + {step}"])
+        == some("approval_is_of_the_current_plan")
+    }
+
+    _ = zoo.post("/cancellation", "")
+    expect broken_rule(["update trip set is_canceled = false"]) == some("canceling_is_final")
+    expect broken_rule(["insert into duty values (1, 1, 1)", raise_revision()])
+      == some("canceling_is_final")
   })
 }
 

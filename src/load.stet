@@ -10,13 +10,17 @@ pub fn state_of(edit tx: Tx, trip: OwnTrip) -> TripState {
   row.required(tx.one<TripState>("select * from {trip.row()}"))
 }
 
-pub fn plan_of(edit tx: Tx, trip: OwnTrip) -> Plan {
-  subgroups = tx.all<Subgroup>("select id, name from {trip.subgroups()} order by id")
-  pupils = tx.all<Participant>("""
+pub fn pupils_of(edit tx: Tx, trip: OwnTrip) -> List<Participant> {
+  tx.all<Participant>("""
     select pupil_id, name, subgroup_id, day_version
     from {trip.participants()} join {trip.school_pupils()} on pupil.id = participant.pupil_id
     where subgroup_id is not null order by pupil_id
     """)
+}
+
+pub fn plan_of(edit tx: Tx, trip: OwnTrip) -> Plan {
+  subgroups = tx.all<Subgroup>("select id, name from {trip.subgroups()} order by id")
+  pupils = pupils_of(edit tx, trip)
   slots = tx.all<Slot>("""
     select id, subgroup_id, starts_at, ends_at, kind, title, place, pupils_per_adult,
       array(
@@ -30,9 +34,14 @@ pub fn plan_of(edit tx: Tx, trip: OwnTrip) -> Plan {
 }
 
 pub fn readiness_of(edit tx: Tx, trip: OwnTrip) -> Readiness {
+  readiness_with(edit tx, trip, plan_of(edit tx, trip))
+}
+
+// The same, for a caller that has already read the plan as it now stands.
+pub fn readiness_with(edit tx: Tx, trip: OwnTrip, take current: Plan) -> Readiness {
   readiness.assess(Facts {
     state: state_of(edit tx, trip),
-    plan: plan_of(edit tx, trip),
+    plan: current,
     answers: tx.all<PupilAnswer>(
       "select pupil_id, decision, day_version from {trip.standing_answers()}"
     ),

@@ -42,11 +42,15 @@ pub fn revise(
 
   affected_pupil_ids = days.affected_pupils(before, after)
   if after != before {
-    tx.must_change("update {trip.row()} set revision = revision + 1")
+    tx.must_change(
+      "update {trip.row()} set revision = revision + 1, plan_digest = digest_of_plan(id)"
+    )
     raise_day_versions(edit tx, trip, affected_pupil_ids)
   }
 
-  Revised { affected_pupil_ids, readiness: load.readiness_of(edit tx, trip) }
+  // Only the pupils' versions have changed since the plan was read.
+  current = Plan { ..after, pupils: load.pupils_of(edit tx, trip) }
+  Revised { affected_pupil_ids, readiness: load.readiness_with(edit tx, trip, current) }
 }
 
 // A day's digest is slow to work out, so that's done once for each subgroup.

@@ -121,6 +121,7 @@ insert into participant
   where id in (1000, 1100 + n % 100);
 insert into duty
   select n / 1000, n, adult from generate_series(10000, 11999) n, generate_series(1000, 1004) adult;
+update trip set revision = 1, plan_digest = digest_of_plan(id) where id >= 10;
 commit;
 -- These consents leave out their copies of the day, which would come to over a gigabyte.
 alter table answer disable trigger user;
@@ -143,7 +144,7 @@ def check_the_largest_trips():
 
         # Every adult is double-booked, until the first round moves one slot out of the way.
         assert len(report["short_of_adults"]) == (1000 if id == 10 else 999)
-        timed(ADMIN, "POST", f"{trip}/approval", {"revision": 0}, 409)
+        timed(ADMIN, "POST", f"{trip}/approval", {"revision": 1}, 409)
 
         for method, path, body in [
             ("POST", f"{trip}/subgroups", {"name": "One more"}),
