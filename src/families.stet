@@ -1,4 +1,5 @@
-// What a guardian sees of their child's trips, and how they answer.
+// What a guardian sees of their child's trips, and how they answer. These are all of a guardian's
+// routes, as main.stet claims.
 import error
 import format
 import json { Json }
@@ -6,16 +7,25 @@ import sql { Row }
 import server/db { Page, Tx }
 import server/http
 import server/verbs { Verbs }
-import ./access { OwnChild }
+import ./access { Guardian, OwnChild }
 import ./consent { Answer, Decision }
 import ./fields { Paging }
-import ./ids { TripId }
+import ./history { PastAnswer, ShortPaging }
+import ./ids { PupilId, TripId }
 import ./plan { Activity }
 
 pub fn add_routes(edit router: http.Router<Text>) {
+  router.read("GET /children", list_children)
   router.query("GET /children/:pupil_id/trips", list_trips)
   router.query("GET /children/:pupil_id/trips/:trip_id", show_day)
   router.change("POST /children/:pupil_id/trips/:trip_id/answers", give_answer)
+  router.query("GET /children/:pupil_id/trips/:trip_id/answers", list_own_answers)
+}
+
+data Child is Json, Row { id: PupilId, name: Text }
+
+fn list_children(guardian: Guardian, paging: Paging) -> Page<Child> {
+  db.page<Child>(access.children_of(guardian), "id", paging.page())
 }
 
 data ChildTrip is Json, Row { id: TripId, title: Text, is_canceled: Bool, day_version: Int }
@@ -51,6 +61,15 @@ fn show_day(child: OwnChild, edit tx: Tx, trip_id: TripId) -> Day {
     consent: consent_of(edit tx, child, trip),
     day: day_of(edit tx, child, trip_id),
   }
+}
+
+fn list_own_answers(
+  child: OwnChild,
+  edit tx: Tx,
+  trip_id: TripId,
+  paging: ShortPaging,
+) -> Page<PastAnswer> {
+  tx.page<PastAnswer>(child.answers(trip_id), "number", paging.page())
 }
 
 data NewAnswer is Json { decision: Decision, day_version: Int? }

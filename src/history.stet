@@ -5,17 +5,16 @@ import server/db { Page, Tx }
 import server/http
 import server/owned
 import server/verbs { Verbs }
-import ./access { OwnChild, OwnTrip }
+import ./access { OwnTrip }
 import ./consent { Decision }
-import ./ids { AccountId, PupilId, TripId }
+import ./ids { AccountId, PupilId }
 import ./plan { Activity }
 
 pub fn add_routes(edit router: http.Router<Text>) {
-  router.query("GET /children/:pupil_id/trips/:trip_id/answers", list_own_answers)
   router.query("GET /trips/:trip_id/pupils/:pupil_id/answers", list_answers)
 }
 
-data PastAnswer is Json, Row {
+pub data PastAnswer is Json, Row {
   guardian_id: AccountId,
   number: Int,
   decision: Decision,
@@ -25,16 +24,7 @@ data PastAnswer is Json, Row {
 }
 
 // A page is short, since each answer has a whole day in it.
-type ShortPaging = owned.Wanted<10>
-
-fn list_own_answers(
-  child: OwnChild,
-  edit tx: Tx,
-  trip_id: TripId,
-  paging: ShortPaging,
-) -> Page<PastAnswer> {
-  tx.page<PastAnswer>(child.answers(trip_id), "number", paging.page())
-}
+pub type ShortPaging = owned.Wanted<10>
 
 // This includes former guardians' answers, and works for a pupil who was taken off the trip.
 fn list_answers(

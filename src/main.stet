@@ -21,6 +21,9 @@ import ./staffing
 import ./subgroups
 import ./trips
 
+// A guardian is let in only to the routes of families.stet.
+claim never uses access.Guardian.of except [families.add_routes]
+
 fn add_routes(edit router: http.Router<Text>) {
   accounts.add_routes(edit router)
   pupils.add_routes(edit router)

@@ -6,7 +6,7 @@ import server/db { Page, Tx }
 import server/http { Created }
 import server/row
 import server/verbs { Verbs }
-import ./access { Admin, Guardian, Leader, Role }
+import ./access { Admin, Leader, Role }
 import ./fields { Added, Name, Paging }
 import ./ids { AccountId, PupilId }
 
@@ -15,7 +15,6 @@ pub fn add_routes(edit router: http.Router<Text>) {
   router.read("GET /pupils", list_pupils)
   router.change("PUT /pupils/:pupil_id/guardians/:guardian_id", link_guardian)
   router.change("DELETE /pupils/:pupil_id/guardians/:guardian_id", unlink_guardian)
-  router.read("GET /children", list_children)
 }
 
 data NewPupil is Json { name: Name }
@@ -63,10 +62,4 @@ fn unlink_guardian(admin: Admin, edit tx: Tx, pupil_id: PupilId, guardian_id: Ac
     delete from {access.guardianships_to_edit(admin)}
     where pupil_id = {pupil_id} and guardian_id = {guardian_id}
     """)
-}
-
-data Child is Json, Row { id: PupilId, name: Text }
-
-fn list_children(guardian: Guardian, paging: Paging) -> Page<Child> {
-  db.page<Child>(access.children_of(guardian), "id", paging.page())
 }
