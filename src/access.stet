@@ -6,12 +6,13 @@ import json { Json }
 import keys
 import sql { Row }
 import server/auth
-import server/db { Tx }
+import server/db { Page, Tx }
 import server/http
 import server/tables
 import server/verbs
 import ./cover { OtherDuty }
 import ./ids { AccountId, PupilId, TripId }
+import ./privacy { Whose }
 
 // ## Callers
 
@@ -88,6 +89,9 @@ pub Guardian is verbs.Caller<Text> {
 }
 
 fn Guardian.of(caller: http.SignedIn<Text>) -> Guardian {
+  claim succeeds == (caller.role == Int(Role.guardian))
+  claim if succeeds { caller.id.to_int() == some(Int(result.id)) }
+
   if caller.role != Int(Role.guardian) { fail error.forbidden() }
   Guardian { id: account_id(caller) }
 }
@@ -103,9 +107,39 @@ pub OwnChild is verbs.Caller<Text> {
 
   fn admit(take by: http.SignedIn<Text>, given: ChildPath, edit tx: Tx) -> OwnChild {
     guardian = Guardian.of(by)
-    id = tx.one<PupilId>("select id from {children_of(guardian)} where id = {given.pupil_id}")
-    OwnChild { id: error.found(id), guardian_id: guardian.id }
+    links = guardianships_of(edit tx, guardian, given.pupil_id)
+    OwnChild.of(guardian, given.pupil_id, links)
   }
+}
+
+data Guardianship is Row { pupil_id: PupilId, guardian_id: AccountId }
+
+fn guardianships_of(edit tx: Tx, guardian: Guardian, pupil_id: PupilId) -> List<Guardianship> {
+  tx.all<Guardianship>("""
+    select pupil_id, guardian_id from {Guardianships.rows()}
+    where pupil_id = {pupil_id} and guardian_id = {guardian.id}
+    """)
+}
+
+fn OwnChild.of(guardian: Guardian, id: PupilId, links: [Guardianship]) -> OwnChild {
+  claim succeeds == any link in links { link.pupil_id == id and link.guardian_id == guardian.id }
+  claim if succeeds { result.id == id and result.guardian_id == guardian.id }
+
+  if not links.has(Guardianship { pupil_id: id, guardian_id: guardian.id }) {
+    fail error.not_found()
+  }
+
+  OwnChild { id, guardian_id: guardian.id }
+}
+
+// The caller is a guardian, and the database has given a row that links them to this child.
+pub spec fn is_admitted(child: OwnChild) -> Bool {
+  (any Guardian.of(_) returned caller { caller.id == child.guardian_id })
+    and (any guardianships_of(_, _, _) returned links {
+      any link in links {
+        link.pupil_id == child.id and link.guardian_id == child.guardian_id
+      }
+    })
 }
 
 // ## Tables
@@ -300,12 +334,56 @@ pub fn slots_on_duty(staff: Staff) -> sql.Rows<Slots> {
 
 // ## What a guardian reaches
 
-pub fn children_of(guardian: Guardian) -> sql.Rows<Pupils> {
-  Pupils.rows().read_only().where("""
-    pupil.id in (
-      select guardianship.pupil_id from {Guardianships.rows()}
-      where guardianship.guardian_id = {guardian.id})
-    """)
+pub data Child { id: PupilId, name: Text }
+pub Child is Json, Row
+
+pub fn Guardian.children(self, wanted: db.PageRequest) -> Page<Child> {
+  claim if succeeds {
+    any privacy.unlock<AccountId, Child>(owner, _) returned own {
+      owner == @id and result.items == own
+    }
+  }
+
+  rows: sql.Rows<Whose<AccountId, Child>> = """
+    select guardian_id as whose, id, name
+    from {Pupils.rows()} join {Guardianships.rows()} on guardianship.pupil_id = pupil.id
+    where guardian_id = {@id}
+    """
+  privacy.unlock_page(@id, db.page<Whose<AccountId, Child>>(rows, "id", wanted))
+}
+
+// A row that has a pupil's id in the column `whose`.
+pub type OfPupil<T> = Whose<PupilId, T>
+
+// Runs the query, and fails if it finds a row of any other pupil's.
+pub fn OwnChild.read<T: Row + Copy + Owned>(
+  self,
+  edit tx: Tx,
+  query: sql.Statement<OfPupil<T>>,
+) -> List<T> {
+  claim if succeeds {
+    any privacy.unlock<PupilId, T>(owner, _) returned own {
+      owner == @id and identical(result, own)
+    }
+  }
+
+  privacy.unlock(@id, tx.all<OfPupil<T>>(query))
+}
+
+pub fn OwnChild.read_page<T: Row + Copy + Owned>(
+  self,
+  edit tx: Tx,
+  rows: sql.Rows<OfPupil<T>>,
+  order: sql.Order<OfPupil<T>>,
+  wanted: db.PageRequest,
+) -> Page<T> {
+  claim if succeeds {
+    any privacy.unlock<PupilId, T>(owner, _) returned own {
+      owner == @id and identical(result.items, own)
+    }
+  }
+
+  privacy.unlock_page(@id, tx.page<OfPupil<T>>(rows, order, wanted))
 }
 
 // The child's place on each trip that they're still on.

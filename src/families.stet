@@ -4,17 +4,31 @@ import error
 import format
 import json { Json }
 import sql { Row }
-import server/db { Page, Tx }
+import server/db { Db, Page, Tx }
 import server/http
 import server/verbs { Verbs }
-import ./access { Guardian, OwnChild }
+import ./access { Child, Guardian, OfPupil, OwnChild }
 import ./consent { Answer, Decision }
 import ./fields { Paging }
 import ./history { PastAnswer, ShortPaging }
-import ./ids { PupilId, TripId }
+import ./ids { TripId }
 import ./plan { Activity }
 
 pub fn add_routes(edit router: http.Router<Text>) {
+  // These routes read only through the functions that check whose each row is, and all that they
+  // save is an answer. Listing a verb lets off the library's own statements, but not its handler.
+  claim never uses Db except [
+    Verbs.read,
+    Verbs.query,
+    Verbs.change,
+    db.Wraps.in_snapshot,
+    access.guardianships_of,
+    Guardian.children,
+    OwnChild.read,
+    OwnChild.read_page,
+    save_answer,
+  ]
+
   router.read("GET /children", list_children)
   router.query("GET /children/:pupil_id/trips", list_trips)
   router.query("GET /children/:pupil_id/trips/:trip_id", show_day)
@@ -22,40 +36,48 @@ pub fn add_routes(edit router: http.Router<Text>) {
   router.query("GET /children/:pupil_id/trips/:trip_id/answers", list_own_answers)
 }
 
-data Child is Json, Row { id: PupilId, name: Text }
-
 fn list_children(guardian: Guardian, paging: Paging) -> Page<Child> {
-  db.page<Child>(access.children_of(guardian), "id", paging.page())
+  guardian.children(paging.page())
 }
 
 data ChildTrip is Json, Row { id: TripId, title: Text, is_canceled: Bool, day_version: Int }
 
-fn trips_of(child: OwnChild) -> sql.Rows<ChildTrip> {
+fn trips_of(child: OwnChild) -> sql.Rows<OfPupil<ChildTrip>> {
   """
-    select id, title, is_canceled, day_version
+    select pupil_id as whose, id, title, is_canceled, day_version
     from {child.trips()} join {child.places()} on participant.trip_id = trip.id
     """
 }
 
 fn list_trips(child: OwnChild, edit tx: Tx, paging: Paging) -> Page<ChildTrip> {
-  tx.page<ChildTrip>(trips_of(child), "id", paging.page())
+  child.read_page<ChildTrip>(edit tx, trips_of(child), "id", paging.page())
+}
+
+fn find_trip(edit tx: Tx, child: OwnChild, id: TripId) -> ChildTrip {
+  found = child.read<ChildTrip>(edit tx, "select * from {trips_of(child)} where id = {id}")
+  error.found(found.first())
 }
 
 fn day_of(edit tx: Tx, child: OwnChild, trip_id: TripId) -> List<Activity> {
-  tx.all<Activity>("""
-    select starts_at, ends_at, kind, title, place from {child.slots(trip_id)} order by starts_at
+  child.read<Activity>(edit tx, """
+    select pupil_id as whose, starts_at, ends_at, kind, title, place
+    from {child.slots(trip_id)} join {child.places()} using (trip_id, subgroup_id)
+    order by starts_at
     """)
 }
 
 fn consent_of(edit tx: Tx, child: OwnChild, trip: ChildTrip) -> consent.Status {
-  answers = tx.all<Answer>("select decision, day_version from {child.standing_answers(trip.id)}")
+  answers = child.read<Answer>(
+    edit tx,
+    "select pupil_id as whose, decision, day_version from {child.standing_answers(trip.id)}",
+  )
   consent.status(trip.day_version, answers)
 }
 
 data Day is Json { trip: format.Flat<ChildTrip>, consent: consent.Status, day: List<Activity> }
 
 fn show_day(child: OwnChild, edit tx: Tx, trip_id: TripId) -> Day {
-  trip = error.found(tx.find<ChildTrip>(trips_of(child), trip_id))
+  trip = find_trip(edit tx, child, trip_id)
   Day {
     trip: format.Flat(trip),
     consent: consent_of(edit tx, child, trip),
@@ -69,7 +91,8 @@ fn list_own_answers(
   trip_id: TripId,
   paging: ShortPaging,
 ) -> Page<PastAnswer> {
-  tx.page<PastAnswer>(child.answers(trip_id), "number", paging.page())
+  rows: sql.Rows<OfPupil<PastAnswer>> = "select pupil_id as whose, * from {child.answers(trip_id)}"
+  child.read_page<PastAnswer>(edit tx, rows, "number", paging.page())
 }
 
 data NewAnswer is Json { decision: Decision, day_version: Int? }
@@ -78,7 +101,7 @@ data Answered is Json { consent: consent.Status }
 // Consent has to name the version of the day that the guardian was shown. A refusal needn't, so
 // that nothing can keep a guardian from withdrawing.
 fn give_answer(child: OwnChild, edit tx: Tx, trip_id: TripId, new: NewAnswer) -> Answered {
-  trip = error.found(tx.find<ChildTrip>(trips_of(child), trip_id))
+  trip = find_trip(edit tx, child, trip_id)
   if new.decision == :consent {
     if trip.is_canceled {
       fail error.conflict("The trip is canceled.", code: "canceled")
@@ -101,9 +124,11 @@ data Numbered is Row { number: Int, answer: Answer }
 
 // Saves the answer with a copy of the day that it's about, unless it repeats the last one.
 fn record(edit tx: Tx, child: OwnChild, trip_id: TripId, answer: Answer) {
-  last = tx.one<Numbered>("""
-    select number, decision, day_version from {child.answers(trip_id)} order by number desc limit 1
+  latest = child.read<Numbered>(edit tx, """
+    select pupil_id as whose, number, decision, day_version from {child.answers(trip_id)}
+    order by number desc limit 1
     """)
+  last = latest.first()
   if last?.answer == some(answer) { return }
 
   number = (last?.number else 0) + 1
@@ -111,7 +136,18 @@ fn record(edit tx: Tx, child: OwnChild, trip_id: TripId, answer: Answer) {
     fail error.conflict("You've answered too many times.", code: "too_many_answers")
   }
 
-  day = json.AsText(day_of(edit tx, child, trip_id))
+  save_answer(edit tx, child, trip_id, number, answer, day_of(edit tx, child, trip_id))
+}
+
+fn save_answer(
+  edit tx: Tx,
+  child: OwnChild,
+  trip_id: TripId,
+  number: Int,
+  answer: Answer,
+  take activities: List<Activity>,
+) {
+  day = json.AsText(activities)
   tx.execute("""
     insert into {child.answers(trip_id)}
       (trip_id, pupil_id, guardian_id, number, decision, day_version, day)

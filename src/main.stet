@@ -8,7 +8,7 @@ import system
 import server/config
 import server/db { Db }
 import server/http
-import ./access
+import ./access { Guardian, OwnChild }
 import ./accounts
 import ./approval
 import ./database
@@ -22,7 +22,22 @@ import ./subgroups
 import ./trips
 
 // A guardian is let in only to the routes of families.stet.
-claim never uses access.Guardian.of except [families.add_routes]
+claim never uses Guardian.of except [families.add_routes]
+
+// A child's rows are read, or an answer is saved, only for that child's guardian.
+claim before OwnChild.read(child, _, _) inside http.run_route { access.is_admitted(child) }
+
+claim before OwnChild.read_page(child, _, _, _, _) inside http.run_route {
+  access.is_admitted(child)
+}
+
+claim before families.save_answer(_, child, _, _, _, _) inside http.run_route {
+  access.is_admitted(child)
+}
+
+claim before Guardian.children(guardian, _) inside http.run_route {
+  any Guardian.of(_) returned caller { caller == guardian }
+}
 
 fn add_routes(edit router: http.Router<Text>) {
   accounts.add_routes(edit router)
