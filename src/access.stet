@@ -112,7 +112,8 @@ pub OwnChild is verbs.Caller<Text> {
   }
 }
 
-data Guardianship is Row { pupil_id: PupilId, guardian_id: AccountId }
+pub data Guardianship { pupil_id: PupilId, guardian_id: AccountId }
+Guardianship is Row
 
 fn guardianships_of(edit tx: Tx, guardian: Guardian, pupil_id: PupilId) -> List<Guardianship> {
   tx.all<Guardianship>("""
@@ -130,6 +131,25 @@ fn OwnChild.of(guardian: Guardian, id: PupilId, links: [Guardianship]) -> OwnChi
   }
 
   OwnChild { id, guardian_id: guardian.id }
+}
+
+type Outcome = admitted(OwnChild) | refused(error.Error)
+
+fn outcome_of(guardian: Guardian, id: PupilId, links: [Guardianship]) -> Outcome {
+  :admitted(OwnChild.of(guardian, id, links) catch refusal { return :refused(refusal) })
+}
+
+// Whether a guardian is let in, and the words of a refusal, don't depend on anyone else's children.
+pub fn hides_other_families(
+  guardian: Guardian,
+  id: PupilId,
+  links: [Guardianship],
+) -> ProofOnly<Bool> fails nothing {
+  claim result
+
+  own = links.filter(link => link.guardian_id == guardian.id)
+  (with_others, alone) = (outcome_of(guardian, id, links), outcome_of(guardian, id, own))
+  proof_only(identical(with_others, alone))
 }
 
 // The caller is a guardian, and the database has given a row that links them to this child.

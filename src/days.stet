@@ -84,3 +84,23 @@ pub proof fn nothing_slips_past(before: Plan, after: Plan, now: Participant, act
     was.pupil_id == now.pupil_id and does(before, was, activity) == does(after, now, activity)
   }
 }
+
+// Whether a pupil is affected doesn't depend on who else is on the trip, or in which subgroup. So a
+// guardian can't learn of another child from being asked again.
+pub proof fn other_pupils_make_no_difference(
+  before: Plan,
+  after: Plan,
+  other_before: Plan,
+  other_after: Plan,
+  id: PupilId,
+) {
+  require is_alike_for(id, before, other_before), is_alike_for(id, after, other_after)
+  claim affected_pupils(before, after).has(id) == affected_pupils(other_before, other_after).has(id)
+}
+
+// The plans have the same slots, and this pupil has the same place in each.
+spec fn is_alike_for(id: PupilId, one: Plan, other: Plan) -> Bool {
+  identical(one.slots, other.slots)
+    and (every pupil in one.pupils { pupil.pupil_id != id or other.pupils.has(pupil) })
+    and (every pupil in other.pupils { pupil.pupil_id != id or one.pupils.has(pupil) })
+}

@@ -101,6 +101,14 @@ data Answered is Json { consent: consent.Status }
 // Consent has to name the version of the day that the guardian was shown. A refusal needn't, so
 // that nothing can keep a guardian from withdrawing.
 fn give_answer(child: OwnChild, edit tx: Tx, trip_id: TripId, new: NewAnswer) -> Answered {
+  // What's saved is what the guardian said, and consent is to the very version that they named.
+  claim before save_answer(_, saved_for, saved_trip_id, _, answer, _) {
+    saved_for == child
+      and saved_trip_id == trip_id
+      and answer.decision == new.decision
+      and (answer.decision == :refuse or new.day_version == some(answer.day_version))
+  }
+
   trip = find_trip(edit tx, child, trip_id)
   if new.decision == :consent {
     if trip.is_canceled {
