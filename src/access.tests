@@ -5,8 +5,8 @@ import server/request_search
 import server/scenarios { anonymous }
 import server/two_worlds
 import ./school {
-  Family, Outing, Person, activity, add_family, add_guardian, admin, set_ratio, start_trip,
-  with_server,
+  Family, Outing, Person, activity, add_family, add_guardian, add_person, admin, set_ratio,
+  start_trip, with_server,
 }
 
 with scenarios
@@ -102,6 +102,90 @@ test "a guardian can't tell how another family answered, or that its child's day
       },
     )
     _ = bo.family.consent(zoo)
+  })
+}
+
+test "a guardian can't tell that another family's child exists, even in their own child's subgroup" {
+  set_time_limit(5m)
+  two_worlds.run(with_server, worlds => {
+    set_ratio("walk", 1)
+    (zoo, farm) = (start_trip("Zoo"), start_trip("Farm"))
+    (bo, green) = (zoo.add_traveler("Bo"), farm.add_subgroup("Green"))
+    (mother, sam) = (add_person("Ann's mother", "guardian"), add_person("Sam", "staff"))
+    _ = (zoo.assign(bo.slot, sam), bo.family.consent(zoo), zoo.approve(zoo.revision()))
+
+    // Ann's coming makes the subgroup short of adults, and ends the trip's approval.
+    _ = worlds.secretly(owner: mother.client, outsiders: [bo.family.guardian.client], () => {
+      ann = Family { pupil_id: school.add_pupil("Ann"), guardian: mother }
+      _ = admin().put("/pupils/{ann.pupil_id}/guardians/{mother.id}", "")
+      _ = (zoo.place(ann, bo.subgroup), farm.place(ann, green))
+      _ = (ann.consent(farm), ann.consent(zoo))
+      ann.refuse(zoo)
+    })
+
+    worlds.also_get(["/children/2/trips", "/children/2/trips/1", "/children/2/trips/1/answers"])
+    _ = bo.family.guardian.client.post("/children/2/trips/1/answers", `{"decision":"refuse"}`)
+    _ = (bo.family.refuse(zoo), bo.family.consent(zoo))
+  })
+}
+
+test "a guardian can't tell whether a companion stays with consent, or is refused and taken off" {
+  set_time_limit(5m)
+  two_worlds.run(with_server, worlds => {
+    (zoo, ann, bo) = school.small_trip()
+    _ = zoo.place(ann.family, bo.subgroup)
+    _ = worlds.secretly_either(
+      owner: ann.family.guardian.client,
+      outsiders: [bo.family.guardian.client],
+      () => ann.family.consent(zoo),
+      () => {
+        father = Family {
+          ..ann.family,
+          guardian: add_guardian("Ann's father", ann.family.pupil_id),
+        }
+
+        _ = (father.refuse(zoo), zoo.place(father, ann.subgroup))
+        zoo.delete("/pupils/{father.pupil_id}")
+      },
+    )
+
+    // Bo's mother tries the right version of Ann's day and a wrong one, and then her own child's.
+    intruder = Family { ..ann.family, guardian: bo.family.guardian }
+    _ = (intruder.consent_to(zoo, 1), intruder.consent_to(zoo, 2), bo.family.consent(zoo))
+  })
+}
+
+test "a guardian can't tell how the child's other guardian came to consent, or whether they did" {
+  set_time_limit(5m)
+  two_worlds.run(with_server, worlds => {
+    (zoo, ann, _) = school.small_trip()
+    father = Family { ..ann.family, guardian: add_guardian("Ann's father", ann.family.pupil_id) }
+    _ = ann.family.consent(zoo)
+    _ = worlds.secretly(
+      owner: father.guardian.client,
+      outsiders: [ann.family.guardian.client],
+      () => {
+        _ = father.refuse(zoo)
+        father.consent(zoo)
+      },
+    )
+
+    _ = (ann.family.refuse(zoo), ann.family.consent(zoo))
+  })
+}
+
+test "repeating a request's idempotency key shows nothing to a stranger or a former guardian" {
+  with_server(() => {
+    (zoo, ann, bo) = school.small_trip()
+    (path, body) = ("{ann.family.path(zoo)}/answers", `{"decision":"refuse"}`)
+    mother = ann.family.guardian.client.with_header("idempotency-key", "k")
+    stranger = bo.family.guardian.client.with_header("idempotency-key", "k")
+    expect mother.post(path, body).text_at("consent") == "refused"
+    expect stranger.post(path, body).status() == 404
+
+    _ = admin().delete("/pupils/{ann.family.pupil_id}/guardians/{ann.family.guardian.id}")
+    repeat = mother.post(path, body)
+    expect repeat.text_at("code") == "already_done" and not repeat.contains("refused")
   })
 }
 

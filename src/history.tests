@@ -72,3 +72,22 @@ test "an answer keeps its day exactly, however odd its times and its words are" 
     }
   })
 }
+
+test "after 1,000 answers a guardian can still refuse, but can't consent" {
+  with_server(() => {
+    (zoo, ann, _) = small_trip()
+    _ = ann.family.refuse(zoo)
+    with db.Pool = db.new_pool(), Db = test_db.of_scene() {
+      db.transaction(tx => tx.execute("""
+        insert into answer (trip_id, pupil_id, guardian_id, number, decision, day_version, day)
+        select trip_id, pupil_id, guardian_id, n, decision, day_version, day
+        from answer, generate_series(2, 999) n
+        """))
+    }
+
+    for _ in 0..2 { expect ann.family.consent(zoo).text_at("consent") == "valid" }
+    expect ann.family.refuse(zoo).text_at("consent") == "refused"
+    expect ann.family.consent(zoo).text_at("code") == "too_many_answers"
+    expect test_db.rows("select count(*) from answer") == [[some("1001")]]
+  })
+}

@@ -91,6 +91,24 @@ test "when two guardians answer at once, both answers are kept and the refusal w
   })
 }
 
+test "consent that races with the end of a guardianship doesn't count" {
+  with_server(() => {
+    (zoo, ann, _) = small_trip()
+    (pupil_id, mother) = (ann.family.pupil_id, ann.family.guardian)
+    (answered, ended) = simulate(
+      only: [],
+      () => tasks.all(
+        () => ann.family.consent_to(zoo, 1).status(),
+        () => school.admin().delete("/pupils/{pupil_id}/guardians/{mother.id}").status(),
+      ),
+    )
+
+    expect ended == 204 and zoo.get("/readiness").text_at("lacking_consent.0.name") == "Ann"
+    kept = zoo.get("/pupils/{pupil_id}/answers").int_at("items.size")
+    expect (answered, kept) is (200, 1) | (404, 0)
+  })
+}
+
 test "a guardian who answers several times at once has each request taken" {
   with_server(() => {
     (zoo, ann, _) = small_trip()
