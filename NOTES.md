@@ -10,6 +10,8 @@ The spec leaves these open. Each says what the service does until the owner deci
 - **Who supervises between slots?** Only slots are checked, and an adult needs no time to get from
   one to the next. So travel and breaks have to be scheduled as slots.
 - **Is an empty trip ready?** No. It needs a pupil, and every pupil needs at least one slot.
+- **Does closing an adult's account need a new approval?** Yes, on each trip where they had a slot,
+  even a past one or one that still has enough adults, since it's a change of staff. A new ratio doesn't.
 - **May a pupil be on two trips at once?** Nothing checks that. Each trip asks for its own consent.
 
 ## Rules that must always hold
@@ -33,8 +35,7 @@ The spec leaves these open. Each says what the service does until the owner deci
 - A guardian sees their child's overall consent, but not the other guardians' answers.
 - A member of staff who is also a parent needs a second account, as a guardian.
 - Any open account but a guardian's can supervise. A leader counts only in slots they're assigned to.
-- A closed account drops out of its slots and guardianships. That changes the plan of each trip that it
-  had a slot on, even a past one. The first administrator's can't be closed.
+- A closed account drops out of its slots and guardianships. The first administrator's can't be closed.
 - A slot belongs to one subgroup, and a subgroup's slots can't overlap. Subgroups that go somewhere
   together each need their own slot and their own adults.
 - An adult who is double-booked for part of a slot counts for none of it.

@@ -13,6 +13,8 @@ It needs Postgres 14 or later. `stet build` writes the program to tmp/main.
 
 In production, run the program itself with `DATABASE_URL`, and set `HOST`, `PORT` and `HOSTS` (the
 names that it answers to) as needed. It creates its tables, and several copies can share them.
+To upgrade from a build without the migration `add_plan_digest`, stop its copies first. The database's
+rules would refuse their changes to plans, and such a build won't start again.
 
 This takes a trip from nothing to approved, on a new database and with the same `ADMIN_TOKEN`:
 
@@ -83,18 +85,52 @@ are RFC 3339. NOTES.md has the finer rules.
 
 ## What's proved, and what isn't
 
-These are proved of the functions that decide them, for any plan and answers that they're given:
-- The pupils whom a change affects are exactly those who joined, or whose activities differ.
+### Proved
+Of the functions that decide them, for any plan and answers that they're given:
+- The pupils whom a change affects are exactly those who joined, or whose activities differ. Who else
+  is on the trip makes no difference to that.
 - Consent is valid exactly when a guardian consented to the current version of that pupil's day,
   and none refuses.
 - A slot is reported short exactly when its adults can't supervise its pupils at its ratio, leaving
-  out any adult who is due somewhere else at any time during it.
+  out any adult who is due somewhere else at any time during it. Its times, its counts of pupils and
+  of adults needed and counted, and its list of the double-booked are right.
 - A trip is ready exactly when it has pupils and isn't canceled, each pupil has valid consent and a
-  slot, and no slot is short. It's approved only while it's ready, and at the approved revision.
+  slot, and no slot is short. It's approved exactly while it's ready and at the approved revision.
+- A readiness lists just the pupils who lack consent, each with the true reason, and just those who
+  have no slot. Its `revision` and `is_canceled` are the trip's.
 
-The SQL around them is only tested: loading the plan, each guardian's latest answer and other trips'
-duties, and saving new versions of days and plans. So are the counts of adults in a report. The tests
-include a comparison with a plain model, races, injected faults, and two real copies of the server.
+Of the routes:
+- A child's trips, day or answers are read for a guardian, or an answer is saved, only after the same
+  request has read a guardianship between that child and its caller. This covers routes that are added
+  later, since the compiler keeps a guardian's routes in one module, and lets them use the database only
+  in those ways, or to list the caller's own children.
+- Given the guardianships that were read, a guardian is let in exactly when one links them to the
+  child. Other people's make no difference, even to the words of that refusal.
+- The route that takes an answer saves only the decision that was sent, and consent only to the
+  `day_version` that was named.
+- The route that approves saves only the revision that was named, after a readiness for it said ready.
 
-That a guardian can't reach another family's child is tested on every route, and not proved. The
-database itself refuses to alter or delete an answer, or to put a subgroup in two slots at once.
+These proofs stop at the SQL. They know which functions were called and with what, but not which rows
+a statement finds or changes. They trust that signing in found the right account.
+
+### Checked as it runs
+Each row that's read for a guardian says whose it is, and if any is another family's, the request
+fails with 500. That trusts each query to label its rows truly.
+
+The database checks these at every commit, and rolls back one that would break them:
+- A pupil's `day_version` rises by one when their day changes or they join, and at no other time.
+- A trip's `revision` rises by one when its subgroups, pupils, slots or adults change, and at no other
+  time. Only the current revision can be approved, and a canceled trip can't be revived or changed.
+- A new answer is from one of the pupil's guardians, names the current version of their day, and
+  holds that very day. Answers that were saved before these checks were added aren't rechecked.
+- No answer is altered or deleted, and no subgroup is in two slots at once.
+
+### Only tested
+- The SQL that loads a plan, each guardian's latest answer and other trips' duties, and the JSON of
+  each reply. They're compared with a plain model, through long histories of every kind of change.
+- That a valid answer or change is accepted and saved.
+- That no whole reply to a guardian depends on another family, and that a guardian doesn't see the
+  other guardians' answers. Scenes are played with and without a secret, and their replies compared.
+  Timing isn't compared, and ids are given in order, so they hint at how many pupils and trips there are.
+- Signing in, and that a leader reaches only their own trips.
+- Races, injected faults, upgrading a database, and two real copies of the server on the largest trips.
