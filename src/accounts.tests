@@ -1,6 +1,7 @@
 import keys
-import server/scenarios { anonymous }
-import ./school { add_person, admin, with_server, with_token }
+import tasks
+import server/scenarios { anonymous, wait }
+import ./school { Family, Person, add_person, admin, with_server, with_token }
 
 with scenarios
 with Keys, keys.KeyChecks = school.test_keys()
@@ -54,5 +55,43 @@ test "a leader can list the staff, but not the guardians" {
     expect lee.client.get("/accounts").int_at("items.size") == 2
     expect not lee.client.get("/accounts").contains("Gail")
     expect gail.client.get("/accounts").status() == 403
+  })
+}
+
+test "an administrator whose account is closed can't finish a request that adds another" {
+  with_server(() => {
+    eve = add_person("Eve", "admin")
+    (added, _) = tasks.all(
+      () => eve.client.with_slow_body(2s).post("/accounts", `{"name":"Eve again","role":"admin"}`),
+      () => {
+        wait(1s)
+        expect admin().delete("/accounts/{eve.id}").status() == 204
+      },
+    )
+
+    expect added.status() == 401 and not admin().get("/accounts").contains("Eve")
+  })
+}
+
+test "a stolen token that has been replaced can't finish a request that lifts a refusal" {
+  with_server(() => {
+    (zoo, ann, _) = school.small_trip()
+    mother = ann.family.guardian
+    thief = Family {
+      ..ann.family,
+      guardian: Person { ..mother, client: mother.client.with_slow_body(2s) },
+    }
+
+    _ = ann.family.refuse(zoo)
+    (answered, _) = tasks.all(
+      () => thief.consent_to(zoo, 1),
+      () => {
+        wait(1s)
+        expect admin().post("/accounts/{mother.id}/token", "").status() == 201
+      },
+    )
+
+    expect answered.status() == 401
+    expect zoo.get("/readiness").text_at("lacking_consent.0.consent") == "refused"
   })
 }
