@@ -1,8 +1,9 @@
 // These tests find each route by themselves, so they cover any that's added later.
 import keys
+import tasks
 import server/access_test { Customer }
 import server/request_search
-import server/scenarios { anonymous }
+import server/scenarios { anonymous, wait }
 import server/two_worlds
 import ./school {
   Family, Outing, Person, activity, add_family, add_guardian, add_person, admin, set_ratio,
@@ -54,6 +55,45 @@ test "a former guardian loses every route to the child" {
     }
 
     expect ann.family.refuse(zoo).status() == 404 and ann.family.consent_to(zoo, 1).status() == 404
+  })
+}
+
+type Ending = closed | replaced
+
+// Begins a request as a new account that may use the route, and ends its token partway.
+fn status_as_token_ends(method: Str, route: Str, ending: Ending) -> Int {
+  caller = if route.starts_with("/children") {
+    add_guardian("Gail", 1)
+  } else {
+    add_person("Ada", "admin")
+  }
+
+  path = scenarios.fill_in_path(route, ["1"])[0]
+  (reply, ended) = tasks.all(
+    () => caller.client.with_slow_body(2s).call(method, path, `{    }`),
+    () => {
+      wait(1s)
+      match ending {
+        :closed => admin().delete("/accounts/{caller.id}")
+        :replaced => admin().post("/accounts/{caller.id}/token", "")
+      }
+    },
+  )
+
+  expect ended.status() is 201 | 204
+  reply.status()
+}
+
+test "no route serves a token that ended while the request was arriving" {
+  set_time_limit(2m)
+  ending = each(Ending.all)
+  with_server(() => {
+    _ = school.small_trip()
+    served = scenarios.served_routes().filter(((method, route)) => {
+      route != "/healthz" and status_as_token_ends(method, route, ending) != 401
+    })
+
+    expect served == []
   })
 }
 
