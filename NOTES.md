@@ -36,6 +36,7 @@ The spec leaves these open. Each says what the service does until the owner deci
 - A member of staff who is also a parent needs a second account, as a guardian.
 - Any open account but a guardian's can supervise. A leader counts only in slots they're assigned to.
 - A closed account drops out of its slots and guardianships. The first administrator's can't be closed.
+- Once a token is replaced or its account closed, a request that was still arriving is refused too.
 - A slot belongs to one subgroup, and a subgroup's slots can't overlap. Subgroups that go somewhere
   together each need their own slot and their own adults.
 - An adult who is double-booked for part of a slot counts for none of it.

@@ -103,7 +103,7 @@ Of the routes:
 - A child's trips, day or answers are read for a guardian, or an answer is saved, only after the same
   request has read a guardianship between that child and its caller. This covers routes that are added
   later, since the compiler keeps a guardian's routes in one module, and lets them use the database only
-  in those ways, or to list the caller's own children.
+  in those ways, to check the caller's token, or to list the caller's own children.
 - Given the guardianships that were read, a guardian is let in exactly when one links them to the
   child. Other people's make no difference, even to the words of that refusal.
 - The route that takes an answer saves only the decision that was sent, and consent only to the
@@ -132,5 +132,6 @@ The database checks these at every commit, and rolls back one that would break t
 - That no whole reply to a guardian depends on another family, and that a guardian doesn't see the
   other guardians' answers. Scenes are played with and without a secret, and their replies compared.
   Timing isn't compared, and ids are given in order, so they hint at how many pupils and trips there are.
-- Signing in, and that a leader reaches only their own trips.
+- Signing in, that every route refuses a token which ended while the request was arriving, and that a
+  leader reaches only their own trips.
 - Races, injected faults, upgrading a database, and two real copies of the server on the largest trips.

@@ -12,5 +12,6 @@ limits src/main.stet
   // One function makes every change to a trip's plan.
   only src/access, src/revisions may use src/access.OwnTrip.plan_tables
 
-  // No route takes a caller whose role is unchecked.
+  // No route takes a caller whose role or token is unchecked.
   nobody may use http.SignedIn.admit, http.IfSignedIn.admit, http.Anyone.admit, http.Visitor.admit
+  nobody may use verbs.HasRole.admit, http.Staff.admit, http.MaybeStaff.admit

@@ -23,55 +23,90 @@ pub Role is Json, Row
 // The first migration adds this administrator, whose token is a setting.
 pub const first_admin_id = AccountId(1)
 
+// Whoever sent a request. Every token but the first administrator's is stored, as its hash.
+pub type Bearer { id: AccountId, token_hash: [u8; 32]? }
+
+type SignedIn = http.SignedIn<Bearer>
+
 data TokenOwner is Row { id: AccountId, role: Role }
 
-// Every token but the first administrator's is stored, as its hash.
-pub fn sign_in(request: http.SignInRequest, admin_token: keys.Key) -> auth.SignIn<Text> {
+pub fn sign_in(request: http.SignInRequest, admin_token: keys.Key) -> auth.SignIn<Bearer> {
   proof = auth.verify_key("ADMIN_TOKEN", request.bearer(), admin_token) catch e {
     return auth.key_unavailable(e)
   }
 
   if proof is not none {
-    return auth.by_proof_lookup(proof, _ => :found("{first_admin_id}", Int(Role.admin)))
+    first_admin = Bearer { id: first_admin_id, token_hash: none }
+    return auth.by_proof_lookup_with_id(
+      proof,
+      _ => :found(first_admin, Int(Role.admin)),
+      bearer => "{bearer.id}",
+    )
   }
 
-  auth.by_hash(request.bearer(), hash => {
-    owner = Accounts.whole().find_by_token<TokenOwner>("token_hash", hash) else return :unknown
-    :found("{owner.id}", Int(owner.role))
-  })
+  auth.by_hash_with_id(request.bearer(), find_bearer, bearer => "{bearer.id}")
 }
 
-pub type Admin = verbs.HasRole<Text, 3>
+fn find_bearer(take hash: [u8; 32]) -> auth.LookupResult<Bearer> {
+  owner = Accounts.whole().find_by_token<TokenOwner>("token_hash", hash) else return :unknown
+  :found(Bearer { id: owner.id, token_hash: hash }, Int(owner.role))
+}
+
+// A caller signs in as their request begins to arrive, and their token can end before it runs. So
+// each `admit` begins with this, which for a change is in the change's own transaction.
+fn check_token(edit tx: Tx, caller: SignedIn) {
+  hash = caller.id.token_hash else return
+  owner = tx.one<AccountId>("select id from {Accounts.rows()} where token_hash = {hash}")
+  if owner is none {
+    fail error.new(401, "That token has ended.", code: "token_ended")
+  }
+}
+
+// Someone whose role is at least `least`. It's private, since a `least` of 0 would admit guardians.
+check HasRole<least> { caller: SignedIn }
+
+pub HasRole<least> is verbs.Caller<Bearer> {
+  checks = ["live_token"]
+  role = least
+
+  fn admit(take by: SignedIn, _given: (), edit tx: Tx) -> HasRole<least> {
+    check_token(edit tx, by)
+    HasRole { caller: by }
+  }
+}
+
+pub type Admin = HasRole<3>
 
 // A leader or an administrator.
-pub type Leader = verbs.HasRole<Text, 2>
+pub type Leader = HasRole<2>
 
 // Anyone who works at the school.
-pub type Staff = verbs.HasRole<Text, 1>
+pub type Staff = HasRole<1>
 
 expect Int(Role.admin) == 3 and Int(Role.leader) == 2 and Int(Role.staff) == 1
 
-fn is_admin(caller: http.SignedIn<Text>) -> Bool { caller.role == Int(Role.admin) }
+fn is_admin(caller: SignedIn) -> Bool { caller.role == Int(Role.admin) }
 
-pub fn account_id(caller: http.SignedIn<Text>) -> AccountId {
-  AccountId(caller.id.to_int() else panic("sign_in only gives an account's id"))
-}
+fn account_id(caller: SignedIn) -> AccountId { caller.id.id }
+
+pub fn leader_id(leader: Leader) -> AccountId { account_id(leader.caller) }
 
 // The trip in the path, whose leader or an administrator is calling. Other leaders get 404.
 pub check OwnTrip { pub readonly id: TripId }
 
 data TripPath { trip_id: TripId }
 
-pub OwnTrip is verbs.Caller<Text> {
-  checks = ["leads_trip"]
+pub OwnTrip is verbs.Caller<Bearer> {
+  checks = ["live_token", "leads_trip"]
   role = Int(Role.leader)
 
-  fn admit(take by: http.SignedIn<Text>, given: TripPath, edit tx: Tx) -> OwnTrip {
+  fn admit(take by: SignedIn, given: TripPath, edit tx: Tx) -> OwnTrip {
+    check_token(edit tx, by)
     find_trip(edit tx, by, given.trip_id)
   }
 }
 
-fn find_trip(edit tx: Tx, caller: http.SignedIn<Text>, id: TripId) -> OwnTrip {
+fn find_trip(edit tx: Tx, caller: SignedIn, id: TripId) -> OwnTrip {
   OwnTrip {
     id: error.found(tx.one<TripId>("select id from {trips_open_to(caller)} where id = {id}")),
   }
@@ -80,17 +115,18 @@ fn find_trip(edit tx: Tx, caller: http.SignedIn<Text>, id: TripId) -> OwnTrip {
 // No other role counts as a guardian, however high its rank.
 pub check Guardian { pub readonly id: AccountId }
 
-pub Guardian is verbs.Caller<Text> {
-  checks = ["guardian"]
+pub Guardian is verbs.Caller<Bearer> {
+  checks = ["live_token", "guardian"]
 
-  fn admit(take by: http.SignedIn<Text>, _given: (), edit _tx: verbs.NoDatabase) -> Guardian {
+  fn admit(take by: SignedIn, _given: (), edit tx: Tx) -> Guardian {
+    check_token(edit tx, by)
     Guardian.of(by)
   }
 }
 
-fn Guardian.of(caller: http.SignedIn<Text>) -> Guardian {
+fn Guardian.of(caller: SignedIn) -> Guardian {
   claim succeeds == (caller.role == Int(Role.guardian))
-  claim if succeeds { caller.id.to_int() == some(Int(result.id)) }
+  claim if succeeds { result.id == caller.id.id }
 
   if caller.role != Int(Role.guardian) { fail error.forbidden() }
   Guardian { id: account_id(caller) }
@@ -102,10 +138,11 @@ pub check OwnChild { pub readonly id: PupilId, pub readonly guardian_id: Account
 
 data ChildPath { pupil_id: PupilId }
 
-pub OwnChild is verbs.Caller<Text> {
-  checks = ["guardian", "own_child"]
+pub OwnChild is verbs.Caller<Bearer> {
+  checks = ["live_token", "guardian", "own_child"]
 
-  fn admit(take by: http.SignedIn<Text>, given: ChildPath, edit tx: Tx) -> OwnChild {
+  fn admit(take by: SignedIn, given: ChildPath, edit tx: Tx) -> OwnChild {
+    check_token(edit tx, by)
     guardian = Guardian.of(by)
     links = guardianships_of(edit tx, guardian, given.pupil_id)
     OwnChild.of(guardian, given.pupil_id, links)
@@ -230,7 +267,7 @@ fn live_duties() -> sql.Rows<Duties> {
     """)
 }
 
-fn trips_open_to(caller: http.SignedIn<Text>) -> sql.Rows<Trips> {
+fn trips_open_to(caller: SignedIn) -> sql.Rows<Trips> {
   if is_admin(caller) { return Trips.rows().read_only() }
   Trips.rows().read_only().where("leader_id = {account_id(caller)}")
 }
@@ -285,7 +322,7 @@ pub fn kinds(_: Leader) -> sql.Rows<Kinds> { Kinds.rows().read_only() }
 pub fn trips(leader: Leader) -> sql.Rows<Trips> { trips_open_to(leader.caller) }
 
 pub fn trips_to_add(leader: Leader) -> Editable<Trips> {
-  Trips.rows().restrict_to("leader_id = {account_id(leader.caller)}")
+  Trips.rows().restrict_to("leader_id = {leader_id(leader)}")
 }
 
 // ## What a trip's leader reaches

@@ -11,7 +11,7 @@ import ./fields { Name, Paging }
 import ./ids { AccountId }
 import ./staffing
 
-pub fn add_routes(edit router: http.Router<Text>) {
+pub fn add_routes(edit router: http.Router<access.Bearer>) {
   router.change("POST /accounts", add_account)
   router.read("GET /accounts", list_accounts)
   router.change("DELETE /accounts/:id", close_account)

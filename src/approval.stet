@@ -8,7 +8,7 @@ import ./access { Admin, OwnTrip }
 import ./ids { TripId }
 import ./load
 
-pub fn add_routes(edit router: http.Router<Text>) {
+pub fn add_routes(edit router: http.Router<access.Bearer>) {
   router.change("POST /trips/:trip_id/approval", approve)
 }
 

@@ -14,7 +14,7 @@ import ./history { PastAnswer, ShortPaging }
 import ./ids { TripId }
 import ./plan { Activity }
 
-pub fn add_routes(edit router: http.Router<Text>) {
+pub fn add_routes(edit router: http.Router<access.Bearer>) {
   // These routes read only through the functions that check whose each row is, and all that they
   // save is an answer. Listing a verb lets off the library's own statements, but not its handler.
   claim never uses Db except [
@@ -22,6 +22,7 @@ pub fn add_routes(edit router: http.Router<Text>) {
     Verbs.query,
     Verbs.change,
     db.Wraps.in_snapshot,
+    access.check_token,
     access.guardianships_of,
     Guardian.children,
     OwnChild.read,

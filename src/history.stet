@@ -10,7 +10,7 @@ import ./consent { Decision }
 import ./ids { AccountId, PupilId }
 import ./plan { Activity }
 
-pub fn add_routes(edit router: http.Router<Text>) {
+pub fn add_routes(edit router: http.Router<access.Bearer>) {
   router.query("GET /trips/:trip_id/pupils/:pupil_id/answers", list_answers)
 }
 

@@ -10,7 +10,7 @@ import ./plan { Activity }
 import ./revisions { Revised, RevisedWith, revise, revise_by_adding }
 import ./subgroups { check_subgroup }
 
-pub fn add_routes(edit router: http.Router<Text>) {
+pub fn add_routes(edit router: http.Router<access.Bearer>) {
   router.change("POST /trips/:trip_id/subgroups/:subgroup_id/slots", add_slot)
   router.change("PUT /trips/:trip_id/slots/:slot_id", replace_slot)
   router.change("DELETE /trips/:trip_id/slots/:slot_id", remove_slot)

@@ -39,7 +39,7 @@ claim before Guardian.children(guardian, _) inside http.run_route {
   any Guardian.of(_) returned caller { caller == guardian }
 }
 
-fn add_routes(edit router: http.Router<Text>) {
+fn add_routes(edit router: http.Router<access.Bearer>) {
   accounts.add_routes(edit router)
   pupils.add_routes(edit router)
   ratios.add_routes(edit router)

@@ -10,7 +10,7 @@ import ./access { Admin, Leader, Role }
 import ./fields { Added, Name, Paging }
 import ./ids { AccountId, PupilId }
 
-pub fn add_routes(edit router: http.Router<Text>) {
+pub fn add_routes(edit router: http.Router<access.Bearer>) {
   router.change("POST /pupils", add_pupil)
   router.read("GET /pupils", list_pupils)
   router.change("PUT /pupils/:pupil_id/guardians/:guardian_id", link_guardian)

@@ -7,7 +7,7 @@ import server/verbs { Verbs }
 import ./access { Admin, Leader }
 import ./fields { Kind, Paging, Ratio }
 
-pub fn add_routes(edit router: http.Router<Text>) {
+pub fn add_routes(edit router: http.Router<access.Bearer>) {
   router.change("PUT /activity-kinds/:kind", set_ratio)
   router.read("GET /activity-kinds", list_kinds)
 }

@@ -11,7 +11,7 @@ import ./ids { AccountId, SlotId, TripId }
 import ./plan { Activity }
 import ./revisions { Revised, revise }
 
-pub fn add_routes(edit router: http.Router<Text>) {
+pub fn add_routes(edit router: http.Router<access.Bearer>) {
   router.change("PUT /trips/:trip_id/slots/:slot_id/adults/:adult_id", assign)
   router.change("DELETE /trips/:trip_id/slots/:slot_id/adults/:adult_id", unassign)
   router.read("GET /duties", list_duties)

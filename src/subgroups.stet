@@ -10,7 +10,7 @@ import ./fields { Name }
 import ./ids { PupilId, SubgroupId }
 import ./revisions { Revised, RevisedWith, revise, revise_by_adding }
 
-pub fn add_routes(edit router: http.Router<Text>) {
+pub fn add_routes(edit router: http.Router<access.Bearer>) {
   router.change("POST /trips/:trip_id/subgroups", add_subgroup)
   router.change("DELETE /trips/:trip_id/subgroups/:subgroup_id", remove_subgroup)
   router.change("PUT /trips/:trip_id/pupils/:pupil_id", place_pupil)

@@ -13,7 +13,7 @@ import ./load
 import ./plan { Plan }
 import ./readiness { Readiness }
 
-pub fn add_routes(edit router: http.Router<Text>) {
+pub fn add_routes(edit router: http.Router<access.Bearer>) {
   router.change("POST /trips", add_trip)
   router.read("GET /trips", list_trips)
   router.query("GET /trips/:trip_id", show_trip)
@@ -26,7 +26,7 @@ data NewTrip is Json { title: Name }
 fn add_trip(leader: Leader, edit tx: Tx, new: NewTrip) -> Created<Added<TripId>> {
   id = row.required(tx.execute_one<TripId>("""
     insert into {access.trips_to_add(leader)} (title, leader_id)
-    values ({new.title}, {access.account_id(leader.caller)}) returning id
+    values ({new.title}, {access.leader_id(leader)}) returning id
     """))
   Created(Added { id })
 }
