@@ -131,9 +131,13 @@ alter table answer enable trigger user;
 """
 
 
-def check_the_largest_trips():
+def load(statements):
     psql = ["psql", "-q", "-v", "ON_ERROR_STOP=1", os.environ["DATABASE_URL"]]
-    subprocess.run(psql, input=LARGEST_TRIPS, text=True, check=True)
+    subprocess.run(psql, input=statements, text=True, check=True)
+
+
+def check_the_largest_trips():
+    load(LARGEST_TRIPS)
     spare_pupil, spare_adult = 1, 1
 
     for id, group, affected in [(10, 1000, 1000), (11, 1100, 10)]:
@@ -171,6 +175,30 @@ def check_the_largest_trips():
     assert len(timed(ADMIN, "GET", "/trips/10/pupils/1000/answers")["items"]) == 10
 
 
+# A leader can plan these in a few minutes. Each has one slot, with the same two adults.
+MANY_TRIPS = """
+begin;
+insert into account (id, name, role) values (3000, 'Leader', 'leader'), (3001, 'Staff', 'staff');
+insert into trip (id, title, leader_id) select n, 'Zoo', 3000 from generate_series(20000, 23999) n;
+insert into subgroup select id, id, 'Red' from trip where leader_id = 3000;
+insert into slot
+  select id, id, id, '2030-06-01T09:00Z', '2030-06-01T11:00Z', 'walk', 'Tour', 'Zoo'
+  from trip where leader_id = 3000;
+insert into duty select id, id, adult from trip, generate_series(3000, 3001) adult where leader_id = 3000;
+analyze;
+update trip set revision = 1, plan_digest = digest_of_plan(id) where leader_id = 3000;
+commit;
+"""
+
+
+def check_closing_an_adult_on_many_trips():
+    load(MANY_TRIPS)
+    timed(ADMIN, "DELETE", "/accounts/3000", status=204)
+    for id in [20000, 23999]:
+        trip = call(ADMIN, "GET", f"/trips/{id}")
+        assert trip["revision"] == 2 and trip["slots"][0]["adult_ids"] == [3001], trip
+
+
 servers = [
     subprocess.Popen(
         [os.environ["PROGRAM"]],
@@ -184,6 +212,7 @@ try:
     check_a_busy_trip()
     if shutil.which("psql"):
         check_the_largest_trips()
+        check_closing_an_adult_on_many_trips()
     else:
         with open(os.environ["SKIP_FILE"], "w") as reason:
             reason.write("the largest trips need psql, which isn't on the PATH")
