@@ -139,3 +139,48 @@ test "a change that would pass a quota is refused, and leaves nothing behind" {
     expect zoo.get("").int_at("subgroups.size") == 100 and zoo.revision() == 100
   })
 }
+
+const delay = 100ms
+
+// Returns how often each request waits for the database. Each is about something that the trips
+// share.
+fn round_trips(trips: Int) -> List<(Text, Int)> {
+  school.set_ratio("walk", 8)
+  (ann, sam) = (school.add_family("Ann"), school.add_person("Sam", "staff"))
+  for _ in 0..trips {
+    trip = start_trip("Zoo")
+    red = trip.add_subgroup("Red")
+    _ = (trip.assign(trip.schedule(red, 9, 11), sam), trip.place(ann, red), ann.consent(trip))
+  }
+
+  (admin, mother) = (school.admin(), ann.guardian)
+  requests = [
+    (sam.client, "GET", "/duties", ""),
+    (mother.client, "GET", "/children/1/trips", ""),
+    (mother.client, "POST", "/children/1/trips/1/answers", `{"decision":"refuse"}`),
+    (admin, "GET", "/trips", ""),
+    (admin, "GET", "/trips/1/readiness", ""),
+    (admin, "PUT", "/trips/1/slots/1", activity(9, 12)),
+    (admin, "PUT", "/activity-kinds/walk", `{"pupils_per_adult":4}`),
+    (admin, "POST", "/trips/1/cancellation", ""),
+    (admin, "DELETE", "/accounts/{mother.id}", ""),
+    (admin, "DELETE", "/accounts/{sam.id}", ""),
+  ]
+
+  scenarios.set_peer("sql", :slow(delay))
+  requests.map(((client, method, path, body)) => {
+    start = Clock.monotonic()
+    expect client.call(method, path, body).status() is 200 | 204
+    ("{method} {path}", (Clock.monotonic() - start).ms() / delay.ms())
+  })
+}
+
+// A count also has the library's own calls, so two can differ by a few. One call for each trip
+// would add ten.
+test "no request goes to the database once for each of the school's trips" {
+  var few = Map<Text, Int>()
+  with_server(() => few = Map.of_pairs(round_trips(trips: 2)))
+  with_server(() => {
+    expect round_trips(trips: 12).filter(((request, count)) => count >= few[request] + 10) == []
+  })
+}
