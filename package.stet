@@ -9,8 +9,9 @@ limits src/main.stet
   only src/access may use server/tables
   nobody may use db.unchecked
 
-  // One function makes every change to a trip's plan.
+  // One module makes every change to a trip's plan.
   only src/access, src/revisions may use src/access.OwnTrip.plan_tables
+  only src/revisions may use src/access.live_staffing
 
   // No route takes a caller whose role or token is unchecked.
   nobody may use http.SignedIn.admit, http.IfSignedIn.admit, http.Anyone.admit, http.Visitor.admit

@@ -261,8 +261,8 @@ fn staff_accounts() -> sql.Rows<Accounts> {
 }
 
 // A canceled trip takes up nobody's time.
-fn live_duties() -> sql.Rows<Duties> {
-  Duties.rows().read_only().where("""
+fn live_duties() -> Editable<Duties> {
+  Duties.rows().where("""
     exists (select 1 from {Trips.rows()} where trip.id = duty.trip_id and not trip.is_canceled)
     """)
 }
@@ -301,11 +301,10 @@ pub fn trip_for_admin(edit tx: Tx, admin: Admin, id: TripId) -> OwnTrip {
   find_trip(edit tx, admin.caller, id)
 }
 
-// The trips on which the adult has a duty, apart from canceled ones.
-pub fn trips_staffed_by(edit tx: Tx, _: Admin, adult_id: AccountId) -> List<OwnTrip> {
-  tx.all<TripId>(
-    "select distinct trip_id from {live_duties()} where adult_id = {adult_id} order by trip_id"
-  ).map(id => OwnTrip { id })
+// The trips that aren't canceled, and their duties. package.stet lets only revisions.stet call
+// this.
+pub fn live_staffing(_: Admin) -> (Editable<Trips>, Editable<Duties>) {
+  (Trips.rows().where("not is_canceled"), live_duties())
 }
 
 // ## What a leader reaches

@@ -9,7 +9,7 @@ import server/verbs { Verbs }
 import ./access { Admin, Leader, Role }
 import ./fields { Name, Paging }
 import ./ids { AccountId }
-import ./staffing
+import ./revisions
 
 pub fn add_routes(edit router: http.Router<access.Bearer>) {
   router.change("POST /accounts", add_account)
@@ -41,8 +41,7 @@ fn list_accounts(leader: Leader, paging: Paging) -> Page<Account> {
 
 // The row is kept, so that past records can still name the account.
 fn close_account(admin: Admin, edit tx: Tx, id: AccountId) {
-  // This comes first, since a plan doesn't show a closed account, and so wouldn't seem to change.
-  staffing.release(edit tx, admin, id)
+  revisions.release_adult(edit tx, admin, id)
   tx.must_change("""
     update {access.accounts_to_edit(admin)} set is_closed = true, token_hash = null where id = {id}
     """)

@@ -1,12 +1,12 @@
-// Every change to a trip's plan goes through `revise`, since package.stet lets no other module get
-// its tables for writing.
+// Every change to a trip's plan is made here, since package.stet lets no other module get its
+// tables for writing.
 import error
 import format
 import json { Json }
 import server/db { Tx }
-import ./access { OwnTrip, PlanTables }
+import ./access { Admin, OwnTrip, PlanTables }
 import ./days
-import ./ids { PupilId, SubgroupId }
+import ./ids { AccountId, PupilId, SubgroupId, TripId }
 import ./load
 import ./plan { Plan }
 import ./readiness { Readiness }
@@ -82,6 +82,18 @@ pub fn revise_by_adding<Id: Plain>(
     id: added else panic("revise always calls its change"),
     revised: format.Flat(revised),
   }
+}
+
+// Takes the adult out of their slots, which is a revision of each of those trips. There may be
+// thousands, and no pupil's day changes, so this does them all at once without reading their plans.
+pub fn release_adult(edit tx: Tx, admin: Admin, adult_id: AccountId) {
+  (trips, duties) = access.live_staffing(admin)
+  trip_ids =
+    tx.execute_all<TripId>("delete from {duties} where adult_id = {adult_id} returning trip_id")
+  tx.execute("""
+    update {trips} set revision = revision + 1, plan_digest = digest_of_plan(id)
+    where id = any({trip_ids})
+    """)
 }
 
 // Each change reads the whole plan, so its size has a limit.

@@ -5,7 +5,7 @@ import sql { Row }
 import server/db { Page, Tx }
 import server/http
 import server/verbs { Verbs }
-import ./access { Admin, OwnTrip, Staff }
+import ./access { OwnTrip, Staff }
 import ./fields { Paging }
 import ./ids { AccountId, SlotId, TripId }
 import ./plan { Activity }
@@ -39,15 +39,6 @@ fn unassign(trip: OwnTrip, edit tx: Tx, slot_id: SlotId, adult_id: AccountId) ->
         and adult_id in (select account.id from {trip.school_staff()})
       """)
   })
-}
-
-// Takes the adult out of all of their slots, which is a revision of each of those trips.
-pub fn release(edit tx: Tx, admin: Admin, adult_id: AccountId) {
-  for trip in access.trips_staffed_by(edit tx, admin, adult_id) {
-    _ = revise(edit tx, trip, (same, tables) => {
-      same.execute("delete from {tables.duties} where adult_id = {adult_id}")
-    })
-  }
 }
 
 data OwnDuty is Json, Row { trip_id: TripId, slot_id: SlotId, activity: Activity }
