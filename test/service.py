@@ -199,6 +199,42 @@ def check_closing_an_adult_on_many_trips():
         assert trip["revision"] == 2 and trip["slots"][0]["adult_ids"] == [3001], trip
 
 
+# 100 trips, each with all the slots and duties that it may have. They share their five adults, but
+# each has its own half minute of every hour, so nobody is double-booked.
+CROWDED_TRIPS = """
+insert into account (id, name, role) select n, 'Staff', 'staff' from generate_series(4000, 4004) n;
+insert into trip (id, title, leader_id) select n, 'Crowded', 1 from generate_series(100, 199) n;
+-- The rules' checks would make this slow to load.
+alter table slot disable trigger user;
+alter table duty disable trigger user;
+begin;
+insert into subgroup select n, n, 'Red' from generate_series(100, 199) n;
+insert into participant values (100, 1, 100, 0, null);
+insert into slot
+  select n, n / 1000, n / 1000, start, start + interval '15 seconds', 'walk', 'Tour', 'Zoo'
+  from generate_series(100000, 199999) n, lateral (
+    select timestamptz '2031-01-01Z' + (n % 1000 * 120 + n / 1000) * interval '30 seconds' as start) times;
+insert into duty
+  select n / 1000, n, adult from generate_series(100000, 199999) n, generate_series(4000, 4004) adult;
+analyze;
+update participant set day_version = 1, day_digest = digest_of_day(100) where trip_id = 100;
+update trip set revision = 1, plan_digest = digest_of_plan(id) where title = 'Crowded';
+commit;
+alter table slot enable trigger user;
+alter table duty enable trigger user;
+"""
+
+
+def check_a_trip_whose_adults_are_busy():
+    load(CROWDED_TRIPS)
+    assert timed(ADMIN, "GET", "/trips/100/readiness")["short_of_adults"] == []
+
+    # This takes in the next trip's time too.
+    longer = {**walk("", "Zoo"), "starts_at": "2031-01-01T00:50:00Z", "ends_at": "2031-01-01T00:51:00Z"}
+    [short] = timed(ADMIN, "PUT", "/trips/100/slots/100000", longer)["readiness"]["short_of_adults"]
+    assert short["double_booked_ids"] == list(range(4000, 4005)), short
+
+
 servers = [
     subprocess.Popen(
         [os.environ["PROGRAM"]],
@@ -213,6 +249,7 @@ try:
     if shutil.which("psql"):
         check_the_largest_trips()
         check_closing_an_adult_on_many_trips()
+        check_a_trip_whose_adults_are_busy()
     else:
         with open(os.environ["SKIP_FILE"], "w") as reason:
             reason.write("the largest trips need psql, which isn't on the PATH")
