@@ -1,9 +1,12 @@
 // These tests find each route by themselves, so they cover any that's added later.
 import keys
+import random
 import tasks
+import time
 import server/access_test { Customer }
 import server/request_search
 import server/scenarios { anonymous, wait }
+import server/test_db
 import server/two_worlds
 import ./school {
   Family, Outing, Person, activity, add_family, add_guardian, add_person, admin, set_ratio,
@@ -247,4 +250,50 @@ type FewSeeds = u8 where it < 16
 test "no request panics or breaks one of the database's rules" (seed: FewSeeds) {
   set_time_limit(5m)
   request_search.run(with_server, seed, set_up_everyone, requests: 250)
+}
+
+// One adult's slot on one trip, between two hours.
+data Shift { trip_id: Int, adult_id: Int, from: Int, to: Int }
+
+fn add_shift(trip: Outing, adult: Person, edit rng: random.Rng) -> Shift {
+  from = rng.below(8)
+  to = from + 1 + rng.below(3)
+  expect trip.assign(trip.schedule(trip.add_subgroup("Red"), from, to), adult).status() == 200
+  Shift { trip_id: trip.id, adult_id: adult.id, from, to }
+}
+
+fn other_duties_of(trip: Outing) -> List<OtherDuty> {
+  with db.Pool = db.new_pool(), db.Db = test_db.of_scene() {
+    rows = OwnTrip { id: TripId(trip.id) }.other_duties()
+    db.all<OtherDuty>("select * from {rows}")
+  }
+}
+
+// So the work of checking a trip grows with its clashes, and not with the rest of the school.
+test "a trip reads just the times when its adults are due elsewhere too" (seed: FewSeeds) {
+  set_time_limit(2m)
+  with_server(() => {
+    set_ratio("walk", 8)
+    trips = List.filled_by(3, n => start_trip("Trip {n}"))
+    adults = [add_person("Sam", "staff"), add_person("Tess", "staff")]
+    var rng = random.new(seed), shifts = List<Shift>()
+    for _ in 0..12 {
+      shifts.push(add_shift(trips[rng.below(3)], adults[rng.below(2)], edit rng))
+    }
+
+    for trip in trips {
+      found = other_duties_of(trip)
+      for adult in adults {
+        for hour in 0..10 {
+          now = time.parse(school.at(hour)) else panic("it's a time")
+          due = shifts.filter(shift => shift.adult_id == adult.id and shift.from <= hour < shift.to)
+          clashes = due.any(shift => shift.trip_id == trip.id)
+            and due.any(shift => shift.trip_id != trip.id)
+          expect found.count(
+            duty => duty.adult_id == AccountId(adult.id) and duty.starts_at <= now < duty.ends_at
+          ) == if clashes { 1 } else { 0 }
+        }
+      }
+    }
+  })
 }
