@@ -126,12 +126,14 @@ The database checks these at every commit, and rolls back one that would break t
 - No answer is altered or deleted, and no subgroup is in two slots at once.
 
 ### Only tested
-- The SQL that loads a plan, each guardian's latest answer and other trips' duties, and the JSON of
-  each reply. They're compared with a plain model, through long histories of every kind of change.
+- The SQL that loads a plan, finds each guardian's latest answer and finds when an adult is due on
+  another trip too, and the JSON of each reply. They're compared with a plain model, through long
+  histories of every kind of change.
 - That a valid answer or change is accepted and saved.
 - That no whole reply to a guardian depends on another family, and that a guardian doesn't see the
   other guardians' answers. Scenes are played with and without a secret, and their replies compared.
   Timing isn't compared, and ids are given in order, so they hint at how many pupils and trips there are.
 - Signing in, that every route refuses a token which ended while the request was arriving, and that a
   leader reaches only their own trips.
-- Races, injected faults, upgrading a database, and two real copies of the server on the largest trips.
+- Races, injected faults, upgrading a database, and two real copies of the server on the largest trips
+  and on a school with thousands of trips.

@@ -345,15 +345,24 @@ pub fn OwnTrip.standing_answers(self) -> sql.Rows<Answers> {
   standing_answers().where("trip_id = {@id}")
 }
 
-// When this trip's adults are on other trips. It doesn't say which trips, or what they do there.
+// When this trip's adults are due on other trips too. It doesn't say which trips, or what they do
+// there. Each duty of this trip is compared with every row, so their other times are left out.
 pub fn OwnTrip.other_duties(self) -> sql.Rows<OtherDuty> {
   """
-    select duty.adult_id, slot.starts_at, slot.ends_at
-    from {live_duties()} join {Slots.rows()} on slot.id = duty.slot_id
-    where duty.trip_id <> {@id}
-      and duty.adult_id in (select own.adult_id from {@duties()} own)
-      and slot.ends_at > (select min(own.starts_at) from {@slots()} own)
-      and slot.starts_at < (select max(own.ends_at) from {@slots()} own)
+    with here as (
+      select adult_id, range_agg(tstzrange(starts_at, ends_at)) as times
+      from {@duties()} join {@slots()} on slot.id = duty.slot_id
+      group by adult_id),
+    elsewhere as materialized (
+      select adult_id, range_agg(tstzrange(starts_at, ends_at)) as times
+      from {live_duties()} join {Slots.rows()} on slot.id = duty.slot_id
+      where duty.trip_id <> {@id}
+        and duty.adult_id in (select adult_id from here)
+        and slot.ends_at > (select min(own.starts_at) from {@slots()} own)
+        and slot.starts_at < (select max(own.ends_at) from {@slots()} own)
+      group by adult_id)
+    select adult_id, lower(clash) as starts_at, upper(clash) as ends_at
+    from here join elsewhere using (adult_id), unnest(here.times * elsewhere.times) clash
     """
 }
 

@@ -63,8 +63,8 @@ pub fn main() {
     fail config.invalid("ADMIN_TOKEN", "it's under 16 bytes, so it could be guessed")
   }
 
-  // Checking the largest trip takes about 60 ms, and more for each other trip that shares its
-  // adults.
+  // Checking the largest trip takes about 60 ms, and more for each time that one of its adults is
+  // due on another trip too.
   http_config = http.Config { max_body: 65_536, cpu: 2s }
 
   // Check the settings first, since a migration can't be undone.
