@@ -5,14 +5,22 @@ The spec leaves these open. Each says what the service does until the owner deci
 
 - **What if two guardians disagree?** One guardian's consent is enough, but any guardian's refusal
   outweighs it. A refusal stands, whatever happens to the itinerary, until that guardian lifts it.
+- **Should a refusal outlast its guardian's account?** It doesn't. If the account is closed or the
+  guardianship ends, another guardian's consent is enough, and an earlier approval returns by itself.
+- **May an administrator act as a guardian?** Nothing stops one from issuing a guardian's token and
+  answering with it. The answer is recorded as the guardian's.
 - **Where does a double-booked adult count?** In neither slot, since nobody knows where they will
   be. That holds across trips, so one leader's draft can stop another's trip from being ready.
+  A readiness names the adult, but not the other trip.
 - **Who supervises between slots?** Only slots are checked, and an adult needs no time to get from
   one to the next. So travel and breaks have to be scheduled as slots.
 - **Is an empty trip ready?** No. It needs a pupil, and every pupil needs at least one slot.
 - **Does closing an adult's account need a new approval?** Yes, on each trip where they had a slot,
   even a past one or one that still has enough adults, since it's a change of staff. A new ratio doesn't.
+  So a past trip no longer shows that they supervised it, and may show as short of adults.
 - **May a pupil be on two trips at once?** Nothing checks that. Each trip asks for its own consent.
+- **Should callers be rate limited?** They aren't. A leader can add any number of trips, and each write
+  with a new `Idempotency-Key` is kept for a day, so anyone with a token could fill the database's disk.
 
 ## Rules that must always hold
 1. Nobody from another family can see my child, or answer for them.

@@ -118,7 +118,7 @@ Each row that's read for a guardian says whose it is, and if any is another fami
 fails with 500. That trusts each query to label its rows truly.
 
 The database checks these at every commit, and rolls back one that would break them:
-- A pupil's `day_version` rises by one when their day changes or they join, and at no other time.
+- A pupil's `day_version` rises by one when their day changes or they rejoin, and at no other time.
 - A trip's `revision` rises by one when its subgroups, pupils, slots or adults change, and at no other
   time. Only the current revision can be approved, and a canceled trip can't be revived or changed.
 - A new answer is from one of the pupil's guardians, names the current version of their day, and
