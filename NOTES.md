@@ -3,24 +3,11 @@
 ## Open questions
 The spec leaves these open. Each says what the service does until the owner decides otherwise.
 
-- **What if two guardians disagree?** One guardian's consent is enough, but any guardian's refusal
-  outweighs it. A refusal stands, whatever happens to the itinerary, until that guardian lifts it.
 - **Should a refusal outlast its guardian's account?** It doesn't. If the account is closed or the
   guardianship ends, another guardian's consent is enough, and an earlier approval returns by itself.
-- **May an administrator act as a guardian?** Nothing stops one from issuing a guardian's token and
-  answering with it. The answer is recorded as the guardian's.
-- **Where does a double-booked adult count?** In neither slot, since nobody knows where they will
-  be. That holds across trips, so one leader's draft can stop another's trip from being ready.
-  A readiness names the adult, but not the other trip.
-- **Who supervises between slots?** Only slots are checked, and an adult needs no time to get from
-  one to the next. So travel and breaks have to be scheduled as slots.
-- **Is an empty trip ready?** No. It needs a pupil, and every pupil needs at least one slot.
 - **Does closing an adult's account need a new approval?** Yes, on each trip where they had a slot,
   even a past one or one that still has enough adults, since it's a change of staff. A new ratio doesn't.
   So a past trip no longer shows that they supervised it, and may show as short of adults.
-- **May a pupil be on two trips at once?** Nothing checks that. Each trip asks for its own consent.
-- **Should callers be rate limited?** They aren't. A leader can add any number of trips, and each write
-  with a new `Idempotency-Key` is kept for a day, so anyone with a token could fill the database's disk.
 
 ## Rules that must always hold
 1. Nobody from another family can see my child, or answer for them.
@@ -36,6 +23,8 @@ The spec leaves these open. Each says what the service does until the owner deci
   trip's dates. Changing staff, ratios or companions voids nothing, and nor does a move to a subgroup
   with the same day.
 - Undoing a change doesn't bring a voided consent back. A pupil who rejoins a trip needs new consent.
+- One guardian's consent is enough, but any guardian's refusal outweighs it, and outlasts changes to
+  the itinerary.
 - Consent to a `day_version` that isn't the current one gets 409. A refusal needs no version.
 - Repeating one's last answer for the same day records nothing new.
 - Once someone is no longer a pupil's guardian, their consent or refusal doesn't count, though it's
@@ -47,7 +36,12 @@ The spec leaves these open. Each says what the service does until the owner deci
 - Once a token is replaced or its account closed, a request that was still arriving is refused too.
 - A slot belongs to one subgroup, and a subgroup's slots can't overlap. Subgroups that go somewhere
   together each need their own slot and their own adults.
-- An adult who is double-booked for part of a slot counts for none of it.
+- A double-booked adult counts in neither slot, even if they overlap only in part. That holds across
+  trips, so one leader's draft can stop another's trip from being ready. A short slot gives the ids of
+  those other trips, and nothing else about them. An adult needs no time to get from one slot to the next.
+- A readiness lists the gaps between the consecutive slots of each subgroup that has pupils. A gap
+  doesn't stop readiness or approval.
+- An empty trip isn't ready. It needs a pupil, and every pupil needs at least one slot.
 - A subgroup with no pupils needs no adults. One that has pupils can't be removed.
 - A new ratio applies at once to every trip, including approved and past ones.
 - Any change to the plan, even of staff, needs a new approval. If a trip stops being ready for another

@@ -83,6 +83,14 @@ A change to a plan replies with its `affected_pupil_ids` and the new `readiness`
 and `next`, which is the `?after=` for its next page. A write may carry an `Idempotency-Key`. Times
 are RFC 3339. NOTES.md has the finer rules.
 
+## Limits
+
+- A pupil may be on two trips at once. Each trip asks for its own consent, and nothing compares them.
+- An administrator is trusted with guardians' tokens. They can issue one and answer with it, and the
+  answer is recorded as the guardian's.
+- Callers aren't rate limited. A leader can add any number of trips, and each write with a new
+  `Idempotency-Key` is kept for a day, so anyone with a token could fill the database's disk.
+
 ## What's proved, and what isn't
 
 ### Proved
