@@ -74,7 +74,7 @@ pub fn set_ratio(kind: Str, pupils_per_adult: Int) {
 }
 
 // That hour on the day of the trip.
-pub fn at(hour: Int) -> Text { "2027-06-01T{hour.zero_pad(2)}:00:00.000Z" }
+pub fn at(hour: Int, year: Int = 2027) -> Text { "{year}-06-01T{hour.zero_pad(2)}:00:00.000Z" }
 
 pub fn activity(
   from: Int,
@@ -82,10 +82,11 @@ pub fn activity(
   kind: Str = "walk",
   title: Str = "Tour",
   place: Str = "Park",
+  year: Int = 2027,
 ) -> Text {
   json.object()
-    .put("starts_at", at(from))
-    .put("ends_at", at(to))
+    .put("starts_at", at(from, year))
+    .put("ends_at", at(to, year))
     .put("kind", kind)
     .put("title", title)
     .put("place", place)
@@ -93,8 +94,8 @@ pub fn activity(
 }
 
 // Adds a walk between two hours, and returns its slot's id.
-pub fn Outing.schedule(self, subgroup_id: Int, from: Int, to: Int) -> Int {
-  @post("/subgroups/{subgroup_id}/slots", activity(from, to)).int_at("id")
+pub fn Outing.schedule(self, subgroup_id: Int, from: Int, to: Int, year: Int = 2027) -> Int {
+  @post("/subgroups/{subgroup_id}/slots", activity(from, to, year: year)).int_at("id")
 }
 
 pub fn Outing.assign(self, slot_id: Int, adult: Person) -> Reply {
@@ -156,4 +157,20 @@ pub fn Outing.is_approved(self) -> Bool { @get("/readiness").json_at("is_approve
 
 pub fn Outing.approve(self, revision: Int) -> Reply {
   admin().post(@path("/approval"), json.object().put("revision", revision).finish())
+}
+
+pub data Approved { zoo: Outing, subgroup: Int, slot: Int, gail: Family, hal: Family, sam: Person }
+
+// An approved trip, on which Ann walks from 9 to 11 with Sam. Her guardians are Gail, who has
+// consented, and Hal.
+pub fn approved_trip(year: Int = 2099) -> Approved {
+  set_ratio("walk", 8)
+  (zoo, pupil_id, sam) = (start_trip("Zoo"), add_pupil("Ann"), add_person("Sam", "staff"))
+  gail = Family { pupil_id, guardian: add_guardian("Gail", pupil_id) }
+  hal = Family { pupil_id, guardian: add_guardian("Hal", pupil_id) }
+  subgroup = zoo.add_subgroup("Red")
+  slot = zoo.schedule(subgroup, 9, 11, year)
+  _ = (zoo.assign(slot, sam), zoo.place(gail, subgroup), gail.consent(zoo))
+  expect zoo.approve(zoo.revision()).status() == 204
+  Approved { zoo, subgroup, slot, gail, hal, sam }
 }

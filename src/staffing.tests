@@ -1,6 +1,6 @@
 import keys
 import server/scenarios
-import ./school { add_person, admin, small_trip, start_trip, with_server }
+import ./school { Approved, add_person, admin, approved_trip, small_trip, start_trip, with_server }
 
 with scenarios
 with Keys, keys.KeyChecks = school.test_keys()
@@ -41,5 +41,21 @@ test "the first administrator can't be closed, and keeps their slots" {
     seen = zoo.put("/slots/{ann.slot}/adults/1", "").int_at("readiness.revision")
     expect admin().delete("/accounts/1").status() == 404
     expect zoo.get("").json_at("slots.0.adult_ids") == "[1]" and zoo.revision() == seen
+  })
+}
+
+test "another leader can't assign themselves to a slot, by way of its trip or of their own" {
+  with_server(() => {
+    Approved { zoo, slot, sam, .. } = approved_trip()
+    (farm, seen) = (start_trip("Farm"), zoo.revision())
+    for trip in [zoo, farm] {
+      path = trip.path("/slots/{slot}/adults/{farm.leader.id}")
+      expect farm.leader.client.put(path, "").status() == 404
+      expect zoo.get("").json_at("slots.0.adult_ids") == "[{sam.id}]"
+      expect zoo.revision() == seen and zoo.is_approved()
+    }
+
+    // So it was the caller who was refused, and not the slot or the adult.
+    expect zoo.assign(slot, farm.leader).status() == 200
   })
 }
