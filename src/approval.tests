@@ -1,6 +1,6 @@
 import keys
 import server/scenarios
-import ./school { add_person, admin, ready_trip, with_server }
+import ./school { Approved, add_person, admin, approved_trip, ready_trip, with_server }
 
 with scenarios
 with Keys, keys.KeyChecks = school.test_keys()
@@ -55,5 +55,33 @@ test "closing an adult's account is a change of staff, so it needs a new approva
     expect admin().delete("/accounts/{sam.id}").status() == 204
     expect zoo.is_ready() and not zoo.is_approved()
     expect zoo.approve(seen).text_at("code") == "plan_changed"
+  })
+}
+
+test "setting a refusal aside by ending the guardianship needs a new approval" {
+  is_closed = each(false, true)
+  with_server(() => {
+    Approved { zoo, hal, .. } = approved_trip()
+    seen = zoo.revision()
+    _ = hal.refuse(zoo)
+    if is_closed { hal.guardian.close() }
+
+    expect hal.end_guardianship().status() == 204
+    expect hal.end_guardianship().status() == 404
+    expect zoo.is_ready() and not zoo.is_approved() and zoo.revision() == seen
+    expect zoo.approve(seen).status() == 204 and zoo.is_approved()
+  })
+}
+
+test "a refusal that was lifted costs no approval, and a closed account's consent doesn't count" {
+  with_server(() => {
+    Approved { zoo, gail, hal, .. } = approved_trip()
+    _ = (hal.refuse(zoo), hal.consent(zoo))
+    expect zoo.is_approved()
+    expect hal.end_guardianship().status() == 204 and zoo.is_approved()
+
+    gail.guardian.close()
+    expect zoo.get("/readiness").text_at("lacking_consent.0.consent") == "unanswered"
+    expect not zoo.is_ready()
   })
 }

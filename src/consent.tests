@@ -1,6 +1,8 @@
 import keys
 import server/scenarios
-import ./school { Family, activity, add_guardian, admin, small_trip, with_server }
+import ./school {
+  Approved, Family, activity, add_guardian, admin, approved_trip, small_trip, with_server,
+}
 
 with scenarios
 with Keys, keys.KeyChecks = school.test_keys()
@@ -89,5 +91,21 @@ test "nobody else answers for a child, and consent to one trip isn't consent to 
     _ = farm.place(ann.family, farm.add_subgroup("Red"))
     expect ann.family.guardian.client.post(path, body).status() == 200
     expect ann.family.status(farm) == "unanswered"
+  })
+}
+
+test "a refusal outlasts its guardian's account" {
+  with_server(() => {
+    Approved { zoo, slot, gail, hal, .. } = approved_trip()
+    _ = hal.refuse(zoo)
+    hal.guardian.close()
+    expect zoo.get("/readiness").json_at("lacking_consent")
+      == `[{"pupil_id":1,"name":"Ann","consent":"refused"}]`
+    expect gail.status(zoo) == "refused" and not zoo.is_ready()
+    expect zoo.approve(zoo.revision()).status() == 409
+
+    moved = zoo.put("/slots/{slot}", activity(9, 11, place: "Cliffs", year: 2099))
+    expect moved.text_at("readiness.lacking_consent.0.consent") == "refused"
+    expect gail.consent(zoo).text_at("consent") == "refused"
   })
 }

@@ -29,6 +29,8 @@ pub fn add_person(name: Str, role: Str) -> Person {
   Person { id: reply.int_at("id"), client: with_token(name, reply.text_at("token")) }
 }
 
+pub fn Person.close(self) { expect admin().delete("/accounts/{@id}").status() == 204 }
+
 fn named(name: Str) -> Text { json.object().put("name", name).finish() }
 
 pub fn add_guardian(name: Str, pupil_id: Int) -> Person {
@@ -45,6 +47,10 @@ pub data Family { pupil_id: Int, guardian: Person }
 pub fn add_family(name: Str) -> Family {
   pupil_id = add_pupil(name)
   Family { pupil_id, guardian: add_guardian("{name}'s mother", pupil_id) }
+}
+
+pub fn Family.end_guardianship(self) -> Reply {
+  admin().delete("/pupils/{@pupil_id}/guardians/{@guardian.id}")
 }
 
 // A trip, whose methods send requests as its leader.
