@@ -3,8 +3,6 @@
 ## Open questions
 The spec leaves these open. Each says what the service does until the owner decides otherwise.
 
-- **Should a refusal outlast its guardian's account?** It doesn't. If the account is closed or the
-  guardianship ends, another guardian's consent is enough, and an earlier approval returns by itself.
 - **Does closing an adult's account need a new approval?** Yes, on each trip where they had a slot,
   even a past one or one that still has enough adults, since it's a change of staff. A new ratio doesn't.
   So a past trip no longer shows that they supervised it, and may show as short of adults.
@@ -17,6 +15,8 @@ The spec leaves these open. Each says what the service does until the owner deci
    short of adults in any slot.
 5. No adult is counted in two places at once.
 6. An answer that I gave is never altered or lost.
+7. My refusal stands until I lift it or the school ends my guardianship, and in that second case the
+   trip needs a new approval.
 
 ## Other rules
 - A pupil's day is the times, kind, title and place of every slot of their subgroup, on all of the

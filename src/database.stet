@@ -291,5 +291,19 @@ pub Migrations is db.Schema {
       "trip",
       "(not old.is_canceled or (new.is_canceled and new.revision = old.revision))",
     ),
+    db_rules.on_delete(
+      "dropping_a_refusal_ends_approval",
+      "guardianship",
+      """
+        not exists (
+          select 1 from participant join trip on trip.id = participant.trip_id
+          where participant.pupil_id = old.pupil_id and participant.subgroup_id is not null
+            and trip.approved_revision is not null
+            and 'refuse' = (
+              select decision from answer
+              where trip_id = trip.id and pupil_id = old.pupil_id and guardian_id = old.guardian_id
+              order by number desc limit 1))
+        """,
+    ),
   ]
 }

@@ -5,7 +5,9 @@ import server/db { Db }
 import server/scenarios
 import server/test_db
 import ./main
-import ./school { Outing, Person, activity, admin, small_trip, with_server }
+import ./school {
+  Approved, Outing, Person, activity, admin, approved_trip, small_trip, with_server,
+}
 
 with scenarios
 with Keys, keys.KeyChecks = school.test_keys()
@@ -151,6 +153,16 @@ test "the database refuses to approve another revision, or to revive or change a
     expect broken_rule(["update trip set is_canceled = false"]) == some("canceling_is_final")
     expect broken_rule(["insert into duty values (1, 1, 1)", raise_revision()])
       == some("canceling_is_final")
+  })
+}
+
+test "the database lets a refusal go with its guardianship only if the approval goes too" {
+  with_server(() => {
+    Approved { zoo, hal, .. } = approved_trip()
+    _ = hal.refuse(zoo)
+    unlink: sql.Statement = "delete from guardianship"
+    expect broken_rule([unlink]) == some("dropping_a_refusal_ends_approval")
+    expect broken_rule([unlink, "update trip set approved_revision = null"]) is none
   })
 }
 

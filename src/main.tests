@@ -140,10 +140,12 @@ fn World.act(edit self, action: Action) {
     :answer(child, trip, parent, choice) => @answer(child, trip, parent, choice)
     :toggle_guardian(child, parent) => {
       path = "/pupils/{before.ids.children[child]}/guardians/{@parents[parent].id}"
-      if @model.guardians.swap_remove((child, parent)) {
+      if before.closed_parents.has(parent) { expect outcome(admin().put(path, "")) == "404" }
+      if before.guardians.has((child, parent)) {
         expect outcome(admin().delete(path)) == "204"
+        @model.end_guardianship(child, parent)
       } else if before.closed_parents.has(parent) {
-        expect outcome(admin().put(path, "")) == "404"
+        expect outcome(admin().delete(path)) == "404"
       } else {
         expect outcome(admin().put(path, "")) == "204"
         @model.guardians.add((child, parent))
@@ -171,7 +173,6 @@ fn World.act(edit self, action: Action) {
     :close_parent(parent) => {
       close(@parents[parent], was_closed: before.closed_parents.has(parent))
       @model.closed_parents.add(parent)
-      @model.guardians.retain(((_, guardian)) => guardian != parent)
     }
     :close_adult(adult) => {
       close(@adults[adult], was_closed: before.closed_adults.has(adult))
@@ -274,7 +275,7 @@ fn World.compare_parent(self, parent: Parent) {
   guardian = @parents[parent]
   for child in Child.all {
     family = @family(child, parent)
-    is_own = @model.guardians.has((child, parent))
+    is_own = @model.may_act_for(child, parent)
     for trip in Trip.all {
       (reply, path) = (family.view(@trips[trip]), "{family.path(@trips[trip])}/answers")
       if @model.view(child, trip, parent) is some(view) {
@@ -376,5 +377,34 @@ test "the server agrees with the model through a long history" (seed: FewSeeds) 
 
       world.compare_everyone()
     }
+  })
+}
+
+// These leave the plans alone, so that an approval lasts long enough to be lost in another way.
+fn draw_for_guardian(edit rng: random.Rng) -> Action {
+  (child, parent) = (pick(edit rng, Child.all), pick(edit rng, Parent.all))
+  trip = pick(edit rng, Trip.all)
+
+  match rng.below(20) {
+    0..=5 => :answer(child, trip, parent, :consent)
+    6..=9 => :answer(child, trip, parent, :refuse)
+    10..=15 => :toggle_guardian(child, parent)
+    16..=17 => :approve(trip, false)
+    else => :close_parent(parent)
+  }
+}
+
+test "the server agrees with the model as guardians answer, leave and are closed" (seed: FewSeeds) {
+  set_time_limit(5m)
+  with_server(() => {
+    var world = World(), rng = random.new(seed)
+    world.act(:toggle_guardian(:ann, :hana))
+    world.act(:answer(:ann, pick(edit rng, Trip.all), pick(edit rng, Parent.all), :refuse))
+    for _ in 0..30 {
+      world.act(draw_for_guardian(edit rng))
+      world.compare_readiness()
+    }
+
+    world.compare_everyone()
   })
 }

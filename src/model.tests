@@ -123,12 +123,25 @@ pub fn Model.answer(edit self, child: Child, trip: Trip, parent: Parent, is_cons
   @answers.push(Answer { child, trip, parent, is_consent, day, day_version })
 }
 
+pub fn Model.end_guardianship(edit self, child: Child, parent: Parent) {
+  _ = @guardians.swap_remove((child, parent))
+  for trip in Trip.all {
+    last = @answers_of(child, trip, parent).last() else continue
+    if @groups.has((child, trip)) and not last.is_consent { _ = @approved.swap_remove(trip) }
+  }
+}
+
 // ## What each person should be told
+
+pub fn Model.may_act_for(self, child: Child, parent: Parent) -> Bool {
+  @guardians.has((child, parent)) and not @closed_parents.has(parent)
+}
 
 pub fn Model.consent(self, child: Child, trip: Trip) -> Text {
   standing = Parent.all
     .filter(parent => @guardians.has((child, parent)))
     .filter_map(parent => @answers_of(child, trip, parent).last())
+    .filter(answer => not (answer.is_consent and @closed_parents.has(answer.parent)))
 
   if standing.any(answer => not answer.is_consent) { return "refused" }
   if standing.any(answer => not answer.is_crossed_out) { return "valid" }
@@ -244,7 +257,7 @@ pub data View is Json {
 
 // This is none if the parent mustn't see it.
 pub fn Model.view(self, child: Child, trip: Trip, parent: Parent) -> View? {
-  if not @guardians.has((child, parent)) { return none }
+  if not @may_act_for(child, parent) { return none }
   View {
     id: @ids.trips[trip],
     title: trip.name,
