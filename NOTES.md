@@ -29,10 +29,14 @@ The spec leaves these open. Each says what the service does until the owner deci
 - Repeating one's last answer for the same day records nothing new.
 - Once someone is no longer a pupil's guardian, their consent or refusal doesn't count, though it's
   kept. It counts again if they're made a guardian again.
+- A closed account's consent stops counting, but its refusal stands until an administrator ends that
+  guardianship. It isn't listed in the pupil's `guardian_ids`, and can't be made a guardian again.
+- Ending a guardianship removes the approval of each trip that the pupil is on where that guardian's
+  latest answer for them is a refusal. The `revision` stays.
 - A guardian sees their child's overall consent, but not the other guardians' answers.
 - A member of staff who is also a parent needs a second account, as a guardian.
 - Any open account but a guardian's can supervise. A leader counts only in slots they're assigned to.
-- A closed account drops out of its slots and guardianships. The first administrator's can't be closed.
+- A closed account drops out of its slots. The first administrator's can't be closed.
 - Once a token is replaced or its account closed, a request that was still arriving is refused too.
 - A slot belongs to one subgroup, and a subgroup's slots can't overlap. Subgroups that go somewhere
   together each need their own slot and their own adults.
@@ -45,7 +49,7 @@ The spec leaves these open. Each says what the service does until the owner deci
 - A subgroup with no pupils needs no adults. One that has pupils can't be removed.
 - A new ratio applies at once to every trip, including approved and past ones.
 - Any change to the plan, even of staff, needs a new approval. If a trip stops being ready for another
-  reason, such as a refusal, its approval returns when it's ready again.
+  reason, such as a refusal, its approval returns when it's ready again, except as rule 7 says.
 - Canceling is final. The trip can't be changed or consented to, and its adults are free for other
   trips. Its own readiness still lists what it would lack if it went ahead.
 - Nothing depends on today's date, so a past trip can still be changed and answered for.

@@ -13,8 +13,8 @@ It needs Postgres 14 or later. `stet build` writes the program to tmp/main.
 
 In production, run the program itself with `DATABASE_URL`, and set `HOST`, `PORT` and `HOSTS` (the
 names that it answers to) as needed. It creates its tables, and several copies can share them.
-To upgrade from a build without the migration `add_plan_digest`, stop its copies first. The database's
-rules would refuse their changes to plans, and such a build won't start again.
+To upgrade from a build without the migration `answer_is_by_an_open_account`, stop its copies first.
+They would get closed accounts wrong, and such a build won't start again.
 
 This takes a trip from nothing to approved, on a new database and with the same `ADMIN_TOKEN`:
 
@@ -52,7 +52,7 @@ leader all that staff can. Only a guardian can answer for a child.
 | | `POST /accounts/:id/token` | Gives a new token, which ends the last |
 | | `DELETE /accounts/:id` | Closes the account |
 | | `POST /pupils` | `name` |
-| | `PUT`, `DELETE /pupils/:id/guardians/:account` | |
+| | `PUT`, `DELETE /pupils/:id/guardians/:account` | `DELETE` also takes a closed account, which sets its refusals aside. A pupil's past answers say who refused |
 | | `PUT /activity-kinds/:kind` | `pupils_per_adult`. A kind is small letters, digits and hyphens |
 | | `POST /trips/:id/approval` | `revision`, from the readiness that they looked at |
 | Leader | `GET /accounts`, `/pupils`, `/activity-kinds`, `/trips` | Lists |
@@ -129,8 +129,9 @@ The database checks these at every commit, and rolls back one that would break t
 - A pupil's `day_version` rises by one when their day changes or they rejoin, and at no other time.
 - A trip's `revision` rises by one when its subgroups, pupils, slots or adults change, and at no other
   time. Only the current revision can be approved, and a canceled trip can't be revived or changed.
-- A new answer is from one of the pupil's guardians, names the current version of their day, and
-  holds that very day. Answers that were saved before these checks were added aren't rechecked.
+- A new answer is from the open account of one of the pupil's guardians, names the current version of
+  their day, and holds that very day. Answers from before these checks were added aren't rechecked.
+- When a guardianship ends, no trip that the pupil is on and that guardian refuses keeps its approval.
 - No answer is altered or deleted, and no subgroup is in two slots at once.
 
 ### Only tested

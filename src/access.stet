@@ -272,13 +272,17 @@ fn trips_open_to(caller: SignedIn) -> sql.Rows<Trips> {
   Trips.rows().read_only().where("leader_id = {account_id(caller)}")
 }
 
-// The answers that count: the latest of each guardian, as long as they still are one.
+// The answers that count: the latest of each guardian, as long as they still are one. A refusal
+// outlasts its guardian's account, and a consent doesn't.
 fn standing_answers() -> sql.Rows<Answers> {
   Answers.rows().read_only().where("""
     exists (
       select 1 from {Guardianships.rows()}
       where guardianship.pupil_id = answer.pupil_id
         and guardianship.guardian_id = answer.guardian_id)
+    and exists (
+      select 1 from {Accounts.rows()}
+      where account.id = answer.guardian_id and (not account.is_closed or answer.decision = 'refuse'))
     and not exists (
       select 1 from {Answers.rows()} later
       where later.trip_id = answer.trip_id and later.pupil_id = answer.pupil_id
@@ -301,6 +305,17 @@ pub fn trip_for_admin(edit tx: Tx, admin: Admin, id: TripId) -> OwnTrip {
   find_trip(edit tx, admin.caller, id)
 }
 
+// The trips that the pupil is on, and for which this guardian's refusal stands.
+pub fn refused_trips(_: Admin, pupil_id: PupilId, guardian_id: AccountId) -> Editable<Trips> {
+  Trips.rows().where("""
+    trip.id in (
+      select answer.trip_id
+      from {standing_answers()} join {Participants.rows()} using (trip_id, pupil_id)
+      where answer.pupil_id = {pupil_id} and answer.guardian_id = {guardian_id}
+        and answer.decision = 'refuse' and participant.subgroup_id is not null)
+    """)
+}
+
 // The trips that aren't canceled, and their duties. package.stet lets only revisions.stet call
 // this.
 pub fn live_staffing(_: Admin) -> (Editable<Trips>, Editable<Duties>) {
@@ -315,8 +330,14 @@ pub fn accounts(leader: Leader) -> sql.Rows<Accounts> {
   staff_accounts()
 }
 
+// A closed account's are left out.
+pub fn guardianships(_: Leader) -> sql.Rows<Guardianships> {
+  Guardianships.rows()
+    .read_only()
+    .where("guardian_id in (select account.id from {open_accounts()})")
+}
+
 pub fn pupils(_: Leader) -> sql.Rows<Pupils> { Pupils.rows().read_only() }
-pub fn guardianships(_: Leader) -> sql.Rows<Guardianships> { Guardianships.rows().read_only() }
 pub fn kinds(_: Leader) -> sql.Rows<Kinds> { Kinds.rows().read_only() }
 pub fn trips(leader: Leader) -> sql.Rows<Trips> { trips_open_to(leader.caller) }
 

@@ -39,13 +39,13 @@ fn list_accounts(leader: Leader, paging: Paging) -> Page<Account> {
   db.page<Account>(access.accounts(leader), "id", paging.page())
 }
 
-// The row is kept, so that past records can still name the account.
+// The row is kept, so that past records can still name the account. So are its guardianships, so
+// that its refusals stand.
 fn close_account(admin: Admin, edit tx: Tx, id: AccountId) {
   revisions.release_adult(edit tx, admin, id)
   tx.must_change("""
     update {access.accounts_to_edit(admin)} set is_closed = true, token_hash = null where id = {id}
     """)
-  tx.execute("delete from {access.guardianships_to_edit(admin)} where guardian_id = {id}")
 }
 
 // The account's last token stops working.

@@ -1,6 +1,8 @@
 import keys
 import server/scenarios
-import ./school { Approved, add_person, admin, approved_trip, ready_trip, with_server }
+import ./school {
+  Approved, Family, add_guardian, add_person, admin, approved_trip, ready_trip, with_server,
+}
 
 with scenarios
 with Keys, keys.KeyChecks = school.test_keys()
@@ -83,5 +85,28 @@ test "a refusal that was lifted costs no approval, and a closed account's consen
     gail.guardian.close()
     expect zoo.get("/readiness").text_at("lacking_consent.0.consent") == "unanswered"
     expect not zoo.is_ready()
+  })
+}
+
+test "ending a guardianship leaves the approval of a trip that the pupil has left" {
+  with_server(() => {
+    (zoo, ann, _) = ready_trip()
+    _ = (ann.family.refuse(zoo), zoo.delete("/pupils/{ann.family.pupil_id}"))
+    _ = zoo.approve(zoo.revision())
+    expect ann.family.end_guardianship().status() == 204 and zoo.is_approved()
+  })
+}
+
+test "ending a guardianship leaves the approval if the refusal was for another child" {
+  with_server(() => {
+    (zoo, ann, bo) = ready_trip()
+    brother = Family { ..bo.family, guardian: ann.family.guardian }
+    _ = admin().put("/pupils/{brother.pupil_id}/guardians/{brother.guardian.id}", "")
+    father = Family { ..ann.family, guardian: add_guardian("Ann's father", ann.family.pupil_id) }
+    _ = (father.consent(zoo), zoo.approve(zoo.revision()))
+
+    expect brother.refuse(zoo).status() == 200 and ann.family.end_guardianship().status() == 204
+    _ = brother.consent(zoo)
+    expect zoo.is_approved()
   })
 }

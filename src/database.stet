@@ -305,5 +305,22 @@ pub Migrations is db.Schema {
               order by number desc limit 1))
         """,
     ),
+    db_rules.on_update(
+      "new_approval_is_of_the_current_plan",
+      "trip",
+      """
+        (new.approved_revision is null
+          or new.approved_revision is not distinct from old.approved_revision
+          or new.approved_revision = new.revision)
+        """,
+    ),
+    db_rules.drop("approval_is_of_the_current_plan"),
+    // From here on a closed account keeps its guardianships, so an older build would count its
+    // consent.
+    db_rules.on_insert(
+      "answer_is_by_an_open_account",
+      "answer",
+      "exists (select 1 from account where id = new.guardian_id and not is_closed)",
+    ).block_rollback(),
   ]
 }

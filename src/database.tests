@@ -31,6 +31,10 @@ test "the database takes an answer only from the pupil's guardian, about their d
     (day, last_day) = ("[{activity(9, 12)}]", "[{activity(9, 11)}]")
 
     expect add_consent(stranger, 2, day) == some("answer_is_by_a_guardian")
+    father = school.add_guardian("Ann's father", ann.family.pupil_id)
+    father.close()
+    expect add_consent(father.id, 2, day) == some("answer_is_by_an_open_account")
+
     for version in [1, 3] {
       expect add_consent(mother, version, day) == some("answer_names_the_current_day")
     }
@@ -146,7 +150,7 @@ test "the database refuses to approve another revision, or to revive or change a
     (zoo, _, _) = small_trip()
     for step in [-1, 1] {
       expect broken_rule(["update trip set approved_revision = revision + {step}"])
-        == some("approval_is_of_the_current_plan")
+        == some("new_approval_is_of_the_current_plan")
     }
 
     _ = zoo.post("/cancellation", "")

@@ -57,7 +57,10 @@ fn link_guardian(admin: Admin, edit tx: Tx, pupil_id: PupilId, guardian_id: Acco
     """)
 }
 
+// This sets the guardian's refusals aside, which mustn't bring an earlier approval back.
 fn unlink_guardian(admin: Admin, edit tx: Tx, pupil_id: PupilId, guardian_id: AccountId) {
+  refused = access.refused_trips(admin, pupil_id, guardian_id)
+  tx.execute("update {refused} set approved_revision = null")
   tx.must_change("""
     delete from {access.guardianships_to_edit(admin)}
     where pupil_id = {pupil_id} and guardian_id = {guardian_id}

@@ -31,7 +31,7 @@ test "only a guardian's account can be a pupil's guardian" {
   })
 }
 
-test "closing a guardian's account ends their guardianship" {
+test "a closed account isn't listed among a pupil's guardians" {
   with_server(() => {
     ann = add_family("Ann")
     father = add_guardian("Ann's father", ann.pupil_id)

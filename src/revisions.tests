@@ -2,7 +2,10 @@
 import keys
 import tasks
 import server/scenarios
-import ./school { Family, activity, add_guardian, ready_trip, small_trip, start_trip, with_server }
+import ./school {
+  Approved, Family, activity, add_guardian, approved_trip, ready_trip, small_trip, start_trip,
+  with_server,
+}
 
 with scenarios
 with Keys, keys.KeyChecks = school.test_keys()
@@ -109,6 +112,31 @@ test "consent that races with the end of a guardianship doesn't count" {
   })
 }
 
+test "a refusal that races with the closing of its account stands if it was taken" {
+  with_server(() => {
+    Approved { zoo, gail, hal, .. } = approved_trip()
+    (answered, _) = simulate(
+      only: [],
+      () => tasks.all(() => hal.refuse(zoo).status(), () => hal.guardian.close()),
+    )
+
+    expect (answered, gail.status(zoo)) is (200, "refused") | (401, "valid")
+  })
+}
+
+test "a refusal that races with the end of a guardianship ends the approval if it was taken" {
+  with_server(() => {
+    Approved { zoo, hal, .. } = approved_trip()
+    (answered, ended) = simulate(
+      only: [],
+      () => tasks.all(() => hal.refuse(zoo).status(), () => hal.end_guardianship().status()),
+    )
+
+    expect ended == 204 and zoo.is_ready()
+    expect (answered, zoo.is_approved()) is (200, false) | (404, true)
+  })
+}
+
 test "a guardian who answers several times at once has each request taken" {
   with_server(() => {
     (zoo, ann, _) = small_trip()
@@ -164,6 +192,7 @@ fn round_trips(trips: Int) -> List<(Text, Int)> {
     (admin, "PUT", "/activity-kinds/walk", `{"pupils_per_adult":4}`),
     (admin, "POST", "/trips/1/cancellation", ""),
     (admin, "DELETE", "/accounts/{mother.id}", ""),
+    (admin, "DELETE", "/pupils/1/guardians/{mother.id}", ""),
     (admin, "DELETE", "/accounts/{sam.id}", ""),
   ]
 
