@@ -1,6 +1,8 @@
 import keys
 import server/scenarios
-import ./school { Approved, add_person, admin, approved_trip, small_trip, start_trip, with_server }
+import ./school {
+  Approved, activity, add_person, admin, approved_trip, small_trip, start_trip, with_server,
+}
 
 with scenarios
 with Keys, keys.KeyChecks = school.test_keys()
@@ -57,5 +59,43 @@ test "another leader can't assign themselves to a slot, by way of its trip or of
 
     // So it was the caller who was refused, and not the slot or the adult.
     expect zoo.assign(slot, farm.leader).status() == 200
+  })
+}
+
+test "a closed account stays in a slot that had ended, until the slot is moved" {
+  with_server(() => {
+    Approved { zoo, slot, sam, .. } = approved_trip(year: 2020)
+    seen = zoo.revision()
+    sam.close()
+    expect zoo.get("").json_at("slots.0.adult_ids") == "[{sam.id}]"
+    expect zoo.is_ready() and zoo.is_approved() and zoo.revision() == seen
+
+    moved = zoo.put("/slots/{slot}", activity(9, 11, year: 2099))
+    expect moved.int_at("readiness.revision") == seen + 1
+    expect zoo.get("").json_at("slots.0.adult_ids") == "[]"
+    expect moved.int_at("readiness.short_of_adults.0.adults_needed") == 1
+    expect moved.int_at("readiness.short_of_adults.0.adults_counted") == 0
+  })
+}
+
+test "a closed account drops out of just the slots that hadn't ended, and can't be assigned" {
+  with_server(() => {
+    Approved { zoo, subgroup, slot, gail, sam, .. } = approved_trip()
+    past = zoo.schedule(subgroup, 9, 11, year: 2020)
+    _ = (zoo.assign(past, sam), gail.consent(zoo))
+    seen = zoo.revision()
+    sam.close()
+
+    (plan, report) = (zoo.get(""), zoo.get("/readiness"))
+    expect plan.json_at("slots.0.adult_ids") == "[{sam.id}]"
+    expect plan.json_at("slots.1.adult_ids") == "[]"
+    expect report.int_at("revision") == seen + 1 and gail.status(zoo) == "valid"
+    expect report.int_at("short_of_adults.size") == 1
+    expect report.int_at("short_of_adults.0.slot_id") == slot
+    for id in [past, slot] { expect zoo.assign(id, sam).status() == 404 }
+
+    expect zoo.delete("/slots/{past}/adults/{sam.id}").int_at("readiness.revision") == seen + 2
+    expect zoo.assign(past, sam).status() == 404
+    expect zoo.get("").json_at("slots.0.adult_ids") == "[]"
   })
 }
