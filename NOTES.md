@@ -1,11 +1,7 @@
 # Notes
 
 ## Open questions
-The spec leaves these open. Each says what the service does until the owner decides otherwise.
-
-- **Does closing an adult's account need a new approval?** Yes, on each trip where they had a slot,
-  even a past one or one that still has enough adults, since it's a change of staff. A new ratio doesn't.
-  So a past trip no longer shows that they supervised it, and may show as short of adults.
+None.
 
 ## Rules that must always hold
 1. Nobody from another family can see my child, or answer for them.
@@ -17,6 +13,8 @@ The spec leaves these open. Each says what the service does until the owner deci
 6. An answer that I gave is never altered or lost.
 7. My refusal stands until I lift it or the school ends my guardianship, and in that second case the
    trip needs a new approval.
+8. Closing an account never changes who supervised a slot that has ended.
+9. A closed account is never counted in a slot that ends after it closed.
 
 ## Other rules
 - A pupil's day is the times, kind, title and place of every slot of their subgroup, on all of the

@@ -2,8 +2,11 @@
 import json { Json }
 import keys
 import random
+import time
 import server/scenarios { Reply }
-import ./model { Adult, Child, Group, Half, Ids, Kind, Model, Parent, Past, Slot, Trip, Visit }
+import ./model {
+  Adult, Child, Group, Half, Hour, Ids, Kind, Model, Parent, Past, Slot, Trip, Visit,
+}
 import ./school { Family, Outing, Person, add_person, admin, set_ratio, start_trip, with_server }
 
 with scenarios
@@ -24,7 +27,7 @@ type Action =
   | approve(Trip, is_stale: Bool)
   | cancel(Trip)
   | close_parent(Parent)
-  | close_adult(Adult)
+  | close_adult(Adult, not_before: Hour)
 
 data World {
   model: Model,
@@ -107,7 +110,7 @@ fn World.act(edit self, action: Action) {
     :schedule(group, visit) => {
       (trip, body) = (@trips[group.trip], json.encode(visit.shown()))
       if before.slots.get((group, visit.half)) is some(slot) {
-        @model.slots[(group, visit.half)].visit = visit
+        @model.replace_visit(group, visit)
         @revised(before, group.trip, trip.put("/slots/{slot.id}", body))
       } else {
         reply = trip.post("/subgroups/{before.ids.groups[group]}/slots", body)
@@ -174,16 +177,22 @@ fn World.act(edit self, action: Action) {
       close(@parents[parent], was_closed: before.closed_parents.has(parent))
       @model.closed_parents.add(parent)
     }
-    :close_adult(adult) => {
+    :close_adult(adult, not_before) => {
+      @model.now = max(before.now, not_before)
+      set_clock(@model.now)
       close(@adults[adult], was_closed: before.closed_adults.has(adult))
-      @model.closed_adults.add(adult)
-      for key in before.slots.keys() { _ = @model.slots[key].adults.swap_remove(adult) }
+      @model.close_adult(adult)
       @model.settle(before)
 
       // A canceled trip has no more revisions.
       for trip in before.canceled { @model.plan_changes[trip] = before.revision(trip) }
     }
   }
+}
+
+fn set_clock(hour: Hour) {
+  on_the_hour = time.parse(school.at(hour)) else panic("it's a time")
+  scenarios.move_clock(on_the_hour + 30m - Clock.now())
 }
 
 fn close(person: Person, was_closed: Bool) {
@@ -253,6 +262,16 @@ fn World.compare_readiness(self) {
   }
 }
 
+data Staffed is Json { id: Int, adult_ids: List<Int> }
+data Staffing is Json { slots: List<Staffed> }
+
+fn World.compare_staff(self) {
+  for trip in Trip.all {
+    shown = json.try_decode<Staffing>(@trips[trip].get("").body) else panic("it isn't a trip")
+    expect Map.of(shown.slots, slot => (slot.id, slot.adult_ids)) == @model.staff(trip)
+  }
+}
+
 data Items<T> { items: List<T>, next: Text? = none }
 Items<T: Json> is Json
 
@@ -304,6 +323,7 @@ fn World.compare_parent(self, parent: Parent) {
 }
 
 fn World.compare_everyone(self) {
+  @compare_staff()
   for parent in Parent.all { @compare_parent(parent) }
   for trip in Trip.all {
     for child in Child.all {
@@ -359,7 +379,7 @@ fn draw(edit rng: random.Rng) -> Action {
     90..=96 => :approve(trip, rng.chance(0.2))
     97 => :cancel(trip)
     98 => :close_parent(parent)
-    else => :close_adult(adult)
+    else => :close_adult(adult, 8 + rng.below(5))
   }
 }
 
@@ -403,6 +423,37 @@ test "the server agrees with the model as guardians answer, leave and are closed
     for _ in 0..30 {
       world.act(draw_for_guardian(edit rng))
       world.compare_readiness()
+    }
+
+    world.compare_everyone()
+  })
+}
+
+fn draw_for_staff(edit rng: random.Rng) -> Action {
+  (group, half) = (pick(edit rng, Group.all), pick(edit rng, Half.all))
+  adult = pick(edit rng, Adult.all)
+
+  match rng.below(20) {
+    0..=8 => :schedule(group, pick(edit rng, Visit.all))
+    9..=18 => :toggle_duty(group, half, adult)
+    else => :cancel(group.trip)
+  }
+}
+
+test "the server agrees with the model as adults are closed before, during and after their slots" (
+  seed: FewSeeds,
+) {
+  set_time_limit(5m)
+  with_server(() => {
+    var world = World(), rng = random.new(seed), adults = copy Adult.all
+    rng.shuffle(edit adults)
+    for adult in adults {
+      world.act(:close_adult(adult, 8 + rng.below(5)))
+      for _ in 0..8 {
+        world.compare_staff()
+        world.compare_readiness()
+        world.act(draw_for_staff(edit rng))
+      }
     }
 
     world.compare_everyone()

@@ -11,6 +11,9 @@ pub type Kind = walk | swim
 pub type Trip = zoo | farm
 pub type Half = morning | afternoon
 
+// A time on the day of the trips, which is half past this hour.
+pub type Hour = Int where 8 <= it <= 12
+
 pub table Group | trip: Trip {
   red           | :zoo
   blue          | :zoo
@@ -51,6 +54,7 @@ pub data Ids {
 
 pub data Model {
   ids: Ids,
+  now: Hour = 8,
   ratios: Map<Kind, Int> = Map(),
   guardians: Set<(Child, Parent)> = Set(),
   closed_parents: Set<Parent> = Set(),
@@ -108,6 +112,23 @@ pub fn Model.settle(edit self, before: Model) {
 pub fn Model.note_new_plan(edit self, trip: Trip) {
   @plan_changes.increment(trip)
   _ = @approved.swap_remove(trip)
+}
+
+pub fn Model.close_adult(edit self, adult: Adult) {
+  @closed_adults.add(adult)
+  for key in @slots.keys() {
+    has_ended = @slots[key].visit.to <= @now
+    if not has_ended { _ = @slots[key].adults.swap_remove(adult) }
+  }
+}
+
+pub fn Model.replace_visit(edit self, group: Group, visit: Visit) {
+  edit slot = @slots[(group, visit.half)]
+  if (visit.from, visit.to) != (slot.visit.from, slot.visit.to) {
+    slot.adults = slot.adults.difference(@closed_adults)
+  }
+
+  slot.visit = visit
 }
 
 fn Model.answers_of(self, child: Child, trip: Trip, parent: Parent) -> List<Answer> {
@@ -293,4 +314,16 @@ pub fn Model.duties(self, adult: Adult) -> List<Int> {
     .filter(entry => entry.value.adults.has(adult) and not @canceled.has(entry.key.0.trip))
     .sorted_by(entry => (entry.value.visit.from, entry.value.id))
     .map(entry => entry.value.id)
+}
+
+// The ids of each slot's adults, by the slot's id.
+pub fn Model.staff(self, trip: Trip) -> Map<Int, List<Int>> {
+  var staff = Map<Int, List<Int>>()
+  for (group, _), slot in @slots {
+    if group.trip == trip {
+      staff[slot.id] = slot.adults.map(adult => @ids.adults[adult]).sorted()
+    }
+  }
+
+  staff
 }
