@@ -34,7 +34,13 @@ None.
 - A guardian sees their child's overall consent, but not the other guardians' answers.
 - A member of staff who is also a parent needs a second account, as a guardian.
 - Any open account but a guardian's can supervise. A leader counts only in slots they're assigned to.
-- A closed account drops out of its slots. The first administrator's can't be closed.
+- A closed account stays in each slot that had ended when it closed, canceled trips included, and counts
+  there. It drops out of every other, even one under way. Only a trip that loses it is revised, and a
+  canceled one never is.
+- It also drops out of a slot whose start or end is changed, even to another past time. A leader can
+  take it off a slot, but can never assign it.
+- An account that was closed before closing times were recorded has no slots or guardianships.
+- The first administrator's account can't be closed.
 - Once a token is replaced or its account closed, a request that was still arriving is refused too.
 - A slot belongs to one subgroup, and a subgroup's slots can't overlap. Subgroups that go somewhere
   together each need their own slot and their own adults.
@@ -50,7 +56,8 @@ None.
   reason, such as a refusal, its approval returns when it's ready again, except as rule 7 says.
 - Canceling is final. The trip can't be changed or consented to, and its adults are free for other
   trips. Its own readiness still lists what it would lack if it went ahead.
-- Nothing depends on today's date, so a past trip can still be changed and answered for.
+- Only closing an account depends on the time, by the database's clock. A past trip can still be
+  changed and answered for.
 - A trip has at most 100 subgroups, 1,000 pupils, 1,000 slots and 5,000 assignments of an adult to a
   slot. Names, titles and places have at most 200 characters. After 1,000 answers for one child on one
   trip, a guardian can only refuse.

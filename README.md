@@ -13,7 +13,7 @@ It needs Postgres 14 or later. `stet build` writes the program to tmp/main.
 
 In production, run the program itself with `DATABASE_URL`, and set `HOST`, `PORT` and `HOSTS` (the
 names that it answers to) as needed. It creates its tables, and several copies can share them.
-To upgrade from a build without the migration `answer_is_by_an_open_account`, stop its copies first.
+To upgrade from a build without the migration `add_closed_at`, stop its copies first.
 They would get closed accounts wrong, and such a build won't start again.
 
 This takes a trip from nothing to approved, on a new database and with the same `ADMIN_TOKEN`:

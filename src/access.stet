@@ -267,6 +267,16 @@ fn live_duties() -> Editable<Duties> {
     """)
 }
 
+// The duty's adult is closed, and its slot had ended by then.
+fn ended_before_closing() -> sql.Where<Duties> {
+  """
+    exists (
+      select 1 from {Accounts.rows()}, {Slots.rows()}
+      where account.id = duty.adult_id and slot.id = duty.slot_id
+        and slot.ends_at <= account.closed_at)
+    """
+}
+
 fn trips_open_to(caller: SignedIn) -> sql.Rows<Trips> {
   if is_admin(caller) { return Trips.rows().read_only() }
   Trips.rows().read_only().where("leader_id = {account_id(caller)}")
@@ -316,10 +326,10 @@ pub fn refused_trips(_: Admin, pupil_id: PupilId, guardian_id: AccountId) -> Edi
     """)
 }
 
-// The trips that aren't canceled, and their duties. package.stet lets only revisions.stet call
-// this.
+// The trips that aren't canceled, and their duties, apart from those that a closed account keeps.
+// package.stet lets only revisions.stet call this.
 pub fn live_staffing(_: Admin) -> (Editable<Trips>, Editable<Duties>) {
-  (Trips.rows().where("not is_canceled"), live_duties())
+  (Trips.rows().where("not is_canceled"), live_duties().where("not ({ended_before_closing()})"))
 }
 
 // ## What a leader reaches
@@ -356,7 +366,14 @@ pub fn OwnTrip.participants(self) -> sql.Rows<Participants> {
 
 pub fn OwnTrip.slots(self) -> sql.Rows<Slots> { @plan_tables().slots.read_only() }
 
-pub fn OwnTrip.duties(self) -> sql.Rows<Duties> { @plan_tables().duties.read_only() }
+// A closed account is only in the slots that had ended when it closed. It can have other rows, on a
+// canceled trip or from an early build.
+pub fn OwnTrip.duties(self) -> sql.Rows<Duties> {
+  @plan_tables().duties.read_only().where("""
+    (exists (select 1 from {staff_accounts()} where account.id = duty.adult_id)
+      or {ended_before_closing()})
+    """)
+}
 
 pub fn OwnTrip.answers(self) -> sql.Rows<Answers> {
   Answers.rows().read_only().where("trip_id = {@id}")

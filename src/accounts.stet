@@ -42,10 +42,11 @@ fn list_accounts(leader: Leader, paging: Paging) -> Page<Account> {
 // The row is kept, so that past records can still name the account. So are its guardianships, so
 // that its refusals stand.
 fn close_account(admin: Admin, edit tx: Tx, id: AccountId) {
-  revisions.release_adult(edit tx, admin, id)
   tx.must_change("""
-    update {access.accounts_to_edit(admin)} set is_closed = true, token_hash = null where id = {id}
+    update {access.accounts_to_edit(admin)} set is_closed = true, closed_at = now(), token_hash = null
+    where id = {id}
     """)
+  revisions.release_adult(edit tx, admin, id)
 }
 
 // The account's last token stops working.

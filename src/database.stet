@@ -322,5 +322,15 @@ pub Migrations is db.Schema {
       "answer",
       "exists (select 1 from account where id = new.guardian_id and not is_closed)",
     ).block_rollback(),
+    // It stays null for an account that was closed before this step, which keeps no slots. An older
+    // build would erase the past duties of each account that it closed.
+    db.step(
+      "add_closed_at",
+      """
+        alter table account
+          add closed_at timestamptz,
+          add constraint open_has_no_closed_at check (is_closed or closed_at is null)
+        """,
+    ).block_rollback(),
   ]
 }

@@ -202,3 +202,13 @@ test "a database from the first build keeps its consents and approvals, and can 
     expect test_db.rows("select day_version from participant") == [[some("4")], [some("4")]]
   })
 }
+
+test "an account that an older build closed doesn't return to its slots, even past ones" {
+  rows: List<Sql> = [
+    old_rows,
+    "update slot set starts_at = '2020-06-01T09:00Z', ends_at = '2020-06-01T11:00Z'",
+  ]
+  test_db.run(main.main, Migrations.steps[..steps_of_first_build], inserts: rows, () => {
+    expect admin().get("/trips/1").json_at("slots.0.adult_ids") == "[1]"
+  })
+}

@@ -1,5 +1,6 @@
 // Leaders schedule each subgroup's activities.
 import error
+import sql { Row }
 import server/db { Tx }
 import server/http { Created }
 import server/row
@@ -58,13 +59,22 @@ fn add_slot(
   }))
 }
 
+data Scheduled is Row { subgroup_id: SubgroupId, starts_at: Moment, ends_at: Moment }
+
 fn replace_slot(trip: OwnTrip, edit tx: Tx, slot_id: SlotId, new: Activity) -> Revised {
   revise(edit tx, trip, (same, tables) => {
-    subgroup_id = error.found(
-      same.one<SubgroupId>("select subgroup_id from {tables.slots} where id = {slot_id}")
-    )
+    was = error.found(same.one<Scheduled>("select * from {tables.slots} where id = {slot_id}"))
     check_kind(edit same, trip, new.kind)
-    check_no_overlap(edit same, trip, subgroup_id, new, replaces: slot_id)
+    check_no_overlap(edit same, trip, was.subgroup_id, new, replaces: slot_id)
+
+    // A closed account supervised the slot at its old times, and can't be put down for any others.
+    if new.starts_at != was.starts_at or new.ends_at != was.ends_at {
+      same.execute("""
+        delete from {tables.duties}
+        where slot_id = {slot_id} and adult_id not in (select account.id from {trip.school_staff()})
+        """)
+    }
+
     same.must_change("""
       update {tables.slots}
       set starts_at = {new.starts_at}, ends_at = {new.ends_at},

@@ -24,8 +24,7 @@ pub fn plan_of(edit tx: Tx, trip: OwnTrip) -> Plan {
   slots = tx.all<Slot>("""
     select id, subgroup_id, starts_at, ends_at, kind, title, place, pupils_per_adult,
       array(
-        select adult_id
-        from {trip.duties()} join {trip.school_staff()} on account.id = duty.adult_id
+        select adult_id from {trip.duties()}
         where duty.slot_id = slot.id order by adult_id) as adult_ids
     from {trip.slots()} join {trip.school_kinds()} using (kind) order by starts_at, id
     """)

@@ -84,8 +84,9 @@ pub fn revise_by_adding<Id: Plain>(
   }
 }
 
-// Takes the adult out of their slots, which is a revision of each of those trips. There may be
-// thousands, and no pupil's day changes, so this does them all at once without reading their plans.
+// Takes an adult who has just been closed out of the slots that haven't ended, which is a revision
+// of each of those trips. There may be thousands, and no pupil's day changes, so this does them all
+// at once without reading their plans.
 pub fn release_adult(edit tx: Tx, admin: Admin, adult_id: AccountId) {
   (trips, duties) = access.live_staffing(admin)
   trip_ids =

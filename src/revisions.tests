@@ -76,6 +76,21 @@ test "an adult whose account closes as they're assigned is left with no duty" {
   })
 }
 
+test "an adult whose account closes as their past slot is moved to the future drops out of it" {
+  with_server(() => {
+    Approved { zoo, slot, sam, .. } = approved_trip(year: 2020)
+    (moved, _) = simulate(
+      only: [],
+      () => tasks.all(
+        () => zoo.put("/slots/{slot}", activity(9, 11, year: 2099)).status(),
+        () => sam.close(),
+      ),
+    )
+
+    expect moved == 200 and zoo.get("").json_at("slots.0.adult_ids") == "[]"
+  })
+}
+
 test "when two guardians answer at once, both answers are kept and the refusal wins" {
   with_server(() => {
     (zoo, ann, _) = small_trip()

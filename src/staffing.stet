@@ -36,7 +36,7 @@ fn unassign(trip: OwnTrip, edit tx: Tx, slot_id: SlotId, adult_id: AccountId) ->
     same.must_change("""
       delete from {tables.duties}
       where slot_id = {slot_id} and adult_id = {adult_id}
-        and adult_id in (select account.id from {trip.school_staff()})
+        and adult_id in (select listed.adult_id from {trip.duties()} listed where listed.slot_id = {slot_id})
       """)
   })
 }

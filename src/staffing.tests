@@ -1,4 +1,5 @@
 import keys
+import time
 import server/scenarios
 import ./school {
   Approved, activity, add_person, admin, approved_trip, small_trip, start_trip, with_server,
@@ -97,5 +98,34 @@ test "a closed account drops out of just the slots that hadn't ended, and can't 
     expect zoo.delete("/slots/{past}/adults/{sam.id}").int_at("readiness.revision") == seen + 2
     expect zoo.assign(past, sam).status() == 404
     expect zoo.get("").json_at("slots.0.adult_ids") == "[]"
+  })
+}
+
+test "a slot keeps its adult if they're closed just after its end, and not if just before" {
+  (offset, adults) = each((1s, 1), (-1s, 0))
+  is_canceled = each(false, true)
+  with_server(() => {
+    Approved { zoo, slot, sam, .. } = approved_trip(year: 2027)
+    if is_canceled { _ = zoo.post("/cancellation", "") }
+    end = time.parse(school.at(11)) else panic("it's a time")
+    scenarios.move_clock(end + offset - Clock.now())
+    sam.close()
+
+    scenarios.move_clock(1h)
+    _ = zoo.put("/slots/{slot}", activity(9, 11, place: "Cliffs"))
+    expect zoo.get("").int_at("slots.0.adult_ids.size") == adults
+  })
+}
+
+test "a closed account drops out of a slot whose start or end changes, even within the past" {
+  (from, to) = each((10, 11), (9, 10))
+  with_server(() => {
+    Approved { zoo, slot, sam, .. } = approved_trip(year: 2020)
+    _ = zoo.assign(slot, zoo.leader)
+    sam.close()
+    for body in [activity(from, to, year: 2020), activity(9, 11, year: 2020)] {
+      expect zoo.put("/slots/{slot}", body).status() == 200
+      expect zoo.get("").json_at("slots.0.adult_ids") == "[{zoo.leader.id}]"
+    }
   })
 }

@@ -182,7 +182,7 @@ insert into account (id, name, role) values (3000, 'Leader', 'leader'), (3001, '
 insert into trip (id, title, leader_id) select n, 'Zoo', 3000 from generate_series(20000, 23999) n;
 insert into subgroup select id, id, 'Red' from trip where leader_id = 3000;
 insert into slot
-  select id, id, id, '2030-06-01T09:00Z', '2030-06-01T11:00Z', 'walk', 'Tour', 'Zoo'
+  select id, id, id, '2099-06-01T09:00Z', '2099-06-01T11:00Z', 'walk', 'Tour', 'Zoo'
   from trip where leader_id = 3000;
 insert into duty select id, id, adult from trip, generate_series(3000, 3001) adult where leader_id = 3000;
 analyze;
