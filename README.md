@@ -73,11 +73,16 @@ leader all that staff can. Only a guardian can answer for a child.
 | | `POST /children/:id/trips/:trip/answers` | `decision` (`consent` or `refuse`), and `day_version` to consent |
 | | `GET /children/:id/trips/:trip/answers` | Their own past answers |
 
-A readiness has `revision`, `is_ready`, `is_approved`, `is_canceled`, and three lists:
+A readiness has `revision`, `is_ready`, `is_approved`, `is_canceled`, and four lists:
 - `lacking_consent`: each such pupil, and whether theirs is `unanswered`, `refused` or `voided`.
 - `short_of_adults`: each such slot, with its subgroup, its times, the adults needed and counted,
   and any who are double-booked.
 - `unscheduled_pupil_ids`: those whose subgroup has no slots.
+- `gaps`: each stretch between two consecutive slots of a subgroup that has pupils, as `subgroup_id`,
+  `starts_at` and `ends_at`, ordered by start and then subgroup.
+
+Nobody is assigned during a gap, yet it doesn't stop readiness or approval, since pupils may be at home
+between days. **The administrator must judge each gap before approving.**
 
 A change to a plan replies with its `affected_pupil_ids` and the new `readiness`. A list has `items`
 and `next`, which is the `?after=` for its next page. A write may carry an `Idempotency-Key`. Times
@@ -106,6 +111,8 @@ Of the functions that decide them, for any plan and answers that they're given:
   slot, and no slot is short. It's approved exactly while it's ready and at the approved revision.
 - A readiness lists just the pupils who lack consent, each with the true reason, and just those who
   have no slot. Its `revision` and `is_canceled` are the trip's.
+- Its gaps are exactly the stretches between consecutive slots of subgroups that have pupils, in order.
+  That each is listed just once is only tested.
 
 Of the routes:
 - A child's trips, day or answers are read for a guardian, or an answer is saved, only after the same

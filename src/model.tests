@@ -220,6 +220,25 @@ fn Model.short_slots(self, trip: Trip) -> List<Short> {
   short.sorted_by(each => (each.starts_at[..], each.slot_id))
 }
 
+pub data Gap is Json { subgroup_id: Int, starts_at: Text, ends_at: Text }
+
+fn Model.gaps(self, trip: Trip) -> List<Gap> {
+  var found = List<Gap>()
+  for group in Group.all.filter(group => group.trip == trip and @groups.values().has(group)) {
+    first = @slots.get((group, :morning)) else continue
+    second = @slots.get((group, :afternoon)) else continue
+    if first.visit.to == second.visit.from { continue }
+
+    found.push(Gap {
+      subgroup_id: @ids.groups[group],
+      starts_at: school.at(first.visit.to),
+      ends_at: school.at(second.visit.from),
+    })
+  }
+
+  found.sorted_by(each => (each.starts_at[..], each.subgroup_id))
+}
+
 pub data Lacking is Json { pupil_id: Int, name: Text, consent: Text }
 
 pub data Report is Json {
@@ -230,6 +249,7 @@ pub data Report is Json {
   lacking_consent: List<Lacking>,
   short_of_adults: List<Short>,
   unscheduled_pupil_ids: List<Int>,
+  gaps: List<Gap>,
 }
 
 pub fn Model.report(self, trip: Trip) -> Report {
@@ -252,6 +272,7 @@ pub fn Model.report(self, trip: Trip) -> Report {
     }),
     short_of_adults: short,
     unscheduled_pupil_ids: idle.map(child => @ids.children[child]),
+    gaps: @gaps(trip),
   }
 }
 
