@@ -76,7 +76,8 @@ leader all that staff can. Only a guardian can answer for a child.
 A readiness has `revision`, `is_ready`, `is_approved`, `is_canceled`, and four lists:
 - `lacking_consent`: each such pupil, and whether theirs is `unanswered`, `refused` or `voided`.
 - `short_of_adults`: each such slot, with its subgroup, its times, the adults needed and counted,
-  and any who are double-booked.
+  and any who are double-booked. Its `clashing_trip_ids` are the other trips, not canceled, on which
+  any of its adults is due during it, in ascending order.
 - `unscheduled_pupil_ids`: those whose subgroup has no slots.
 - `gaps`: each stretch between two consecutive slots of a subgroup that has pupils, as `subgroup_id`,
   `starts_at` and `ends_at`, ordered by start and then subgroup.
@@ -113,6 +114,8 @@ Of the functions that decide them, for any plan and answers that they're given:
   have no slot. Its `revision` and `is_canceled` are the trip's.
 - Its gaps are exactly the stretches between consecutive slots of subgroups that have pupils, in order.
   That each is listed just once is only tested.
+- Each short slot gets the clashing trips that were found for it, and that changes nothing else in the
+  readiness. Finding them is only tested.
 
 Of the routes:
 - A child's trips, day or answers are read for a guardian, or an answer is saved, only after the same
@@ -145,6 +148,8 @@ The database checks these at every commit, and rolls back one that would break t
 - The SQL that loads a plan, finds each guardian's latest answer and finds when an adult is due on
   another trip too, and the JSON of each reply. They're compared with a plain model, through long
   histories of every kind of change.
+- That a closed account's refusal stands and its consent doesn't, and which slots it stays in. The
+  model has guardians who leave or are closed, and adults closed before, during and after their slots.
 - That a valid answer or change is accepted and saved.
 - That no whole reply to a guardian depends on another family, and that a guardian doesn't see the
   other guardians' answers. Scenes are played with and without a secret, and their replies compared.
@@ -152,4 +157,6 @@ The database checks these at every commit, and rolls back one that would break t
 - Signing in, that every route refuses a token which ended while the request was arriving, and that a
   leader reaches only their own trips.
 - Races, injected faults, upgrading a database, and two real copies of the server on the largest trips
-  and on a school with thousands of trips.
+  and on a school with thousands of trips. slow/large_schools.py, which is run by hand, adds very many
+  clashes. A readiness takes about 2 s when 100 of the largest trips all clash, and about 16 s when each
+  of its 1,000 slots names 4,000 other trips.

@@ -10,8 +10,8 @@ import server/db { Page, Tx }
 import server/http
 import server/tables
 import server/verbs
-import ./cover { OtherDuty }
-import ./ids { AccountId, PupilId, TripId }
+import ./cover { Clash, OtherDuty }
+import ./ids { AccountId, PupilId, SlotId, TripId }
 import ./privacy { Whose }
 
 // ## Callers
@@ -401,6 +401,31 @@ pub fn OwnTrip.other_duties(self) -> sql.Rows<OtherDuty> {
       group by adult_id)
     select adult_id, lower(clash) as starts_at, upper(clash) as ends_at
     from here join elsewhere using (adult_id), unnest(here.times * elsewhere.times) clash
+    """
+}
+
+// Which other trips these slots clash with. It gives nothing of them but their ids. An adult's
+// times on each trip are merged first, so a duty is compared once with a trip, and not with all its
+// slots.
+pub fn OwnTrip.clashes(self, slot_ids: [SlotId]) -> sql.Rows<Clash> {
+  """
+    with here as materialized (
+      select slot_id, adult_id, starts_at, ends_at
+      from {@duties()} join {@slots()} on slot.id = duty.slot_id
+      where slot.id = any({slot_ids})),
+    elsewhere as materialized (
+      select adult_id, duty.trip_id, min(starts_at) as first_start, max(ends_at) as last_end,
+        range_agg(tstzrange(starts_at, ends_at)) as times
+      from {live_duties()} join {Slots.rows()} on slot.id = duty.slot_id
+      where duty.trip_id <> {@id}
+        and duty.adult_id in (select adult_id from here)
+        and slot.ends_at > (select min(here.starts_at) from here)
+        and slot.starts_at < (select max(here.ends_at) from here)
+      group by adult_id, duty.trip_id)
+    select slot_id, array_agg(distinct trip_id order by trip_id) as trip_ids
+    from here join elsewhere using (adult_id)
+    where first_start < ends_at and starts_at < last_end and times && tstzrange(starts_at, ends_at)
+    group by slot_id
     """
 }
 

@@ -253,13 +253,14 @@ test "no request panics or breaks one of the database's rules" (seed: FewSeeds) 
 }
 
 // One adult's slot on one trip, between two hours.
-data Shift { trip_id: Int, adult_id: Int, from: Int, to: Int }
+data Shift { trip_id: Int, slot_id: Int, adult_id: Int, from: Int, to: Int }
 
 fn add_shift(trip: Outing, adult: Person, edit rng: random.Rng) -> Shift {
   from = rng.below(8)
   to = from + 1 + rng.below(3)
-  expect trip.assign(trip.schedule(trip.add_subgroup("Red"), from, to), adult).status() == 200
-  Shift { trip_id: trip.id, adult_id: adult.id, from, to }
+  slot_id = trip.schedule(trip.add_subgroup("Red"), from, to)
+  expect trip.assign(slot_id, adult).status() == 200
+  Shift { trip_id: trip.id, slot_id, adult_id: adult.id, from, to }
 }
 
 fn other_duties_of(trip: Outing) -> List<OtherDuty> {
@@ -294,6 +295,36 @@ test "a trip reads just the times when its adults are due elsewhere too" (seed: 
           ) == if clashes { 1 } else { 0 }
         }
       }
+    }
+  })
+}
+
+fn clashing_trips_of(shift: Shift) -> List<Int> {
+  with db.Pool = db.new_pool(), db.Db = test_db.of_scene() {
+    rows = OwnTrip { id: TripId(shift.trip_id) }.clashes([SlotId(shift.slot_id)])
+    db.all<Clash>("select * from {rows}").flat_map(clash => clash.trip_ids.map(id => Int(id)))
+  }
+}
+
+test "a slot clashes with just the other trips that have its adult during it" (seed: FewSeeds) {
+  set_time_limit(2m)
+  with_server(() => {
+    set_ratio("walk", 8)
+    trips = List.filled_by(4, n => start_trip("Trip {n}"))
+    adults = [add_person("Sam", "staff"), add_person("Tess", "staff")]
+    var rng = random.new(seed), shifts = List<Shift>()
+    for _ in 0..16 {
+      shifts.push(add_shift(trips[rng.below(4)], adults[rng.below(2)], edit rng))
+    }
+
+    for shift in shifts {
+      during = shifts.filter(other => {
+        other.adult_id == shift.adult_id and max(other.from, shift.from) < min(other.to, shift.to)
+      })
+
+      expect clashing_trips_of(shift) == trips
+        .map(trip => trip.id)
+        .filter(id => id != shift.trip_id and during.any(other => other.trip_id == id))
     }
   })
 }

@@ -2,12 +2,16 @@
 import json { Json }
 import sql { Row }
 import ./fields { Ratio }
-import ./ids { AccountId, SlotId, SubgroupId }
+import ./ids { AccountId, SlotId, SubgroupId, TripId }
 import ./plan { Plan, Slot }
 
 // A time at which an adult is on duty on another trip.
 pub data OtherDuty { adult_id: AccountId, starts_at: Moment, ends_at: Moment }
 pub OtherDuty is Row
+
+// The other trips on which any of a slot's adults is due during it, in ascending order.
+pub data Clash { slot_id: SlotId, trip_ids: List<TripId> }
+pub Clash is Row
 
 // A slot in which a subgroup is short of adults.
 pub data Shortfall {
@@ -19,6 +23,7 @@ pub data Shortfall {
   adults_needed: Int,
   adults_counted: Int,
   double_booked_ids: List<AccountId>,
+  clashing_trip_ids: List<TripId> = [],  // `Readiness.name_clashes` fills this in.
 }
 
 pub Shortfall is Json

@@ -2,7 +2,7 @@
 import server/db { Tx }
 import server/row
 import ./access { OwnTrip }
-import ./cover { OtherDuty }
+import ./cover { Clash, OtherDuty }
 import ./plan { Participant, Plan, Slot, Subgroup }
 import ./readiness { Facts, PupilAnswer, Readiness, TripState }
 
@@ -38,12 +38,23 @@ pub fn readiness_of(edit tx: Tx, trip: OwnTrip) -> Readiness {
 
 // The same, for a caller that has already read the plan as it now stands.
 pub fn readiness_with(edit tx: Tx, trip: OwnTrip, take current: Plan) -> Readiness {
-  readiness.assess(Facts {
+  elsewhere = tx.all<OtherDuty>("select * from {trip.other_duties()}")
+  is_due_elsewhere = not elsewhere.is_empty()
+  var report = readiness.assess(Facts {
     state: state_of(edit tx, trip),
     plan: current,
     answers: tx.all<PupilAnswer>(
       "select pupil_id, decision, day_version from {trip.standing_answers()}"
     ),
-    elsewhere: tx.all<OtherDuty>("select * from {trip.other_duties()}"),
+    elsewhere,
   })
+
+  slot_ids = report.short_of_adults
+    .filter(short => not short.double_booked_ids.is_empty())
+    .map(short => short.slot_id)
+  if is_due_elsewhere and not slot_ids.is_empty() {
+    report.name_clashes(tx.all<Clash>("select * from {trip.clashes(slot_ids)}"))
+  }
+
+  report
 }

@@ -180,6 +180,21 @@ fn Model.is_in_two_places(self, adult: Adult, group: Group, visit: Visit) -> Boo
   false
 }
 
+fn Model.is_due_on(self, trip: Trip, adult: Adult, hour: Int) -> Bool {
+  @slots.any(((group, _), slot) => {
+    group.trip == trip and slot.adults.has(adult) and slot.visit.from <= hour < slot.visit.to
+  })
+}
+
+fn Model.clashes_with(self, other: Trip, slot: Slot) -> Bool {
+  if @canceled.has(other) { return false }
+  for hour in slot.visit.from..slot.visit.to {
+    if slot.adults.any(adult => @is_due_on(other, adult, hour)) { return true }
+  }
+
+  false
+}
+
 pub data Short is Json {
   subgroup_id: Int,
   slot_id: Int,
@@ -189,6 +204,7 @@ pub data Short is Json {
   adults_needed: Int,
   adults_counted: Int,
   double_booked_ids: List<Int>,
+  clashing_trip_ids: List<Int>,
 }
 
 fn Model.short_slots(self, trip: Trip) -> List<Short> {
@@ -214,6 +230,9 @@ fn Model.short_slots(self, trip: Trip) -> List<Short> {
       adults_needed: needed,
       adults_counted: slot.adults.size - missing.size,
       double_booked_ids: missing.map(adult => @ids.adults[adult]),
+      clashing_trip_ids: Trip.all
+        .filter(other => other != trip and @clashes_with(other, slot))
+        .map(other => @ids.trips[other]),
     })
   }
 

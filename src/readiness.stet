@@ -4,7 +4,7 @@ import json { Json }
 import sql { Row }
 import server/row_ids
 import ./consent { Answer }
-import ./cover { OtherDuty, Shortfall }
+import ./cover { Clash, OtherDuty, Shortfall }
 import ./gaps { Gap }
 import ./ids { PupilId }
 import ./plan { Participant, Plan }
@@ -15,7 +15,7 @@ pub PupilAnswer is Row
 pub data TripState { revision: Int, approved_revision: Int?, is_canceled: Bool }
 pub TripState is Row
 
-// All that a trip's readiness depends on. `answers` has the latest of each current guardian.
+// All that a trip's readiness depends on. `answers` has just those that count.
 pub data Facts {
   state: TripState,
   plan: Plan,
@@ -83,6 +83,27 @@ pub fn assess(facts: Facts) -> Readiness {
     short_of_adults: short,
     unscheduled_pupil_ids: unscheduled,
     gaps: gaps.between_slots(facts.plan),
+  }
+}
+
+// Gives each short slot its clashing trips. Those can be many, and only a short slot shows them, so
+// they're looked up once the trip has been assessed.
+pub fn Readiness.name_clashes(edit self, clashes: [Clash]) {
+  claim self == Readiness { ..old self, short_of_adults: @short_of_adults }
+  claim @short_of_adults.size == (old @short_of_adults).size
+  claim every i, short in @short_of_adults {
+    short == Shortfall { ..(old @short_of_adults)[i], clashing_trip_ids: short.clashing_trip_ids }
+  }
+
+  claim every short in @short_of_adults {
+    if clashes.first_where(each => each.slot_id == short.slot_id) is some(clash) {
+      short.clashing_trip_ids == clash.trip_ids
+    }
+  }
+
+  for edit short in @short_of_adults {
+    clash = clashes.first_where(each => each.slot_id == short.slot_id) else continue
+    short.clashing_trip_ids = clash.trip_ids
   }
 }
 

@@ -1,8 +1,8 @@
 import keys
 import server/scenarios
 import ./school {
-  activity, add_family, add_person, admin, at, ready_trip, set_ratio, small_trip, start_trip,
-  with_server,
+  Approved, activity, add_family, add_person, admin, approved_trip, at, ready_trip, set_ratio,
+  small_trip, start_trip, with_server,
 }
 
 with scenarios
@@ -84,5 +84,48 @@ test "a trip with no pupils isn't ready, and nor is one whose pupil has nothing 
     _ = (zoo.place(ann, zoo.add_subgroup("Red")), ann.consent(zoo))
     expect not zoo.is_ready()
     expect zoo.get("/readiness").json_at("unscheduled_pupil_ids") == "[{ann.pupil_id}]"
+  })
+}
+
+test "a short slot names each other trip that its adults are due on then, once" {
+  with_server(() => {
+    Approved { zoo, sam, .. } = approved_trip()
+    (farm, beach) = (start_trip("Farm"), start_trip("Beach"))
+    green = farm.add_subgroup("Green")
+    for (from, to) in [(9, 10), (10, 12)] {
+      _ = farm.assign(farm.schedule(green, from, to, year: 2099), sam)
+    }
+
+    _ = beach.assign(beach.schedule(beach.add_subgroup("Blue"), 11, 12, year: 2099), sam)
+    report = zoo.get("/readiness")
+    expect report.json_at("short_of_adults.0.clashing_trip_ids") == "[{farm.id}]"
+    expect not zoo.is_approved() and zoo.leader.client.get(farm.path("")).status() == 404
+
+    _ = farm.post("/cancellation", "")
+    expect zoo.is_approved()
+
+    within = zoo.assign(zoo.schedule(zoo.add_subgroup("Blue"), 10, 12, year: 2099), sam)
+    expect within.json_at("readiness.short_of_adults.0.double_booked_ids") == "[{sam.id}]"
+    expect within.json_at("readiness.short_of_adults.0.clashing_trip_ids") == "[]"
+  })
+}
+
+test "a closed account still clashes in the slots that kept it, and not in one that it left" {
+  with_server(() => {
+    Approved { zoo, subgroup, sam, .. } = approved_trip(year: 2020)
+    (farm, beach) = (start_trip("Farm"), start_trip("Beach"))
+    _ = farm.assign(farm.schedule(farm.add_subgroup("Green"), 10, 13, year: 2020), sam)
+    _ = beach.assign(beach.schedule(beach.add_subgroup("Blue"), 9, 11), zoo.leader)
+
+    // A canceled trip keeps the row of a duty that was under way.
+    endless = activity(12, 13, year: 2020).replace(at(13, year: 2020), at(13, year: 2099))
+    under_way = zoo.post("/subgroups/{subgroup}/slots", endless).int_at("id")
+    _ = (zoo.assign(under_way, sam), zoo.assign(under_way, zoo.leader))
+    _ = zoo.post("/cancellation", "")
+    sam.close()
+
+    report = zoo.get("/readiness")
+    expect report.json_at("short_of_adults.0.clashing_trip_ids") == "[{farm.id}]"
+    expect report.json_at("short_of_adults.1.clashing_trip_ids") == "[{beach.id}]"
   })
 }

@@ -148,6 +148,9 @@ def check_the_largest_trips():
 
         # Every adult is double-booked, until the first round moves one slot out of the way.
         assert len(report["short_of_adults"]) == (1000 if id == 10 else 999)
+        other_trip = 11 if id == 10 else 10
+        assert all(short["clashing_trip_ids"] == [other_trip] for short in report["short_of_adults"])
+        assert len(report["gaps"]) == (0 if id == 10 else 900)
         timed(ADMIN, "POST", f"{trip}/approval", {"revision": 1}, 409)
 
         for method, path, body in [
@@ -233,18 +236,10 @@ def check_a_trip_whose_adults_are_busy():
     longer = {**walk("", "Zoo"), "starts_at": "2031-01-01T00:50:00Z", "ends_at": "2031-01-01T00:51:00Z"}
     [short] = timed(ADMIN, "PUT", "/trips/100/slots/100000", longer)["readiness"]["short_of_adults"]
     assert short["double_booked_ids"] == list(range(4000, 4005)), short
+    assert short["clashing_trip_ids"] == [101], short
 
 
-servers = [
-    subprocess.Popen(
-        [os.environ["PROGRAM"]],
-        env={**os.environ, "PORT": str(port), "ADMIN_TOKEN": ADMIN},
-    )
-    for port in PORTS
-]
-try:
-    wait_until_up(0)
-    wait_until_up(1)
+def check_everything():
     check_a_busy_trip()
     if shutil.which("psql"):
         check_the_largest_trips()
@@ -253,7 +248,25 @@ try:
     else:
         with open(os.environ["SKIP_FILE"], "w") as reason:
             reason.write("the largest trips need psql, which isn't on the PATH")
-finally:
-    for server in servers:
-        server.terminate()
-        server.wait()
+
+
+def with_servers(check):
+    servers = [
+        subprocess.Popen(
+            [os.environ["PROGRAM"]],
+            env={**os.environ, "PORT": str(port), "ADMIN_TOKEN": ADMIN},
+        )
+        for port in PORTS
+    ]
+    try:
+        wait_until_up(0)
+        wait_until_up(1)
+        check()
+    finally:
+        for server in servers:
+            server.terminate()
+            server.wait()
+
+
+if __name__ == "__main__":
+    with_servers(check_everything)
