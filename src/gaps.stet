@@ -43,11 +43,6 @@ pub fn between_slots(trip: Plan) -> List<Gap> {
 
 // A subgroup's slots never overlap, so its next is the first that starts once this one has ended.
 fn gap_after(trip: Plan, slot: Slot) -> Gap? {
-  claim if is_followed_by_a_wait(trip, slot)
-      and trip.pupils.any(pupil => pupil.subgroup_id == slot.subgroup_id) {
-    result is not none
-  }
-
   claim if result is some(gap) {
     any later in trip.slots { leave_a_gap(trip, slot, later) and spans(gap, slot, later) }
   }
