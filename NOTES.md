@@ -1,7 +1,12 @@
 # Notes
 
 ## Open questions
-None.
+Each says what the service does until the owner decides otherwise.
+
+- **Should `GET /pupils` list a closed guardian whose refusal stands?** It lists only open accounts.
+  An administrator finds who refused in the pupil's past answers for the trip.
+- **Should a past double-booking outlast a closed account?** It does if both slots had ended. If one was
+  still under way, the adult drops out of it, and so starts to count in the one that had ended.
 
 ## Rules that must always hold
 1. Nobody from another family can see my child, or answer for them.
