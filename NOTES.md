@@ -1,12 +1,7 @@
 # Notes
 
 ## Open questions
-Each says what the service does until the owner decides otherwise.
-
-- **Should `GET /pupils` list a closed guardian whose refusal stands?** It lists only open accounts.
-  An administrator finds who refused in the pupil's past answers for the trip.
-- **Should a past double-booking outlast a closed account?** It does if both slots had ended. If one was
-  still under way, the adult drops out of it, and so starts to count in the one that had ended.
+None.
 
 ## Rules that must always hold
 1. Nobody from another family can see my child, or answer for them.
@@ -20,6 +15,11 @@ Each says what the service does until the owner decides otherwise.
    trip needs a new approval.
 8. Closing an account never changes who supervised a slot that has ended.
 9. A closed account is never counted in a slot that ends after it closed.
+10. A shared slot is covered only if its adults, each counted once, can supervise all of its pupils
+    together.
+11. Changing a shared slot's activity voids consent for every child in it. A merge, or another subgroup
+    joining or leaving, never voids mine.
+12. No subgroup is ever in two slots at once.
 
 ## Other rules
 - A pupil's day is the times, kind, title and place of every slot of their subgroup, on all of the
@@ -33,7 +33,9 @@ Each says what the service does until the owner decides otherwise.
 - Once someone is no longer a pupil's guardian, their consent or refusal doesn't count, though it's
   kept. It counts again if they're made a guardian again.
 - A closed account's consent stops counting, but its refusal stands until an administrator ends that
-  guardianship. It isn't listed in the pupil's `guardian_ids`, and can't be made a guardian again.
+  guardianship. It can't be made a guardian again.
+- `GET /pupils` lists only open accounts as guardians, even if a closed one's refusal stands. An
+  administrator finds who refused in the pupil's past answers for the trip.
 - Ending a guardianship removes the approval of each trip that the pupil is on where that guardian's
   latest answer for them is a refusal. The `revision` stays.
 - A guardian sees their child's overall consent, but not the other guardians' answers.
@@ -43,12 +45,22 @@ Each says what the service does until the owner decides otherwise.
   there. It drops out of every other, even one under way. Only a trip that loses it is revised, and a
   canceled one never is.
 - It also drops out of a slot whose start or end is changed, even to another past time. A leader can
-  take it off a slot, but can never assign it.
+  take it off a slot, but can never assign it. Only a merge passes it to another slot.
+- A closed account's double-booking lasts if both slots had ended when it closed. If one was still under
+  way, the adult drops out of it, and so starts to count in the one that had ended.
 - An account that was closed before closing times were recorded has no slots or guardianships.
 - The first administrator's account can't be closed.
 - Once a token is replaced or its account closed, a request that was still arriving is refused too.
-- A slot belongs to one subgroup, and a subgroup's slots can't overlap. Subgroups that go somewhere
-  together each need their own slot and their own adults.
+- A slot has one or more of its trip's subgroups, and is part of each one's day. Sharing it doesn't make
+  an adult double-booked, and nothing that a guardian is shown says who shares it.
+- Joining a slot, or replacing one, gets 409 `overlap` if that would put any subgroup in two at once.
+  Joining twice changes nothing. Replacing or deleting a slot applies to all of its subgroups.
+- Any subgroup can leave a slot, and the adults stay. The last gets 409 `last_subgroup`, and one that
+  isn't in it gets 404. Removing a subgroup removes only the slots that it had alone.
+- A subgroup that joins a slot while it's in another with the same start, end, kind, title and place
+  leaves that other in the same change. That's a merge. If the old slot is left with no subgroup, it's
+  removed, and its adults pass to the joined one, including closed accounts that it had kept. Otherwise
+  they stay where they are.
 - A double-booked adult counts in neither slot, even if they overlap only in part. That holds across
   trips, so one leader's draft can stop another's trip from being ready. A short slot gives the ids of
   those other trips, and nothing else about them. An adult needs no time to get from one slot to the next.
@@ -64,5 +76,6 @@ Each says what the service does until the owner decides otherwise.
 - Only closing an account depends on the time, by the database's clock. A past trip can still be
   changed and answered for.
 - A trip has at most 100 subgroups, 1,000 pupils, 1,000 slots and 5,000 assignments of an adult to a
-  slot. Names, titles and places have at most 200 characters. After 1,000 answers for one child on one
-  trip, a guardian can only refuse.
+  slot. A shared slot counts once for each of its subgroups toward the slots, and its adults count just
+  once toward the assignments. Names, titles and places have at most 200 characters. After 1,000 answers
+  for one child on one trip, a guardian can only refuse.
