@@ -25,13 +25,16 @@ def add_trips(ids, first_adult, slots, start, length=HOUR):
           on conflict do nothing;
         -- The rules' checks would make this slow to load.
         alter table slot disable trigger user;
+        alter table attendance disable trigger user;
         alter table duty disable trigger user;
         begin;
         insert into trip (id, title, leader_id) select t, 'Zoo', 1 from {trips};
         insert into subgroup select t, t, 'Red' from {trips};
         insert into slot
-          select t * 1000 + n, t, t, {start}, {start} + {length}, 'walk', 'Tour', 'Zoo'
+          select t * 1000 + n, t, {start}, {start} + {length}, 'walk', 'Tour', 'Zoo'
           from {trips}, {numbers};
+        insert into attendance
+          select t, id, t, starts_at, ends_at from {trips} join slot on trip_id = t;
         insert into duty select t, t * 1000 + n, adult from {trips}, {numbers}, {adults};
         insert into participant select t, 1, t, 1, digest_of_day(t) from {trips};
         analyze;
@@ -39,6 +42,7 @@ def add_trips(ids, first_adult, slots, start, length=HOUR):
           where revision = 0;
         commit;
         alter table slot enable trigger user;
+        alter table attendance enable trigger user;
         alter table duty enable trigger user;
         """)
 

@@ -242,7 +242,15 @@ pub type Slots {}
 
 Slots is tables.Shared {
   name = "slot"
-  fixed = ["trip_id", "subgroup_id"]
+  fixed = ["trip_id"]
+}
+
+// Which subgroups are in each slot.
+pub type Attendances {}
+
+Attendances is tables.Shared {
+  name = "attendance"
+  fixed = ["trip_id", "slot_id", "subgroup_id"]
 }
 
 pub type Answers {}
@@ -365,6 +373,7 @@ pub fn OwnTrip.participants(self) -> sql.Rows<Participants> {
 }
 
 pub fn OwnTrip.slots(self) -> sql.Rows<Slots> { @plan_tables().slots.read_only() }
+pub fn OwnTrip.attendances(self) -> sql.Rows<Attendances> { @plan_tables().attendances.read_only() }
 
 // A closed account is only in the slots that had ended when it closed. It can have other rows, on a
 // canceled trip or from an early build.
@@ -438,6 +447,7 @@ pub data PlanTables {
   subgroups: Editable<Subgroups>,
   participants: Editable<Participants>,
   slots: Editable<Slots>,
+  attendances: Editable<Attendances>,
   duties: Editable<Duties>,
 }
 
@@ -447,6 +457,7 @@ pub fn OwnTrip.plan_tables(self) -> PlanTables {
     subgroups: Subgroups.rows().restrict_to("trip_id = {@id}"),
     participants: Participants.rows().restrict_to("trip_id = {@id}"),
     slots: Slots.rows().restrict_to("trip_id = {@id}"),
+    attendances: Attendances.rows().restrict_to("trip_id = {@id}"),
     duties: Duties.rows().restrict_to("trip_id = {@id}"),
   }
 }
@@ -523,12 +534,19 @@ pub fn OwnChild.trips(self) -> sql.Rows<Trips> {
   Trips.rows().read_only().where("trip.id in (select participant.trip_id from {@places()})")
 }
 
-// The slots of the child's own subgroup.
-pub fn OwnChild.slots(self, trip_id: TripId) -> sql.Rows<Slots> {
-  Slots.rows().read_only().where("""
-    slot.trip_id = {trip_id} and slot.subgroup_id in (
+// Just those of the child's own subgroup, so they don't say who shares a slot.
+pub fn OwnChild.attendances(self, trip_id: TripId) -> sql.Rows<Attendances> {
+  Attendances.rows().read_only().where("""
+    attendance.subgroup_id = (
       select participant.subgroup_id from {@places()} where participant.trip_id = {trip_id})
     """)
+}
+
+// The slots of the child's own subgroup.
+pub fn OwnChild.slots(self, trip_id: TripId) -> sql.Rows<Slots> {
+  Slots.rows()
+    .read_only()
+    .where("slot.id in (select attendance.slot_id from {@attendances(trip_id)})")
 }
 
 // The caller's own answers for the child.

@@ -332,5 +332,127 @@ pub Migrations is db.Schema {
           add constraint open_has_no_closed_at check (is_closed or closed_at is null)
         """,
     ).block_rollback(),
+    // These three read `slot.subgroup_id`, so each is replaced once that has moved.
+    db_rules.drop("answer_holds_its_day").block_rollback(),
+    db_rules.drop("day_digest_matches_the_slots"),
+    db_rules.drop("plan_digest_matches_the_plan"),
+    // An attendance puts a subgroup in a slot. Both digests come out as before for slots that have
+    // one subgroup, so no saved revision or version changes.
+    db.step(
+      "create_attendance",
+      """
+        alter table slot
+          add foreign key (trip_id) references trip,
+          add unique (id, trip_id, starts_at, ends_at);
+        create table attendance (
+          trip_id bigint not null,
+          slot_id bigint not null,
+          subgroup_id bigint not null,
+          -- An exclusion reads just one table, so the foreign key keeps a copy of the times here.
+          slot_starts_at timestamptz not null,
+          slot_ends_at timestamptz not null,
+          primary key (slot_id, subgroup_id),
+          foreign key (slot_id, trip_id, slot_starts_at, slot_ends_at)
+            references slot (id, trip_id, starts_at, ends_at) on update cascade on delete cascade,
+          foreign key (trip_id, subgroup_id) references subgroup (trip_id, id) on delete cascade);
+        insert into attendance select trip_id, id, subgroup_id, starts_at, ends_at from slot;
+        create index attendance_by_subgroup on attendance (subgroup_id, slot_starts_at);
+        create or replace function digest_of_day(subgroup_id bigint) returns bytea stable return (
+          select sha256(convert_to(coalesce(string_agg(
+            concat_ws(' ', extract(epoch from starts_at), extract(epoch from ends_at), kind,
+              octet_length(title), title, octet_length(place), place),
+            ',' order by starts_at), ''), 'UTF8'))
+          from attendance join slot on slot.id = attendance.slot_id
+          where attendance.subgroup_id = digest_of_day.subgroup_id);
+        create or replace function digest_of_plan(id_of_trip bigint) returns bytea stable
+        return sha256(convert_to(nullif(concat_ws(';',
+          (select string_agg(concat_ws(' ', id, octet_length(name), name), ',' order by id)
+            from subgroup where trip_id = id_of_trip),
+          (select 'pupils ' || string_agg(concat_ws(' ', pupil_id, subgroup_id), ',' order by pupil_id)
+            from participant where trip_id = id_of_trip and subgroup_id is not null),
+          (select 'slots ' || string_agg(
+              concat_ws(' ', id,
+                (select string_agg(subgroup_id::text, '+' order by subgroup_id)
+                  from attendance where slot_id = slot.id),
+                extract(epoch from starts_at), extract(epoch from ends_at),
+                kind, octet_length(title), title, octet_length(place), place),
+              ',' order by id)
+            from slot where trip_id = id_of_trip),
+          (select 'duties ' || string_agg(concat_ws(' ', slot_id, adult_id), ',' order by slot_id, adult_id)
+            from duty where trip_id = id_of_trip)), ''), 'UTF8'));
+        alter table slot drop constraint subgroup_is_in_one_place, drop subgroup_id;
+        alter table attendance add constraint subgroup_is_in_one_place exclude using gist (
+          int8range(subgroup_id, subgroup_id, '[]') with &&,
+          tstzrange(slot_starts_at, slot_ends_at) with &&);
+        analyze attendance
+        """,
+    ).block_rollback(),
+    db_rules.always(
+      "slot_has_a_subgroup",
+      "slot",
+      "exists (select 1 from attendance where slot_id = slot.id)",
+    ),
+    // This writes each time as a Moment's JSON does, where 1 BC is the year 0.
+    db_rules.on_insert(
+      "answer_holds_the_attended_day",
+      "answer",
+      """
+        new.day = (
+          select coalesce(jsonb_agg(
+            jsonb_build_object('kind', slot.kind, 'title', slot.title, 'place', slot.place) || (
+              select jsonb_object_agg(
+                dated.field,
+                to_char(dated.year, case when dated.year between 0 and 9999 then 'FM0000' else 'SG000000' end)
+                  || replace(to_char(dated.utc, '-MM-DD"T"HH24:MI:SS.US"Z"'), '000Z', 'Z'))
+              from (
+                select times.field, times.utc,
+                  extract(year from times.utc) + (times.utc < '0001-01-01')::int as year
+                from (values
+                  ('starts_at', slot.starts_at at time zone 'UTC'),
+                  ('ends_at', slot.ends_at at time zone 'UTC')) times (field, utc)) dated)
+            order by slot.starts_at), '[]')
+          from participant
+            join attendance on attendance.subgroup_id = participant.subgroup_id
+            join slot on slot.id = attendance.slot_id
+          where participant.trip_id = new.trip_id and participant.pupil_id = new.pupil_id)
+        """,
+    ),
+    db_rules.always(
+      "day_digest_matches_the_attended_slots",
+      "subgroup",
+      """
+        array(
+          select distinct day_digest from participant
+          where trip_id = subgroup.trip_id and subgroup_id = subgroup.id)
+        <@ array(
+          select sha256(convert_to(coalesce(string_agg(
+            concat_ws(' ', extract(epoch from slot.starts_at), extract(epoch from slot.ends_at),
+              slot.kind, octet_length(slot.title), slot.title, octet_length(slot.place), slot.place),
+            ',' order by slot.starts_at), ''), 'UTF8'))
+          from attendance join slot on slot.id = attendance.slot_id
+          where attendance.subgroup_id = subgroup.id)
+        """,
+    ),
+    db_rules.always(
+      "plan_digest_matches_the_whole_plan",
+      "trip",
+      """
+        plan_digest is not distinct from sha256(convert_to(nullif(concat_ws(';',
+          (select string_agg(concat_ws(' ', id, octet_length(name), name), ',' order by id)
+            from subgroup where trip_id = trip.id),
+          (select 'pupils ' || string_agg(concat_ws(' ', pupil_id, subgroup_id), ',' order by pupil_id)
+            from participant where trip_id = trip.id and subgroup_id is not null),
+          (select 'slots ' || string_agg(
+              concat_ws(' ', id,
+                (select string_agg(subgroup_id::text, '+' order by subgroup_id)
+                  from attendance where trip_id = trip.id and slot_id = slot.id),
+                extract(epoch from starts_at), extract(epoch from ends_at),
+                kind, octet_length(title), title, octet_length(place), place),
+              ',' order by id)
+            from slot where trip_id = trip.id),
+          (select 'duties ' || string_agg(concat_ws(' ', slot_id, adult_id), ',' order by slot_id, adult_id)
+            from duty where trip_id = trip.id)), ''), 'UTF8'))
+        """,
+    ),
   ]
 }

@@ -40,7 +40,7 @@ test "the database takes an answer only from the pupil's guardian, about their d
     }
 
     for wrong in [last_day, "[]", day.replace("Park", "Pond")] {
-      expect add_consent(mother, 2, wrong) == some("answer_holds_its_day")
+      expect add_consent(mother, 2, wrong) == some("answer_holds_the_attended_day")
     }
 
     expect add_consent(mother, 2, day) is none and ann.family.status(zoo) == "valid"
@@ -68,6 +68,13 @@ fn raise_version(pupil_id: Int) -> sql.Statement {
     """
 }
 
+fn add_attendance(slot_id: Int, subgroup_id: Int) -> sql.Statement {
+  """
+    insert into attendance
+    select trip_id, id, {subgroup_id}, starts_at, ends_at from slot where id = {slot_id}
+    """
+}
+
 test "the database takes a change to a pupil's day only with a new version of that day" {
   with_server(() => {
     (zoo, _, _) = small_trip()
@@ -83,13 +90,18 @@ test "the database takes a change to a pupil's day only with a new version of th
       "update slot set place = 'Lake' where id = 1",
       "delete from slot where id = 1",
       """
-        insert into slot (trip_id, subgroup_id, starts_at, ends_at, kind, title, place)
-        values (1, 1, '2027-06-02Z', '2027-06-03Z', 'walk', 'Tour', 'Park')
+        with added as (
+          insert into slot (trip_id, starts_at, ends_at, kind, title, place)
+          values (1, '2027-06-02Z', '2027-06-03Z', 'walk', 'Tour', 'Park') returning *)
+        insert into attendance select trip_id, id, 1, starts_at, ends_at from added
         """,
+      add_attendance(slot_id: 2, subgroup_id: 1),
+      "delete from attendance where slot_id = 2 and subgroup_id = 1",
       "update participant set subgroup_id = 2 where pupil_id = 1",
     ]
     for change in changes {
-      expect broken_rule([change, raise_revision()]) == some("day_digest_matches_the_slots")
+      expect broken_rule([change, raise_revision()])
+        == some("day_digest_matches_the_attended_slots")
       expect broken_rule([
         change,
         raise_revision(),
@@ -107,7 +119,7 @@ test "the database lets a pupil rejoin only with a new version of their day" {
     (zoo, ann, _) = small_trip()
     _ = zoo.delete("/pupils/{ann.family.pupil_id}")
     rejoin: sql.Statement = "update participant set subgroup_id = 1 where pupil_id = 1"
-    expect broken_rule([rejoin, raise_revision()]) == some("day_digest_matches_the_slots")
+    expect broken_rule([rejoin, raise_revision()]) == some("day_digest_matches_the_attended_slots")
     expect broken_rule([rejoin, raise_revision(), raise_version(1)]) is none
   })
 }
@@ -117,6 +129,7 @@ test "the database takes a change to a plan only with a new revision, and a revi
     (zoo, _, _) = small_trip()
     school.set_ratio("swim", 4)
     _ = zoo.schedule(zoo.add_subgroup("Nobody's"), 9, 11)
+    _ = zoo.add_subgroup("Spare")
 
     // None of these gives a pupil a new day.
     changes: List<sql.Statement> = [
@@ -132,16 +145,35 @@ test "the database takes a change to a plan only with a new revision, and a revi
       "insert into duty values (1, 3, 1)",
       "update duty set adult_id = 2",
       "delete from duty",
+      add_attendance(slot_id: 3, subgroup_id: 4),
+      "delete from attendance where subgroup_id = 3",
       "delete from subgroup where id = 3",
+      "delete from slot where id = 3",
     ]
     for change in changes {
-      expect broken_rule([change]) == some("plan_digest_matches_the_plan")
+      expect broken_rule([change]) == some("plan_digest_matches_the_whole_plan")
       expect broken_rule([change, "update trip set plan_digest = digest_of_plan(id)"])
         == some("revision_counts_new_plans")
       expect broken_rule([change, raise_revision()]) is none
     }
 
     expect broken_rule([raise_revision()]) == some("revision_counts_new_plans")
+  })
+}
+
+test "the database keeps a subgroup in every slot, and none in two at once" {
+  with_server(() => {
+    (zoo, _, _) = small_trip()
+    _ = zoo.schedule(zoo.add_subgroup("Nobody's"), 10, 12)
+    expect broken_rule(["delete from subgroup where id = 3", raise_revision()])
+      == some("slot_has_a_subgroup")
+    expect broken_rule([add_attendance(slot_id: 1, subgroup_id: 3)]) is some(overlap)
+      and overlap.contains("subgroup_is_in_one_place")
+
+    // Nor can an attendance get round that with times of its own.
+    expect broken_rule(["insert into attendance values (1, 1, 3, '2027-06-02Z', '2027-06-03Z')"])
+        is some(wrong_times)
+      and wrong_times.contains("attendance_slot_id")
   })
 }
 
@@ -210,5 +242,48 @@ test "an account that an older build closed doesn't return to its slots, even pa
   ]
   test_db.run(main.main, Migrations.steps[..steps_of_first_build], inserts: rows, () => {
     expect admin().get("/trips/1").json_at("slots.0.adult_ids") == "[1]"
+  })
+}
+
+// As the last build before shared slots could have left them. Red and Blue have copies of one walk,
+// Ann and Bo have consent, and the second trip is canceled. The rules need them in one transaction.
+const unshared_rows: Sql = """
+  do $$ begin
+  insert into account (name, role) values ('Gail', 'guardian'), ('Sam', 'staff');
+  insert into pupil (name) values ('Ann'), ('Bo');
+  insert into guardianship values (1, 2), (2, 2);
+  insert into activity_kind values ('walk', 8);
+  insert into trip (title, leader_id, revision) values ('Zoo', 1, 8), ('Farm', 1, 1);
+  insert into subgroup (trip_id, name) values (1, 'Red'), (1, 'Blue'), (2, 'Green');
+  insert into slot (trip_id, subgroup_id, starts_at, ends_at, kind, title, place)
+  select trip_id, id, '2027-06-01T09:00Z', '2027-06-01T11:00Z', 'walk', 'Tour', 'Park'
+  from subgroup order by id desc;
+  insert into duty values (1, 2, 1), (1, 3, 3);
+  insert into participant select 1, id, id, 3, digest_of_day(id) from pupil;
+  insert into answer (trip_id, pupil_id, guardian_id, number, decision, day_version, day)
+  select 1, id, 2, 1, 'consent', 3, jsonb_build_array(jsonb_build_object(
+    'starts_at', '2027-06-01T09:00:00.000Z', 'ends_at', '2027-06-01T11:00:00.000Z',
+    'kind', 'walk', 'title', 'Tour', 'place', 'Park'))
+  from pupil;
+  update trip set revision = revision + 1, approved_revision = revision + 1,
+    plan_digest = digest_of_plan(id), is_canceled = (id = 2);
+  end $$
+  """
+
+const steps_before_sharing = 33
+
+test "trips from before shared slots keep their revisions, approvals, consents and answers" {
+  test_db.run(main.main, Migrations.steps[..steps_before_sharing], inserts: [unshared_rows], () => {
+    zoo = Outing { id: 1, leader: Person { id: 1, client: admin() } }
+    expect zoo.is_approved() and zoo.revision() == 9
+    expect zoo.get("").int_at("slots.0.subgroup_id") == 2
+    expect zoo.get("/pupils/1/answers").json_at("items.0.day") == "[{activity(9, 11)}]"
+
+    farm = admin().get("/trips/2")
+    expect farm.int_at("revision") == 2 and farm.int_at("slots.0.subgroup_id") == 3
+
+    expect zoo.put("/slots/3", activity(9, 11)).json_at("readiness.is_approved") == "true"
+    moved = zoo.put("/slots/3", activity(9, 12))
+    expect moved.json_at("affected_pupil_ids") == "[1]" and moved.int_at("readiness.revision") == 10
   })
 }

@@ -62,7 +62,8 @@ fn find_trip(edit tx: Tx, child: OwnChild, id: TripId) -> ChildTrip {
 fn day_of(edit tx: Tx, child: OwnChild, trip_id: TripId) -> List<Activity> {
   child.read<Activity>(edit tx, """
     select pupil_id as whose, starts_at, ends_at, kind, title, place
-    from {child.slots(trip_id)} join {child.places()} using (trip_id, subgroup_id)
+    from {child.places()} join {child.attendances(trip_id)} using (trip_id, subgroup_id)
+      join {child.slots(trip_id)} on slot.id = attendance.slot_id
     order by starts_at
     """)
 }

@@ -1,11 +1,10 @@
 // Leaders schedule each subgroup's activities.
 import error
-import sql { Row }
 import server/db { Tx }
 import server/http { Created }
 import server/row
 import server/verbs { Verbs }
-import ./access { OwnTrip }
+import ./access { OwnTrip, PlanTables }
 import ./ids { SlotId, SubgroupId }
 import ./plan { Activity }
 import ./revisions { Revised, RevisedWith, revise, revise_by_adding }
@@ -26,19 +25,35 @@ fn check_kind(edit tx: Tx, trip: OwnTrip, kind: Str) {
 fn check_no_overlap(
   edit tx: Tx,
   trip: OwnTrip,
-  subgroup_id: SubgroupId,
+  subgroup_ids: [SubgroupId],
   new: Activity,
   replaces: SlotId? = none,
 ) {
   clash = tx.one<SlotId>("""
-    select id from {trip.slots()}
-    where subgroup_id = {subgroup_id} and id is distinct from {replaces}
-      and starts_at < {new.ends_at} and {new.starts_at} < ends_at
+    select slot_id from {trip.attendances()}
+    where subgroup_id = any({subgroup_ids}) and slot_id is distinct from {replaces}
+      and slot_starts_at < {new.ends_at} and {new.starts_at} < slot_ends_at
     limit 1
     """)
   if clash is not none {
     fail error.conflict("The subgroup has another slot at that time.", code: "overlap")
   }
+}
+
+// Fails with 404 unless the slot is one of this trip's.
+fn activity_of(edit tx: Tx, trip: OwnTrip, slot_id: SlotId) -> Activity {
+  error.found(tx.one<Activity>("select * from {trip.slots()} where id = {slot_id}"))
+}
+
+fn subgroups_in(edit tx: Tx, trip: OwnTrip, slot_id: SlotId) -> List<SubgroupId> {
+  tx.all<SubgroupId>("select subgroup_id from {trip.attendances()} where slot_id = {slot_id}")
+}
+
+fn attend(edit tx: Tx, tables: PlanTables, slot_id: SlotId, subgroup_id: SubgroupId) {
+  tx.execute("""
+    insert into {tables.attendances} (trip_id, slot_id, subgroup_id, slot_starts_at, slot_ends_at)
+    select trip_id, id, {subgroup_id}, starts_at, ends_at from {tables.slots} where id = {slot_id}
+    """)
 }
 
 fn add_slot(
@@ -50,22 +65,24 @@ fn add_slot(
   Created(revise_by_adding(edit tx, trip, (same, tables) => {
     check_subgroup(edit same, trip, subgroup_id)
     check_kind(edit same, trip, new.kind)
-    check_no_overlap(edit same, trip, subgroup_id, new)
-    row.required(same.execute_one<SlotId>("""
-      insert into {tables.slots} (trip_id, subgroup_id, starts_at, ends_at, kind, title, place)
-      values ({trip.id}, {subgroup_id}, {new.starts_at}, {new.ends_at}, {new.kind}, {new.title}, {new.place})
+    check_no_overlap(edit same, trip, [subgroup_id], new)
+    slot_id = row.required(same.execute_one<SlotId>("""
+      insert into {tables.slots} (trip_id, starts_at, ends_at, kind, title, place)
+      values ({trip.id}, {new.starts_at}, {new.ends_at}, {new.kind}, {new.title}, {new.place})
       returning id
       """))
+
+    attend(edit same, tables, slot_id, subgroup_id)
+    slot_id
   }))
 }
 
-data Scheduled is Row { subgroup_id: SubgroupId, starts_at: Moment, ends_at: Moment }
-
 fn replace_slot(trip: OwnTrip, edit tx: Tx, slot_id: SlotId, new: Activity) -> Revised {
   revise(edit tx, trip, (same, tables) => {
-    was = error.found(same.one<Scheduled>("select * from {tables.slots} where id = {slot_id}"))
+    was = activity_of(edit same, trip, slot_id)
     check_kind(edit same, trip, new.kind)
-    check_no_overlap(edit same, trip, was.subgroup_id, new, replaces: slot_id)
+    subgroup_ids = subgroups_in(edit same, trip, slot_id)
+    check_no_overlap(edit same, trip, subgroup_ids, new, replaces: slot_id)
 
     // A closed account supervised the slot at its old times, and can't be put down for any others.
     if new.starts_at != was.starts_at or new.ends_at != was.ends_at {

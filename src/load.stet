@@ -22,7 +22,8 @@ pub fn plan_of(edit tx: Tx, trip: OwnTrip) -> Plan {
   subgroups = tx.all<Subgroup>("select id, name from {trip.subgroups()} order by id")
   pupils = pupils_of(edit tx, trip)
   slots = tx.all<Slot>("""
-    select id, subgroup_id, starts_at, ends_at, kind, title, place, pupils_per_adult,
+    select id, starts_at, ends_at, kind, title, place, pupils_per_adult,
+      (select subgroup_id from {trip.attendances()} where attendance.slot_id = slot.id),
       array(
         select adult_id from {trip.duties()}
         where duty.slot_id = slot.id order by adult_id) as adult_ids

@@ -34,7 +34,7 @@ fn add_subgroup(trip: OwnTrip, edit tx: Tx, new: NewSubgroup) -> Created<Revised
   }))
 }
 
-// Its slots go with it.
+// The slots that it had alone go with it.
 fn remove_subgroup(trip: OwnTrip, edit tx: Tx, subgroup_id: SubgroupId) -> Revised {
   revise(edit tx, trip, (same, tables) => {
     member = same.one<PupilId>(
@@ -44,6 +44,11 @@ fn remove_subgroup(trip: OwnTrip, edit tx: Tx, subgroup_id: SubgroupId) -> Revis
       fail error.conflict("Move its pupils first.", code: "has_pupils")
     }
 
+    same.execute("""
+      delete from {tables.slots}
+      where array[{subgroup_id}] = array(
+        select attendance.subgroup_id from {trip.attendances()} where attendance.slot_id = slot.id)
+      """)
     same.must_change("delete from {tables.subgroups} where id = {subgroup_id}")
   })
 }

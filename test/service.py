@@ -111,10 +111,12 @@ insert into guardianship select n, n + 1000 from generate_series(1000, 1999) n;
 insert into trip (id, title, leader_id) values (10, 'One day', 1), (11, 'Many days', 1);
 insert into subgroup select n, n / 100, words from generate_series(1000, 1199) n, long_text;
 insert into slot
-  select n, n / 1000, case when n < 11000 then 1000 else 1100 + n % 100 end,
-    start, start + interval '1 hour', 'walk', words, words
+  select n, n / 1000, start, start + interval '1 hour', 'walk', words, words
   from generate_series(10000, 11999) n, long_text,
     lateral (select timestamptz '2028-01-01Z' + n % 1000 * interval '1 hour' as start) times;
+insert into attendance
+  select trip_id, id, case when trip_id = 10 then 1000 else 1100 + id % 100 end, starts_at, ends_at
+  from slot where trip_id >= 10;
 create temp table days as select id, trip_id, digest_of_day(id) as digest from subgroup;
 insert into participant
   select trip_id, n, id, 1, digest from generate_series(1000, 1999) n, days
@@ -185,8 +187,9 @@ insert into account (id, name, role) values (3000, 'Leader', 'leader'), (3001, '
 insert into trip (id, title, leader_id) select n, 'Zoo', 3000 from generate_series(20000, 23999) n;
 insert into subgroup select id, id, 'Red' from trip where leader_id = 3000;
 insert into slot
-  select id, id, id, '2099-06-01T09:00Z', '2099-06-01T11:00Z', 'walk', 'Tour', 'Zoo'
+  select id, id, '2099-06-01T09:00Z', '2099-06-01T11:00Z', 'walk', 'Tour', 'Zoo'
   from trip where leader_id = 3000;
+insert into attendance select id, id, id, starts_at, ends_at from slot where trip_id >= 20000;
 insert into duty select id, id, adult from trip, generate_series(3000, 3001) adult where leader_id = 3000;
 analyze;
 update trip set revision = 1, plan_digest = digest_of_plan(id) where leader_id = 3000;
@@ -209,14 +212,16 @@ insert into account (id, name, role) select n, 'Staff', 'staff' from generate_se
 insert into trip (id, title, leader_id) select n, 'Crowded', 1 from generate_series(100, 199) n;
 -- The rules' checks would make this slow to load.
 alter table slot disable trigger user;
+alter table attendance disable trigger user;
 alter table duty disable trigger user;
 begin;
 insert into subgroup select n, n, 'Red' from generate_series(100, 199) n;
 insert into participant values (100, 1, 100, 0, null);
 insert into slot
-  select n, n / 1000, n / 1000, start, start + interval '15 seconds', 'walk', 'Tour', 'Zoo'
+  select n, n / 1000, start, start + interval '15 seconds', 'walk', 'Tour', 'Zoo'
   from generate_series(100000, 199999) n, lateral (
     select timestamptz '2031-01-01Z' + (n % 1000 * 120 + n / 1000) * interval '30 seconds' as start) times;
+insert into attendance select trip_id, id, trip_id, starts_at, ends_at from slot where id >= 100000;
 insert into duty
   select n / 1000, n, adult from generate_series(100000, 199999) n, generate_series(4000, 4004) adult;
 analyze;
@@ -224,6 +229,7 @@ update participant set day_version = 1, day_digest = digest_of_day(100) where tr
 update trip set revision = 1, plan_digest = digest_of_plan(id) where title = 'Crowded';
 commit;
 alter table slot enable trigger user;
+alter table attendance enable trigger user;
 alter table duty enable trigger user;
 """
 
