@@ -1,4 +1,4 @@
-// Whether each subgroup has enough adults in each of its slots.
+// Whether each slot has enough adults for the pupils of all its subgroups together.
 import json { Json }
 import sql { Row }
 import ./fields { Ratio }
@@ -13,9 +13,10 @@ pub OtherDuty is Row
 pub data Clash { slot_id: SlotId, trip_ids: List<TripId> }
 pub Clash is Row
 
-// A slot in which a subgroup is short of adults.
+// A slot that's short of adults.
 pub data Shortfall {
-  subgroup_id: SubgroupId,
+  subgroup_id: SubgroupId,  // the lowest of `subgroup_ids`
+  subgroup_ids: List<SubgroupId>,
   slot_id: SlotId,
   starts_at: Moment,
   ends_at: Moment,
@@ -44,7 +45,7 @@ pub fn shortfalls(trip: Plan, elsewhere: [OtherDuty]) -> List<Shortfall> {
   // Nothing is listed twice.
   claim result.size == trip.slots.count(slot => not is_covered(trip, elsewhere, slot))
 
-  // The administrator is never told that a short subgroup has all the adults that it needs.
+  // The administrator is never told that a short slot has all the adults that it needs.
   claim every short in result {
     0 <= short.adults_counted < short.adults_needed <= short.pupils
   }
@@ -60,14 +61,15 @@ fn shortfall(trip: Plan, elsewhere: [OtherDuty], slot: Slot) -> Shortfall? {
       and 0 <= short.adults_counted < short.adults_needed <= short.pupils
   }
 
-  pupils = trip.pupils.count(pupil => pupil.subgroup_id == slot.subgroup_id)
+  pupils = trip.pupils.count(pupil => slot.subgroup_ids.has(pupil.subgroup_id))
   needed = adults_needed(pupils, slot.pupils_per_adult)
   adults = slot.adult_ids.keys()
   counted = adults.count(adult => not is_double_booked(trip, elsewhere, slot, adult))
   if counted >= needed { return none }
 
   Shortfall {
-    subgroup_id: slot.subgroup_id,
+    subgroup_id: slot.lowest_subgroup_id(),
+    subgroup_ids: slot.subgroup_ids,
     slot_id: slot.id,
     starts_at: slot.activity.starts_at,
     ends_at: slot.activity.ends_at,
@@ -102,10 +104,10 @@ fn is_double_booked(trip: Plan, elsewhere: [OtherDuty], slot: Slot, adult: Accou
 
 // ## What the claims say
 
-// The adults who have nowhere else to be can supervise all of the subgroup's pupils between them.
+// The adults who have nowhere else to be can supervise all of the slot's pupils between them.
 pub spec fn is_covered(trip: Plan, elsewhere: [OtherDuty], slot: Slot) -> Bool {
   adults = slot.adult_ids.keys().count(adult => is_free(trip, elsewhere, slot, adult))
-  trip.pupils.count(pupil => pupil.subgroup_id == slot.subgroup_id)
+  trip.pupils.count(pupil => slot.subgroup_ids.has(pupil.subgroup_id))
     <= adults * slot.pupils_per_adult
 }
 
@@ -127,12 +129,14 @@ spec fn is_apart(slot: Slot, starts_at: Moment, ends_at: Moment) -> Bool {
 
 pub spec fn describes(short: Shortfall, slot: Slot) -> Bool {
   short.slot_id == slot.id
-    and short.subgroup_id == slot.subgroup_id
+    and short.subgroup_ids == slot.subgroup_ids
+    and slot.subgroup_ids.has(short.subgroup_id)
+    and (every id in slot.subgroup_ids { Int(short.subgroup_id) <= Int(id) })
     and short.starts_at == slot.activity.starts_at
     and short.ends_at == slot.activity.ends_at
 }
 
-// The adults needed are the fewest who could supervise the subgroup. Each adult who is assigned is
+// The adults needed are the fewest who could supervise its pupils. Each adult who is assigned is
 // either counted, or named as double-booked.
 spec fn has_right_numbers(
   short: Shortfall,
@@ -141,7 +145,7 @@ spec fn has_right_numbers(
   slot: Slot,
 ) -> Bool {
   adults = slot.adult_ids.keys()
-  short.pupils == trip.pupils.count(pupil => pupil.subgroup_id == slot.subgroup_id)
+  short.pupils == trip.pupils.count(pupil => slot.subgroup_ids.has(pupil.subgroup_id))
     and (short.adults_needed - 1) * slot.pupils_per_adult < short.pupils
     and short.pupils <= short.adults_needed * slot.pupils_per_adult
     and short.adults_counted == adults.count(adult => is_free(trip, elsewhere, slot, adult))
@@ -176,7 +180,7 @@ pub proof fn nobody_is_left_alone(trip: Plan, elsewhere: [OtherDuty]) {
 
   claim every pupil in trip.pupils {
     every slot in trip.slots {
-      if slot.subgroup_id == pupil.subgroup_id { not slot.adult_ids.is_empty() }
+      if slot.subgroup_ids.has(pupil.subgroup_id) { not slot.adult_ids.is_empty() }
     }
   }
 }

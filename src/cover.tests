@@ -7,7 +7,7 @@ fn hour(n: Int) -> Moment { Moment.epoch() + 1h * n }
 fn slot_of(id: Int, from: Int, to: Int, adults: [Int]) -> Slot {
   Slot {
     id: SlotId(id),
-    subgroup_id: SubgroupId(id),
+    subgroup_ids: [SubgroupId(id)],
     activity: Activity {
       starts_at: hour(from),
       ends_at: hour(to),
@@ -22,10 +22,11 @@ fn slot_of(id: Int, from: Int, to: Int, adults: [Int]) -> Slot {
 
 // Returns the slots that are short, if each subgroup has this many pupils.
 fn short_slots(slots: [Slot], size: Size, elsewhere: [OtherDuty] = []) -> List<Int> {
-  pupils = slots.flat_map(slot => List.filled_by(size, n => Participant {
-    pupil_id: PupilId(Int(slot.id) * size + n),
+  subgroup_ids = Set.of(slots.flat_map(slot => slot.subgroup_ids)).keys()
+  pupils = subgroup_ids.flat_map(subgroup_id => List.filled_by(size, n => Participant {
+    pupil_id: PupilId(Int(subgroup_id) * size + n),
     name: "Pupil",
-    subgroup_id: slot.subgroup_id,
+    subgroup_id,
     day_version: 1,
   }))
 
@@ -50,4 +51,12 @@ test "so does one who is on another trip" {
   duty = OtherDuty { adult_id: AccountId(7), starts_at: hour(10), ends_at: hour(11) }
   slots = [slot_of(1, 9, 10, [7]), slot_of(2, 10, 12, [7]), slot_of(3, 10, 12, [8])]
   expect short_slots(slots, 4, [duty]) == [2]
+}
+
+test "a shared slot needs adults for all of its pupils together, and counts each adult once" {
+  subgroup_ids: List<SubgroupId> = [SubgroupId(1), SubgroupId(2), SubgroupId(3)]
+  hall = Slot { ..slot_of(1, 12, 13, [7, 8]), subgroup_ids }
+  expect short_slots([hall], 2) == []
+  expect short_slots([hall], 3) == [1]
+  expect short_slots([hall, slot_of(4, 11, 13, [8])], 2) == [1, 4]
 }

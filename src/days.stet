@@ -48,13 +48,13 @@ fn is_unaffected(
 fn day_of(trip: Plan, subgroup_id: SubgroupId) -> List<Activity> {
   claim result == activities(trip, subgroup_id)
 
-  trip.slots.filter(slot => slot.subgroup_id == subgroup_id).map(slot => slot.activity)
+  trip.slots.filter(slot => slot.subgroup_ids.has(subgroup_id)).map(slot => slot.activity)
 }
 
 // ## What the claims say
 
 spec fn activities(trip: Plan, subgroup_id: SubgroupId) -> [Activity] {
-  trip.slots.filter(slot => slot.subgroup_id == subgroup_id).map(slot => slot.activity)
+  trip.slots.filter(slot => slot.subgroup_ids.has(subgroup_id)).map(slot => slot.activity)
 }
 
 spec fn keeps_day(before: Plan, after: Plan, now: Participant) -> Bool {
@@ -72,7 +72,7 @@ spec fn is_right(is_same_day: Map<Move, Bool>, before: Plan, after: Plan) -> Boo
 
 spec fn does(trip: Plan, pupil: Participant, activity: Activity) -> Bool {
   any slot in trip.slots {
-    slot.subgroup_id == pupil.subgroup_id and slot.activity == activity
+    slot.subgroup_ids.has(pupil.subgroup_id) and slot.activity == activity
   }
 }
 

@@ -23,7 +23,9 @@ pub fn plan_of(edit tx: Tx, trip: OwnTrip) -> Plan {
   pupils = pupils_of(edit tx, trip)
   slots = tx.all<Slot>("""
     select id, starts_at, ends_at, kind, title, place, pupils_per_adult,
-      (select subgroup_id from {trip.attendances()} where attendance.slot_id = slot.id),
+      array(
+        select subgroup_id from {trip.attendances()}
+        where attendance.slot_id = slot.id order by subgroup_id) as subgroup_ids,
       array(
         select adult_id from {trip.duties()}
         where duty.slot_id = slot.id order by adult_id) as adult_ids

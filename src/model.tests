@@ -197,6 +197,7 @@ fn Model.clashes_with(self, other: Trip, slot: Slot) -> Bool {
 
 pub data Short is Json {
   subgroup_id: Int,
+  subgroup_ids: List<Int>,
   slot_id: Int,
   starts_at: Text,
   ends_at: Text,
@@ -223,6 +224,7 @@ fn Model.short_slots(self, trip: Trip) -> List<Short> {
 
     short.push(Short {
       subgroup_id: @ids.groups[group],
+      subgroup_ids: [@ids.groups[group]],
       slot_id: slot.id,
       starts_at: school.at(slot.visit.from),
       ends_at: school.at(slot.visit.to),

@@ -17,9 +17,12 @@ pub data Activity { starts_at: Moment, ends_at: Moment, kind: Kind, title: Name,
 
 pub Activity is Json, Row
 
+// Those that share a slot.
+pub type SubgroupIds = List<SubgroupId> where not it.is_empty()
+
 pub data Slot {
   id: SlotId,
-  subgroup_id: SubgroupId,
+  subgroup_ids: SubgroupIds,  // in ascending order
   activity: Activity,
   pupils_per_adult: Ratio,
   adult_ids: Set<AccountId>,
@@ -27,6 +30,10 @@ pub data Slot {
 
 pub Slot is Json, Row
 
+// A reply gives this as the slot's `subgroup_id`.
+pub fn Slot.lowest_subgroup_id(self) -> SubgroupId {
+  @subgroup_ids.min_by(id => Int(id)) else panic("a slot has a subgroup")
+}
+
 // The slots are in order of their start.
 pub data Plan { subgroups: List<Subgroup>, pupils: List<Participant>, slots: List<Slot> }
-pub Plan is Json

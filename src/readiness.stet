@@ -65,7 +65,7 @@ pub fn assess(facts: Facts) -> Readiness {
 
   // A pupil with no slots is short of adults in none of them, yet nobody is looking after them.
   unscheduled = facts.plan.pupils
-    .filter(pupil => not facts.plan.slots.any(slot => slot.subgroup_id == pupil.subgroup_id))
+    .filter(pupil => not facts.plan.slots.any(slot => slot.subgroup_ids.has(pupil.subgroup_id)))
     .map(pupil => pupil.pupil_id)
 
   ready = not facts.state.is_canceled
@@ -150,7 +150,7 @@ spec fn is_ready(facts: Facts) -> Bool {
 }
 
 spec fn has_a_slot(facts: Facts, pupil: Participant) -> Bool {
-  any slot in facts.plan.slots { slot.subgroup_id == pupil.subgroup_id }
+  any slot in facts.plan.slots { slot.subgroup_ids.has(pupil.subgroup_id) }
 }
 
 // Only answers about this very pupil matter.

@@ -101,7 +101,7 @@ pub fn release_adult(edit tx: Tx, admin: Admin, adult_id: AccountId) {
 fn check_size(revised: Plan) {
   check_quota(revised.subgroups.size, max_subgroups, "subgroups")
   check_quota(revised.pupils.size, max_pupils, "pupils")
-  check_quota(revised.slots.size, max_slots, "slots")
+  check_quota(revised.slots.sum(slot => slot.subgroup_ids.size), max_slots, "slots")
   check_quota(revised.slots.sum(slot => slot.adult_ids.size), max_duties, "duties")
 }
 

@@ -8,9 +8,9 @@ import server/row
 import server/verbs { Verbs }
 import ./access { Leader, OwnTrip }
 import ./fields { Added, Name, Paging }
-import ./ids { AccountId, TripId }
+import ./ids { AccountId, SubgroupId, TripId }
 import ./load
-import ./plan { Plan }
+import ./plan { Participant, Plan, Slot, Subgroup }
 import ./readiness { Readiness }
 
 pub fn add_routes(edit router: http.Router<access.Bearer>) {
@@ -43,12 +43,25 @@ fn list_trips(leader: Leader, paging: Paging) -> Page<Trip> {
   db.page<Trip>(access.trips(leader), "id", paging.page())
 }
 
-data TripWithPlan is Json { trip: format.Flat<Trip>, plan: format.Flat<Plan> }
+data ShownSlot is Json { slot: format.Flat<Slot>, subgroup_id: SubgroupId }
+
+data TripWithPlan is Json {
+  trip: format.Flat<Trip>,
+  subgroups: List<Subgroup>,
+  pupils: List<Participant>,
+  slots: List<ShownSlot>,
+}
 
 fn show_trip(trip: OwnTrip, edit tx: Tx) -> TripWithPlan {
+  Plan { subgroups, pupils, slots } = load.plan_of(edit tx, trip)
   TripWithPlan {
     trip: format.Flat(row.required(tx.find<Trip>(trip.row(), trip.id))),
-    plan: format.Flat(load.plan_of(edit tx, trip)),
+    subgroups,
+    pupils,
+    slots: slots.map(slot => ShownSlot {
+      slot: format.Flat(slot),
+      subgroup_id: slot.lowest_subgroup_id(),
+    }),
   }
 }
 
