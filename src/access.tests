@@ -30,9 +30,16 @@ fn with_shared_trip(scene: fn()) {
   })
 }
 
+// This gives the tests a join and a leave that work, and the slot is still shared after it.
+fn share_and_leave(trip: Outing, slot_id: Int) {
+  (stays, leaves) = (trip.add_subgroup("Stays"), trip.add_subgroup("Leaves"))
+  _ = (trip.join(slot_id, stays), trip.join(slot_id, leaves), trip.leave(slot_id, leaves))
+}
+
 fn set_up_family(name: Str) -> Customer {
   zoo = Outing { id: 1, leader: Person { id: 1, client: admin() } }
   family = add_family(name)
+  share_and_leave(zoo, 1)
   _ = (zoo.place(family, 1), family.refuse(zoo), family.consent(zoo))
   Customer { people: [family.guardian.client], staff: [admin()], staff_only: for_staff }
 }
@@ -105,6 +112,7 @@ fn set_up_leader(name: Str) -> Customer {
   trip = start_trip(name)
   pupil = trip.add_traveler("Pupil")
   _ = (trip.put("/slots/{pupil.slot}", activity(9, 11, title: name)), trip.add_subgroup(name))
+  share_and_leave(trip, pupil.slot)
   _ = (trip.assign(pupil.slot, trip.leader), pupil.family.consent(trip))
 
   Customer {
@@ -121,7 +129,7 @@ fn set_up_leader(name: Str) -> Customer {
 
 test "each route keeps leaders' trips apart" {
   set_time_limit(5m)
-  access_test.run(with_server, set_up_leader, [
+  access_test.run(school.with_distinct_ids, set_up_leader, [
     // Every leader may choose from all of the school's pupils, staff and kinds of activity.
     :shared_reply("GET /accounts"),
     :shared_reply("GET /pupils"),
@@ -168,6 +176,23 @@ test "a guardian can't tell that another family's child exists, even in their ow
 
     worlds.also_get(["/children/2/trips", "/children/2/trips/1", "/children/2/trips/1/answers"])
     _ = bo.family.guardian.client.post("/children/2/trips/1/answers", `{"decision":"refuse"}`)
+    _ = (bo.family.refuse(zoo), bo.family.consent(zoo))
+  })
+}
+
+test "a guardian can't tell who shares their child's slot, or that anyone does" {
+  set_time_limit(5m)
+  two_worlds.run(with_server, worlds => {
+    (zoo, ann, bo) = school.small_trip()
+    lunch = zoo.schedule(bo.subgroup, 12, 13)
+    _ = bo.family.consent(zoo)
+    _ = worlds.secretly(
+      owner: zoo.leader.client,
+      outsiders: [bo.family.guardian.client],
+      () => zoo.join(lunch, ann.subgroup),
+    )
+
+    _ = Outing { ..zoo, leader: bo.family.guardian }.leave(lunch, ann.subgroup)
     _ = (bo.family.refuse(zoo), bo.family.consent(zoo))
   })
 }
@@ -236,6 +261,7 @@ fn set_up_everyone(name: Str) -> Customer {
   set_ratio("walk", 1)
   trip = start_trip(name)
   pupil = trip.add_traveler(name)
+  share_and_leave(trip, pupil.slot)
   _ = (
     trip.assign(pupil.slot, trip.leader),
     pupil.family.consent(trip),

@@ -22,7 +22,7 @@ fn check_kind(edit tx: Tx, trip: OwnTrip, kind: Str) {
 }
 
 // The database would refuse an overlap too, but its error wouldn't tell the leader what's wrong.
-fn check_no_overlap(
+pub fn check_no_overlap(
   edit tx: Tx,
   trip: OwnTrip,
   subgroup_ids: [SubgroupId],
@@ -41,15 +41,15 @@ fn check_no_overlap(
 }
 
 // Fails with 404 unless the slot is one of this trip's.
-fn activity_of(edit tx: Tx, trip: OwnTrip, slot_id: SlotId) -> Activity {
+pub fn activity_of(edit tx: Tx, trip: OwnTrip, slot_id: SlotId) -> Activity {
   error.found(tx.one<Activity>("select * from {trip.slots()} where id = {slot_id}"))
 }
 
-fn subgroups_in(edit tx: Tx, trip: OwnTrip, slot_id: SlotId) -> List<SubgroupId> {
+pub fn subgroups_in(edit tx: Tx, trip: OwnTrip, slot_id: SlotId) -> List<SubgroupId> {
   tx.all<SubgroupId>("select subgroup_id from {trip.attendances()} where slot_id = {slot_id}")
 }
 
-fn attend(edit tx: Tx, tables: PlanTables, slot_id: SlotId, subgroup_id: SubgroupId) {
+pub fn attend(edit tx: Tx, tables: PlanTables, slot_id: SlotId, subgroup_id: SubgroupId) {
   tx.execute("""
     insert into {tables.attendances} (trip_id, slot_id, subgroup_id, slot_starts_at, slot_ends_at)
     select trip_id, id, {subgroup_id}, starts_at, ends_at from {tables.slots} where id = {slot_id}

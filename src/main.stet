@@ -17,6 +17,7 @@ import ./history
 import ./itinerary
 import ./pupils
 import ./ratios
+import ./sharing
 import ./staffing
 import ./subgroups
 import ./trips
@@ -46,6 +47,7 @@ fn add_routes(edit router: http.Router<access.Bearer>) {
   trips.add_routes(edit router)
   subgroups.add_routes(edit router)
   itinerary.add_routes(edit router)
+  sharing.add_routes(edit router)
   families.add_routes(edit router)
   history.add_routes(edit router)
   staffing.add_routes(edit router)

@@ -1,6 +1,7 @@
 // Helpers for the scenes, which run the real server beside an empty database.
 import json
 import keys { FakeKeys }
+import sql
 import server/db { Schema }
 import server/scenarios { Reply, TestClient, as_user }
 import server/test_db
@@ -15,6 +16,16 @@ pub fn test_keys() -> FakeKeys {
 }
 
 pub fn with_server(scene: fn()) { test_db.run(main.main, database.Migrations.steps, scene) }
+
+// The access test knows an id only by its number, so it could take one leader's slot for another's
+// subgroup. On this server no two kinds of row have a number in common.
+pub fn with_distinct_ids(scene: fn()) {
+  ranges: Sql = """
+    select setval('pupil_id_seq', 1000), setval('trip_id_seq', 2000),
+      setval('subgroup_id_seq', 3000), setval('slot_id_seq', 4000)
+    """
+  test_db.run(main.main, database.Migrations.steps, inserts: [ranges], scene)
+}
 
 pub fn with_token(name: Str, token: Str) -> TestClient {
   as_user(name).with_header("authorization", "Bearer {token}")
@@ -106,6 +117,14 @@ pub fn Outing.schedule(self, subgroup_id: Int, from: Int, to: Int, year: Int = 2
 
 pub fn Outing.assign(self, slot_id: Int, adult: Person) -> Reply {
   @put("/slots/{slot_id}/adults/{adult.id}", "")
+}
+
+pub fn Outing.join(self, slot_id: Int, subgroup_id: Int) -> Reply {
+  @put("/slots/{slot_id}/subgroups/{subgroup_id}", "")
+}
+
+pub fn Outing.leave(self, slot_id: Int, subgroup_id: Int) -> Reply {
+  @delete("/slots/{slot_id}/subgroups/{subgroup_id}")
 }
 
 pub fn Family.path(self, trip: Outing) -> Text { "/children/{@pupil_id}/trips/{trip.id}" }
