@@ -287,3 +287,11 @@ test "trips from before shared slots keep their revisions, approvals, consents a
     expect moved.json_at("affected_pupil_ids") == "[1]" and moved.int_at("readiness.revision") == 10
   })
 }
+
+test "copies from before shared slots can be merged without asking any family again" {
+  test_db.run(main.main, Migrations.steps[..steps_before_sharing], inserts: [unshared_rows], () => {
+    zoo = Outing { id: 1, leader: Person { id: 1, client: admin() } }
+    expect zoo.join(3, 2).json_at("affected_pupil_ids") == "[]" and zoo.is_ready()
+    expect zoo.get("").json_at("slots.0.adult_ids") == "[1,3]" and zoo.revision() == 10
+  })
+}

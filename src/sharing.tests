@@ -213,3 +213,70 @@ test "joining and leaving take the trip's leader, its own slot and subgroup, and
     }
   })
 }
+
+// ## Merging
+
+test "a merge asks no family again, and the emptied copy's adults pass to the joined slot" {
+  is_with_sam = each(false, true)
+  with_server(() => {
+    LunchTrip { zoo, red, blue, lunch, .. } = lunch_trip()
+    (sam, tess) = (red.adult, blue.adult)
+    second = blue.add_lunch(zoo, if is_with_sam { sam } else { tess })
+    blue.consent(zoo)
+    (seen, views) = (zoo.revision(), blue.families.map(family => copy family.view(zoo).body))
+    if is_with_sam {
+      expect zoo.get("/readiness").int_at("short_of_adults.size") == 2
+    } else {
+      expect zoo.approve(seen).status() == 204
+    }
+
+    expect affects(zoo.join(lunch, blue.id), []) and zoo.revision() == seen + 1
+    expect zoo.delete("/slots/{second}").status() == 404
+    expect shown(zoo, lunch, "adult_ids")
+      == if is_with_sam { "[{sam.id}]" } else { "[{sam.id},{tess.id}]" }
+    expect zoo.is_ready() and not zoo.is_approved()
+    expect blue.families.map(family => copy family.view(zoo).body) == views
+  })
+}
+
+test "a copy that still has a subgroup after a merge keeps its adults" {
+  with_server(() => {
+    LunchTrip { zoo, red, blue, green, lunch } = lunch_trip()
+    second = blue.add_lunch(zoo, blue.adult)
+    _ = zoo.join(second, green.id)
+    expect affects(zoo.join(lunch, blue.id), [])
+    expect shown(zoo, second, "subgroup_ids") == "[{green.id}]"
+    expect shown(zoo, second, "adult_ids") == "[{blue.adult.id}]"
+    expect shown(zoo, lunch, "adult_ids") == "[{red.adult.id}]"
+  })
+}
+
+test "a slot that differs in any one part isn't a copy" {
+  with_server(() => {
+    LunchTrip { zoo, blue, lunch, .. } = lunch_trip()
+    second = blue.add_lunch(zoo, blue.adult)
+    for (part, other) in [
+      ("12:00:00.000", "12:00:00.000001"),
+      ("13:00:00.000", "13:00:00.000001"),
+      ("meal", "walk"),
+      ("Lunch", "lunch"),
+      ("Hall", "Hall "),
+    ] {
+      expect zoo.put("/slots/{second}", lunch_until(13).replace(part, other)).status() == 200
+      expect zoo.join(lunch, blue.id).text_at("code") == "overlap"
+    }
+  })
+}
+
+test "a merge passes on a closed account, which stays until the slot is moved" {
+  with_server(() => {
+    LunchTrip { zoo, red, blue, lunch, .. } = lunch_trip(year: 2020)
+    _ = blue.add_lunch(zoo, blue.adult, year: 2020)
+    blue.adult.close()
+    expect affects(zoo.join(lunch, blue.id), [])
+    expect shown(zoo, lunch, "adult_ids") == "[{red.adult.id},{blue.adult.id}]"
+
+    _ = zoo.put("/slots/{lunch}", lunch_until(13))
+    expect shown(zoo, lunch, "adult_ids") == "[{red.adult.id}]"
+  })
+}
