@@ -184,3 +184,26 @@ pub proof fn nobody_is_left_alone(trip: Plan, elsewhere: [OtherDuty]) {
     }
   }
 }
+
+// Sharing never stretches an adult. Unless a slot is reported, its subgroups' sizes add up to no
+// more than its adults may supervise.
+pub proof fn sharing_stretches_nobody(trip: Plan, elsewhere: [OtherDuty], slot: Slot) {
+  require trip.slots.has(slot)
+  require every id in slot.subgroup_ids { slot.subgroup_ids.count(each => each == id) == 1 }
+  require every short in shortfalls(trip, elsewhere) { short.slot_id != slot.id }
+
+  claim total_size(trip, slot.subgroup_ids) <= slot.adult_ids.size * slot.pupils_per_adult
+
+  sizes_add_up(trip, slot.subgroup_ids)
+}
+
+spec fn total_size(trip: Plan, ids: [SubgroupId]) -> Int {
+  ids.sum(id => trip.pupils.count(pupil => pupil.subgroup_id == id))
+}
+
+proof fn sizes_add_up(trip: Plan, ids: [SubgroupId]) {
+  require every id in ids { ids.count(each => each == id) == 1 }
+  claim total_size(trip, ids) == trip.pupils.count(pupil => ids.has(pupil.subgroup_id))
+
+  if not ids.is_empty() { sizes_add_up(trip, ids[..ids.size - 1]) }
+}

@@ -85,6 +85,41 @@ pub proof fn nothing_slips_past(before: Plan, after: Plan, now: Participant, act
   }
 }
 
+// A pupil who still does just what they did isn't affected, whichever slots hold those activities
+// and whoever shares them. So a merge voids nothing, and nor does another subgroup joining or
+// leaving.
+pub proof fn sharing_voids_nothing(before: Plan, after: Plan, pupil: Participant) {
+  require before.pupils.has(pupil)
+  require every now in after.pupils { now.pupil_id != pupil.pupil_id or now == pupil }
+  require is_in_order(activities(before, pupil.subgroup_id))
+  require is_in_order(activities(after, pupil.subgroup_id))
+  require every activity: Activity {
+    does(before, pupil, activity) == does(after, pupil, activity)
+  }
+
+  claim not affected_pupils(before, after).has(pupil.pupil_id)
+
+  have_one_order(activities(before, pupil.subgroup_id), activities(after, pupil.subgroup_id))
+}
+
+spec fn is_in_order(day: [Activity]) -> Bool {
+  every j in 0..day.size {
+    every i in 0..j { day[i].starts_at < day[j].starts_at }
+  }
+}
+
+proof fn have_one_order(one: [Activity], other: [Activity]) {
+  require is_in_order(one), is_in_order(other)
+  require every activity in one { other.has(activity) }
+  require every activity in other { one.has(activity) }
+  claim one == other
+
+  if not one.is_empty() and not other.is_empty() {
+    prove one[0] == other[0]
+    have_one_order(one[1..], other[1..])
+  }
+}
+
 // Whether a pupil is affected doesn't depend on who else is on the trip, or in which subgroup. So a
 // guardian can't learn of another child from being asked again.
 pub proof fn other_pupils_make_no_difference(

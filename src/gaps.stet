@@ -39,8 +39,40 @@ pub fn between_slots(trip: Plan) -> List<Gap> {
   claim every i in 1..result.size { is_in_order(result[i - 1], result[i]) }
 
   trip.slots
-    .flat_map(slot => slot.subgroup_ids.filter_map(id => gap_after(trip, id, slot)))
+    .flat_map(slot => gaps_after(trip, slot))
     .sorted_by(gap => (gap.starts_at, Int(gap.subgroup_id)))
+}
+
+fn gaps_after(trip: Plan, slot: Slot) -> List<Gap> {
+  claim every gap in result {
+    any later in trip.slots {
+      leave_a_gap(trip, gap.subgroup_id, slot, later) and spans(gap, slot, later)
+    }
+  }
+
+  claim every id in slot.subgroup_ids {
+    every later in trip.slots {
+      if leave_a_gap(trip, id, slot, later) {
+        any gap in result { gap.subgroup_id == id and spans(gap, slot, later) }
+      }
+    }
+  }
+
+  claim every id in slot.subgroup_ids {
+    if is_followed_by_a_wait(trip, id, slot)
+        and any pupil in trip.pupils { pupil.subgroup_id == id } {
+      any gap in result {
+        gap.subgroup_id == id and gap.starts_at == slot.activity.ends_at
+      }
+    }
+  }
+
+  var found = List<Gap>()
+  for id in slot.subgroup_ids {
+    if gap_after(trip, id, slot) is some(gap) { found.push(gap) }
+  }
+
+  found
 }
 
 // A subgroup's slots never overlap, so its next is the first that starts once this one has ended.
