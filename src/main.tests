@@ -7,7 +7,9 @@ import server/scenarios { Reply }
 import ./model {
   Adult, Child, Group, Half, Hour, Ids, Kind, Model, Parent, Past, Slot, Trip, Visit,
 }
-import ./school { Family, Outing, Person, add_person, admin, set_ratio, start_trip, with_server }
+import ./school {
+  Family, Outing, Person, add_person, admin, outcome, set_ratio, start_trip, with_server,
+}
 
 with scenarios
 with Keys, keys.KeyChecks = school.test_keys()
@@ -82,11 +84,6 @@ const opening: List<Action> = [
 
 fn World.family(self, child: Child, parent: Parent) -> Family {
   Family { pupil_id: @model.ids.children[child], guardian: @parents[parent] }
-}
-
-// A conflict's code, or any other reply's status.
-fn outcome(reply: Reply) -> Text {
-  if reply.status() == 409 { reply.text_at("code") } else { "{reply.status()}" }
 }
 
 // Brings the model up to date after a change to a plan, and checks the reply. A canceled trip has

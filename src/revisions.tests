@@ -3,8 +3,8 @@ import keys
 import tasks
 import server/scenarios
 import ./school {
-  Approved, Family, activity, add_guardian, approved_trip, ready_trip, small_trip, start_trip,
-  with_server,
+  Approved, Family, activity, add_guardian, approved_trip, outcome, ready_trip, small_trip,
+  start_trip, with_server,
 }
 
 with scenarios
@@ -158,6 +158,87 @@ test "a guardian who answers several times at once has each request taken" {
     statuses = simulate(only: [], () => tasks.map_index(3, _ => ann.family.refuse(zoo).status()))
     expect statuses == [200, 200, 200]
     expect zoo.get("/pupils/{ann.family.pupil_id}/answers").int_at("items.size") == 1
+  })
+}
+
+test "of two changes at once that would put a subgroup in two slots, one gets `overlap`" {
+  is_replaced = each(false, true)
+  with_server(() => {
+    (zoo, ann, bo) = small_trip()
+    (lunch, talk) = (zoo.schedule(ann.subgroup, 12, 14), zoo.schedule(bo.subgroup, 13, 15))
+    green = zoo.add_subgroup("Green")
+    _ = zoo.join(bo.slot, green)
+    (joined, other) = simulate(
+      only: [],
+      () => tasks.all(
+        () => zoo.join(lunch, green),
+        () => if is_replaced {
+          zoo.put("/slots/{bo.slot}", activity(9, 13))
+        } else {
+          zoo.join(talk, green)
+        },
+      ),
+    )
+
+    expect (outcome(joined), outcome(other)) is ("200", "overlap") | ("overlap", "200")
+  })
+}
+
+test "a subgroup that joins a slot several times at once joins it once" {
+  with_server(() => {
+    (zoo, ann, _) = small_trip()
+    green = zoo.add_subgroup("Green")
+    seen = zoo.revision()
+    statuses = simulate(only: [], () => tasks.map_index(3, _ => zoo.join(ann.slot, green).status()))
+    expect statuses == [200, 200, 200] and zoo.revision() == seen + 1
+  })
+}
+
+test "when both of a slot's subgroups leave at once, one stays" {
+  with_server(() => {
+    (zoo, ann, bo) = small_trip()
+    _ = zoo.join(ann.slot, bo.subgroup)
+    outcomes = simulate(
+      only: [],
+      () => tasks.all(
+        () => outcome(zoo.leave(ann.slot, ann.subgroup)),
+        () => outcome(zoo.leave(ann.slot, bo.subgroup)),
+      ),
+    )
+
+    expect outcomes is ("200", "last_subgroup") | ("last_subgroup", "200")
+  })
+}
+
+test "two copies that are merged into each other at once leave one slot, with both adults" {
+  with_server(() => {
+    (zoo, ann, bo) = ready_trip()
+    statuses = simulate(
+      only: [],
+      () => tasks.all(
+        () => zoo.join(ann.slot, bo.subgroup).status(),
+        () => zoo.join(bo.slot, ann.subgroup).status(),
+      ),
+    )
+
+    expect statuses is (200, 404) | (404, 200)
+    plan = zoo.get("")
+    expect plan.int_at("slots.size") == 1 and plan.int_at("slots.0.adult_ids.size") == 2
+    expect zoo.is_ready()
+  })
+}
+
+test "an adult whose account closes as their slot is merged is kept only if it had ended" {
+  (year, adults) = each((2020, 1), (2099, 0))
+  with_server(() => {
+    Approved { zoo, subgroup, sam, .. } = approved_trip(year)
+    twin = zoo.schedule(zoo.add_subgroup("Blue"), 9, 11, year)
+    (merged, _) = simulate(
+      only: [],
+      () => tasks.all(() => zoo.join(twin, subgroup).status(), () => sam.close()),
+    )
+
+    expect merged == 200 and zoo.get("").int_at("slots.0.adult_ids.size") == adults
   })
 }
 

@@ -33,6 +33,11 @@ pub fn with_token(name: Str, token: Str) -> TestClient {
 
 pub fn admin() -> TestClient { with_token("admin", admin_token) }
 
+// A conflict's code, or any other reply's status.
+pub fn outcome(reply: Reply) -> Text {
+  if reply.status() == 409 { reply.text_at("code") } else { "{reply.status()}" }
+}
+
 pub data Person { id: Int, client: TestClient }
 
 pub fn add_person(name: Str, role: Str) -> Person {

@@ -2,8 +2,8 @@ import json
 import keys
 import server/scenarios { Reply }
 import ./school {
-  Family, Outing, Person, activity, add_family, add_person, admin, at, set_ratio, start_trip,
-  with_server,
+  Family, Outing, Person, activity, add_family, add_person, admin, at, outcome, set_ratio,
+  start_trip, with_server,
 }
 
 with scenarios
@@ -108,7 +108,7 @@ test "replacing or deleting a shared slot applies to all of its subgroups" {
 
     longer = lunch_until(13).replace("T13:00", "T13:30")
     for refused in [zoo.put("/slots/{lunch}", longer), zoo.join(red.walk, green.id)] {
-      expect refused.status() == 409 and refused.text_at("code") == "overlap"
+      expect outcome(refused) == "overlap"
     }
 
     expect zoo.get("").body == before
@@ -127,8 +127,7 @@ test "any subgroup but the last can leave, and the adults stay" {
     expect shown(zoo, lunch, "subgroup_id") == "{blue.id}"
     expect shown(zoo, lunch, "adult_ids") == "[{red.adult.id}]"
     expect zoo.leave(lunch, red.id).status() == 404
-    last = zoo.leave(lunch, blue.id)
-    expect last.status() == 409 and last.text_at("code") == "last_subgroup"
+    expect outcome(zoo.leave(lunch, blue.id)) == "last_subgroup"
 
     // The order is by id, and not by when they joined.
     _ = zoo.join(lunch, red.id)
@@ -209,7 +208,7 @@ test "joining and leaving take the trip's leader, its own slot and subgroup, and
     expect zoo.get("").body == before
     _ = zoo.post("/cancellation", "")
     for refused in [zoo.join(lunch, green.id), zoo.leave(lunch, blue.id)] {
-      expect refused.status() == 409 and refused.text_at("code") == "canceled"
+      expect outcome(refused) == "canceled"
     }
   })
 }
