@@ -5,7 +5,7 @@ import random
 import time
 import server/scenarios { Reply }
 import ./model {
-  Adult, Child, Group, Half, Hour, Ids, Kind, Model, Parent, Past, Slot, Trip, Visit,
+  Adult, Child, Group, Half, Hour, Ids, Kind, Model, Parent, Past, Slot, Staffed, Trip, Visit,
 }
 import ./school {
   Family, Outing, Person, add_person, admin, outcome, set_ratio, start_trip, with_server,
@@ -19,6 +19,8 @@ type Choice = consent | consent_to_last_day | refuse
 type Action =
   | schedule(Group, Visit)
   | unschedule(Group, Half)
+  | join(Group, host: Group, half: Half)
+  | leave(Group, host: Group, half: Half)
   | toggle_duty(Group, Half, Adult)
   | place(Child, Group)
   | remove(Child, Trip)
@@ -87,10 +89,10 @@ fn World.family(self, child: Child, parent: Parent) -> Family {
 }
 
 // Brings the model up to date after a change to a plan, and checks the reply. A canceled trip has
-// to refuse the change, so there the model goes back to how it was.
+// to refuse the change, and so has any trip if it makes an overlap. The model then goes back.
 fn World.revised(edit self, before: Model, trip: Trip, reply: Reply) {
-  if before.canceled.has(trip) {
-    expect outcome(reply) == "canceled"
+  if before.canceled.has(trip) or @model.has_overlap() {
+    expect outcome(reply) == if before.canceled.has(trip) { "canceled" } else { "overlap" }
     @model = before
     return
   }
@@ -106,22 +108,25 @@ fn World.act(edit self, action: Action) {
   match action {
     :schedule(group, visit) => {
       (trip, body) = (@trips[group.trip], json.encode(visit.shown()))
-      if before.slots.get((group, visit.half)) is some(slot) {
-        @model.replace_visit(group, visit)
+      if before.slot_in(group, visit.half) is some(slot) {
+        @model.replace_visit(slot.id, visit)
         @revised(before, group.trip, trip.put("/slots/{slot.id}", body))
       } else {
         reply = trip.post("/subgroups/{before.ids.groups[group]}/slots", body)
-        if reply.status() == 201 {
-          @model.slots[(group, visit.half)] = Slot { id: reply.int_at("id"), visit }
-        }
 
+        // A slot that's refused has no id, but the model has to agree that it overlaps.
+        id = if reply.status() == 201 { reply.int_at("id") } else { 0 }
+        @model.slots[id] = Slot { id, trip: group.trip, groups: Set.of([group]), visit }
         @revised(before, group.trip, reply)
       }
     }
     :unschedule(group, half) => {
-      slot = @model.slots.swap_remove((group, half)) else return
+      slot = before.slot_in(group, half) else return
+      _ = @model.slots.swap_remove(slot.id)
       @revised(before, group.trip, @trips[group.trip].delete("/slots/{slot.id}"))
     }
+    :join(group, host, half) => @join(before, group, before.slot_in(host, half) else return)
+    :leave(group, host, half) => @leave(before, group, before.slot_in(host, half) else return)
     :toggle_duty(group, half, adult) => @toggle_duty(before, group, half, adult)
     :place(child, group) => {
       @model.groups[(child, group.trip)] = group
@@ -196,20 +201,46 @@ fn close(person: Person, was_closed: Bool) {
   expect admin().delete("/accounts/{person.id}").status() == if was_closed { 404 } else { 204 }
 }
 
+fn World.join(edit self, before: Model, group: Group, slot: Slot) {
+  reply = @trips[group.trip].join(slot.id, before.ids.groups[group])
+  if before.canceled.has(group.trip) {
+    expect outcome(reply) == "canceled"
+  } else if slot.trip != group.trip {
+    expect outcome(reply) == "404"
+  } else {
+    @model.join(slot.id, group)
+    @revised(before, group.trip, reply)
+  }
+}
+
+fn World.leave(edit self, before: Model, group: Group, slot: Slot) {
+  reply = @trips[group.trip].leave(slot.id, before.ids.groups[group])
+  if before.canceled.has(group.trip) {
+    expect outcome(reply) == "canceled"
+  } else if not slot.groups.has(group) {
+    expect outcome(reply) == "404"
+  } else if slot.groups.size == 1 {
+    expect outcome(reply) == "last_subgroup"
+  } else {
+    @model.leave(slot.id, group)
+    @revised(before, group.trip, reply)
+  }
+}
+
 fn World.toggle_duty(edit self, before: Model, group: Group, half: Half, adult: Adult) {
-  slot = before.slots.get((group, half)) else return
+  slot = before.slot_in(group, half) else return
   (trip, path) = (@trips[group.trip], "/slots/{slot.id}/adults/{@adults[adult].id}")
-  if @model.slots[(group, half)].adults.swap_remove(adult) {
+  if @model.slots[slot.id].adults.swap_remove(adult) {
     @revised(before, group.trip, trip.delete(path))
   } else if before.closed_adults.has(adult) and not before.canceled.has(group.trip) {
     expect outcome(trip.put(path, "")) == "404"
   } else {
-    @model.slots[(group, half)].adults.add(adult)
+    @model.slots[slot.id].adults.add(adult)
     @revised(before, group.trip, trip.put(path, ""))
   }
 }
 
-// Removes the subgroup with its slots, and adds an empty one in its place.
+// Removes the subgroup, and adds an empty one in its place.
 fn World.replace_group(edit self, group: Group) {
   reply = @trips[group.trip].delete("/subgroups/{@model.ids.groups[group]}")
   if @model.canceled.has(group.trip) {
@@ -218,7 +249,7 @@ fn World.replace_group(edit self, group: Group) {
     expect outcome(reply) == "has_pupils"
   } else {
     expect reply.json_at("affected_pupil_ids") == "[]"
-    for half in Half.all { _ = @model.slots.swap_remove((group, half)) }
+    @model.leave_every_slot(group)
     @model.note_new_plan(group.trip)
 
     @model.ids.groups[group] = @trips[group.trip].add_subgroup(group.name)
@@ -259,13 +290,12 @@ fn World.compare_readiness(self) {
   }
 }
 
-data Staffed is Json { id: Int, adult_ids: List<Int> }
 data Staffing is Json { slots: List<Staffed> }
 
 fn World.compare_staff(self) {
   for trip in Trip.all {
     shown = json.try_decode<Staffing>(@trips[trip].get("").body) else panic("it isn't a trip")
-    expect Map.of(shown.slots, slot => (slot.id, slot.adult_ids)) == @model.staff(trip)
+    expect shown.slots == @model.staff(trip)
   }
 }
 
@@ -362,7 +392,7 @@ fn draw(edit rng: random.Rng) -> Action {
     (pick(edit rng, Trip.all), pick(edit rng, Group.all), pick(edit rng, Half.all))
   adult = pick(edit rng, Adult.all)
 
-  match rng.below(100) {
+  match rng.below(112) {
     0..=9 => :schedule(group, pick(edit rng, Visit.all))
     10..=12 => :unschedule(group, half)
     13..=29 => :toggle_duty(group, half, adult)
@@ -376,7 +406,9 @@ fn draw(edit rng: random.Rng) -> Action {
     90..=96 => :approve(trip, rng.chance(0.2))
     97 => :cancel(trip)
     98 => :close_parent(parent)
-    else => :close_adult(adult, 8 + rng.below(5))
+    99 => :close_adult(adult, 8 + rng.below(5))
+    100..=107 => :join(group, pick(edit rng, Group.all), half)
+    else => :leave(group, pick(edit rng, Group.all), half)
   }
 }
 
@@ -451,6 +483,39 @@ test "the server agrees with the model as adults are closed before, during and a
         world.compare_readiness()
         world.act(draw_for_staff(edit rng))
       }
+    }
+
+    world.compare_everyone()
+  })
+}
+
+// Most visits are one of two, so that a join often finds a copy to merge.
+fn draw_for_sharing(edit rng: random.Rng) -> Action {
+  (group, half) = (pick(edit rng, Group.all), pick(edit rng, Half.all))
+  host = pick(edit rng, Group.all.filter(other => other.trip == :zoo and other != group))
+
+  match rng.below(40) {
+    0..=7 => :schedule(group, if half == :morning { :long } else { :lunch })
+    8..=11 => :schedule(group, pick(edit rng, Visit.all))
+    12..=22 => :join(group, host, half)
+    23..=28 => :leave(group, group, half)
+    29..=34 => :toggle_duty(group, half, pick(edit rng, Adult.all))
+    35 => :answer(:ann, :zoo, :gail, :consent)
+    36 => :answer(:bo, :zoo, :hana, :consent)
+    37 => :ratio(:walk, rng.chance(0.5))
+    38 => :replace_group(:gold)
+    else => :close_adult(pick(edit rng, Adult.all), 10 + rng.below(3))
+  }
+}
+
+test "the server agrees with the model as subgroups join, leave and merge" (seed: FewSeeds) {
+  set_time_limit(5m)
+  with_server(() => {
+    var world = World(), rng = random.new(seed)
+    for _ in 0..50 {
+      world.act(draw_for_sharing(edit rng))
+      world.compare_staff()
+      world.compare_readiness()
     }
 
     world.compare_everyone()

@@ -17,21 +17,24 @@ pub type Hour = Int where 8 <= it <= 12
 pub table Group | trip: Trip {
   red           | :zoo
   blue          | :zoo
+  gold          | :zoo
   green         | :farm
 }
 
-// A subgroup has at most one slot in each half of the day.
 pub table Visit | half: Half | from: Int | to: Int | kind: Kind | title: Str | place: Str {
   early         | :morning   | 9         | 10      | :walk      | "Tour"     | "Park"
   late          | :morning   | 10        | 11      | :walk      | "Tour"     | "Park"
   long          | :morning   | 9         | 11      | :walk      | "Tour"     | "Park"
   long_by_sea   | :morning   | 9         | 11      | :walk      | "Tour"     | "Beach"
   long_swim     | :morning   | 9         | 11      | :swim      | "Tour"     | "Park"
+  long_lunch    | :afternoon | 10        | 12      | :walk      | "Lunch"    | "Park"
   lunch         | :afternoon | 11        | 12      | :walk      | "Lunch"    | "Park"
   picnic        | :afternoon | 11        | 12      | :walk      | "Picnic"   | "Park"
 }
 
-pub data Slot { id: Int, visit: Visit, adults: Set<Adult> = Set() }
+pub data Slot { id: Int, trip: Trip, groups: Set<Group>, visit: Visit, adults: Set<Adult> = Set() }
+
+fn Slot.is_at(self, hour: Int) -> Bool { @visit.from <= hour < @visit.to }
 
 pub data Answer {
   child: Child,
@@ -59,7 +62,7 @@ pub data Model {
   guardians: Set<(Child, Parent)> = Set(),
   closed_parents: Set<Parent> = Set(),
   closed_adults: Set<Adult> = Set(),
-  slots: Map<(Group, Half), Slot> = Map(),
+  slots: Map<Int, Slot> = Map(),  // by id
   groups: Map<(Child, Trip), Group> = Map(),
   answers: List<Answer> = [],
   day_changes: Map<(Child, Trip), Int> = Map(),
@@ -70,10 +73,20 @@ pub data Model {
 
 // ## Changes
 
+// In order of time.
+fn Model.slots_of(self, group: Group) -> List<Slot> {
+  @slots.values().filter(slot => slot.groups.has(group)).sorted_by(slot => slot.visit.from)
+}
+
+// An action names a slot as a subgroup's first in one half of the day.
+pub fn Model.slot_in(self, group: Group, half: Half) -> Slot? {
+  @slots_of(group).first_where(slot => slot.visit.half == half)
+}
+
 // This is none unless the child is on the trip.
 pub fn Model.day(self, child: Child, trip: Trip) -> List<Visit>? {
   group = try @groups.get((child, trip))
-  Half.all.filter_map(half => @slots.get((group, half))?.visit)
+  @slots_of(group).map(slot => slot.visit)
 }
 
 pub fn Model.day_version(self, child: Child, trip: Trip) -> Int {
@@ -90,9 +103,9 @@ pub fn Model.affected(self, before: Model, trip: Trip) -> List<Child> {
 
 fn Model.has_same_plan(self, before: Model, trip: Trip) -> Bool {
   Child.all.all(child => @groups.get((child, trip)) == before.groups.get((child, trip)))
-    and Group.all.filter(group => group.trip == trip).all(group => {
-      Half.all.all(half => @slots.get((group, half)) == before.slots.get((group, half)))
-    })
+    and Group.all
+      .filter(group => group.trip == trip)
+      .all(group => { @slots_of(group) == before.slots_of(group) })
 }
 
 // Crosses out whatever the last action has voided.
@@ -122,13 +135,40 @@ pub fn Model.close_adult(edit self, adult: Adult) {
   }
 }
 
-pub fn Model.replace_visit(edit self, group: Group, visit: Visit) {
-  edit slot = @slots[(group, visit.half)]
+pub fn Model.replace_visit(edit self, id: Int, visit: Visit) {
+  edit slot = @slots[id]
   if (visit.from, visit.to) != (slot.visit.from, slot.visit.to) {
     slot.adults = slot.adults.difference(@closed_adults)
   }
 
   slot.visit = visit
+}
+
+pub fn Model.join(edit self, id: Int, group: Group) {
+  for own in @slots_of(group) {
+    if own.id == id or own.visit != @slots[id].visit { continue }
+    if own.groups.size == 1 { @slots[id].adults.add_all(own.adults) }
+    @leave(own.id, group)
+  }
+
+  @slots[id].groups.add(group)
+}
+
+pub fn Model.leave(edit self, id: Int, group: Group) {
+  _ = @slots[id].groups.swap_remove(group)
+  @slots.retain((_, slot) => not slot.groups.is_empty())
+}
+
+pub fn Model.leave_every_slot(edit self, group: Group) {
+  for slot in @slots_of(group) { @leave(slot.id, group) }
+}
+
+pub fn Model.has_overlap(self) -> Bool {
+  for hour in 9..12 {
+    if Group.all.any(group => @slots_of(group).count(slot => slot.is_at(hour)) > 1) { return true }
+  }
+
+  false
 }
 
 fn Model.answers_of(self, child: Child, trip: Trip, parent: Parent) -> List<Answer> {
@@ -169,11 +209,11 @@ pub fn Model.consent(self, child: Child, trip: Trip) -> Text {
   if standing.is_empty() { "unanswered" } else { "voided" }
 }
 
-fn Model.is_in_two_places(self, adult: Adult, group: Group, visit: Visit) -> Bool {
-  for hour in visit.from..visit.to {
-    for (other, _), slot in @slots {
-      if other == group or (other.trip != group.trip and @canceled.has(other.trip)) { continue }
-      if slot.adults.has(adult) and slot.visit.from <= hour < slot.visit.to { return true }
+fn Model.is_in_two_places(self, adult: Adult, slot: Slot) -> Bool {
+  for hour in slot.visit.from..slot.visit.to {
+    for id, other in @slots {
+      if id == slot.id or (other.trip != slot.trip and @canceled.has(other.trip)) { continue }
+      if other.adults.has(adult) and other.is_at(hour) { return true }
     }
   }
 
@@ -181,9 +221,7 @@ fn Model.is_in_two_places(self, adult: Adult, group: Group, visit: Visit) -> Boo
 }
 
 fn Model.is_due_on(self, trip: Trip, adult: Adult, hour: Int) -> Bool {
-  @slots.any(((group, _), slot) => {
-    group.trip == trip and slot.adults.has(adult) and slot.visit.from <= hour < slot.visit.to
-  })
+  @slots.any((_, slot) => slot.trip == trip and slot.adults.has(adult) and slot.is_at(hour))
 }
 
 fn Model.clashes_with(self, other: Trip, slot: Slot) -> Bool {
@@ -193,6 +231,10 @@ fn Model.clashes_with(self, other: Trip, slot: Slot) -> Bool {
   }
 
   false
+}
+
+fn Model.subgroup_ids(self, slot: Slot) -> List<Int> {
+  slot.groups.map(group => @ids.groups[group]).sorted()
 }
 
 pub data Short is Json {
@@ -210,21 +252,21 @@ pub data Short is Json {
 
 fn Model.short_slots(self, trip: Trip) -> List<Short> {
   var short = List<Short>()
-  for (group, _), slot in @slots {
-    if group.trip != trip { continue }
-    pupils = @groups.values().count(each => each == group)
+  for _, slot in @slots {
+    if slot.trip != trip { continue }
+    pupils = @groups.values().count(group => slot.groups.has(group))
     var needed = 0
     while needed * @ratios[slot.visit.kind] < pupils { needed += 1 }
 
-    missing = Adult.all.filter(adult => {
-      slot.adults.has(adult) and @is_in_two_places(adult, group, slot.visit)
-    })
+    missing =
+      Adult.all.filter(adult => { slot.adults.has(adult) and @is_in_two_places(adult, slot) })
 
     if slot.adults.size - missing.size >= needed { continue }
 
+    subgroup_ids = @subgroup_ids(slot)
     short.push(Short {
-      subgroup_id: @ids.groups[group],
-      subgroup_ids: [@ids.groups[group]],
+      subgroup_id: subgroup_ids[0],
+      subgroup_ids,
       slot_id: slot.id,
       starts_at: school.at(slot.visit.from),
       ends_at: school.at(slot.visit.to),
@@ -246,15 +288,15 @@ pub data Gap is Json { subgroup_id: Int, starts_at: Text, ends_at: Text }
 fn Model.gaps(self, trip: Trip) -> List<Gap> {
   var found = List<Gap>()
   for group in Group.all.filter(group => group.trip == trip and @groups.values().has(group)) {
-    first = @slots.get((group, :morning)) else continue
-    second = @slots.get((group, :afternoon)) else continue
-    if first.visit.to == second.visit.from { continue }
-
-    found.push(Gap {
-      subgroup_id: @ids.groups[group],
-      starts_at: school.at(first.visit.to),
-      ends_at: school.at(second.visit.from),
-    })
+    day = @slots_of(group).map(slot => slot.visit)
+    for next in 1..day.size {
+      if day[next - 1].to == day[next].from { continue }
+      found.push(Gap {
+        subgroup_id: @ids.groups[group],
+        starts_at: school.at(day[next - 1].to),
+        ends_at: school.at(day[next].from),
+      })
+    }
   }
 
   found.sorted_by(each => (each.starts_at[..], each.subgroup_id))
@@ -352,20 +394,28 @@ pub fn Model.history(self, child: Child, trip: Trip, parent: Parent) -> List<Pas
 
 // The ids of the adult's slots, in order of time.
 pub fn Model.duties(self, adult: Adult) -> List<Int> {
-  @slots.entry_list()
-    .filter(entry => entry.value.adults.has(adult) and not @canceled.has(entry.key.0.trip))
-    .sorted_by(entry => (entry.value.visit.from, entry.value.id))
-    .map(entry => entry.value.id)
+  @slots.values()
+    .filter(slot => slot.adults.has(adult) and not @canceled.has(slot.trip))
+    .sorted_by(slot => (slot.visit.from, slot.id))
+    .map(slot => slot.id)
 }
 
-// The ids of each slot's adults, by the slot's id.
-pub fn Model.staff(self, trip: Trip) -> Map<Int, List<Int>> {
-  var staff = Map<Int, List<Int>>()
-  for (group, _), slot in @slots {
-    if group.trip == trip {
-      staff[slot.id] = slot.adults.map(adult => @ids.adults[adult]).sorted()
-    }
-  }
+pub data Staffed is Json {
+  id: Int,
+  subgroup_id: Int,
+  subgroup_ids: List<Int>,
+  adult_ids: List<Int>,
+}
 
-  staff
+// Who is in each of the trip's slots, in order of time.
+pub fn Model.staff(self, trip: Trip) -> List<Staffed> {
+  @slots.values()
+    .filter(slot => slot.trip == trip)
+    .sorted_by(slot => (slot.visit.from, slot.id))
+    .map(slot => Staffed {
+      id: slot.id,
+      subgroup_id: @subgroup_ids(slot)[0],
+      subgroup_ids: @subgroup_ids(slot),
+      adult_ids: slot.adults.map(adult => @ids.adults[adult]).sorted(),
+    })
 }
