@@ -5,7 +5,7 @@ import server/http { Created }
 import server/row
 import server/verbs { Verbs }
 import ./access { OwnTrip, PlanTables }
-import ./ids { SlotId, SubgroupId }
+import ./ids { SlotId, SubgroupId, TripId }
 import ./plan { Activity }
 import ./revisions { Revised, RevisedWith, revise, revise_by_adding }
 import ./subgroups { check_subgroup }
@@ -29,6 +29,10 @@ pub fn check_no_overlap(
   new: Activity,
   replaces: SlotId? = none,
 ) {
+  // A change that races with another waits here, and then runs again and sees it. Otherwise it
+  // would get the database's error.
+  _ = tx.one<TripId>("select id from {trip.row()} for no key update")
+
   clash = tx.one<SlotId>("""
     select slot_id from {trip.attendances()}
     where subgroup_id = any({subgroup_ids}) and slot_id is distinct from {replaces}

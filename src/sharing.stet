@@ -21,11 +21,12 @@ fn join_slot(trip: OwnTrip, edit tx: Tx, slot_id: SlotId, subgroup_id: SubgroupI
     check_subgroup(edit same, trip, subgroup_id)
     if subgroups_in(edit same, trip, slot_id).has(subgroup_id) { return }
 
-    if find_copy(edit same, trip, subgroup_id, activity) is some(copy_id) {
+    own_copy = find_copy(edit same, trip, subgroup_id, activity)
+    check_no_overlap(edit same, trip, [subgroup_id], activity, replaces: own_copy)
+    if own_copy is some(copy_id) {
       leave_copy(edit same, trip, tables, subgroup_id, copy_id, joined_id: slot_id)
     }
 
-    check_no_overlap(edit same, trip, [subgroup_id], activity)
     attend(edit same, tables, slot_id, subgroup_id)
   })
 }

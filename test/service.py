@@ -16,7 +16,7 @@ ADMIN = secrets.token_hex(16)
 PORTS = [int(os.environ["PORT"]), int(os.environ["PORT"]) + 1]
 
 
-def call(token, method, path, body=None, status=200, copy=0):
+def send(token, method, path, body=None, copy=0):
     request = urllib.request.Request(
         f"http://127.0.0.1:{PORTS[copy % 2]}{path}",
         method=method,
@@ -27,8 +27,12 @@ def call(token, method, path, body=None, status=200, copy=0):
         reply = urllib.request.urlopen(request, timeout=60)
     except urllib.error.HTTPError as refusal:
         reply = refusal
-    text = reply.read()
-    assert reply.status == status, f"{method} {path}: {reply.status} {text[:200]}"
+    return reply.status, reply.read()
+
+
+def call(token, method, path, body=None, status=200, copy=0):
+    got, text = send(token, method, path, body, copy)
+    assert got == status, f"{method} {path}: {got} {text[:200]}"
     return json.loads(text) if text else None
 
 
@@ -96,6 +100,27 @@ def check_a_busy_trip():
 
     moved = call(token, "PUT", slot, walk("2027-06-01", "Cliffs"), copy=1)
     assert moved["affected_pupil_ids"] == pupils and not moved["readiness"]["is_approved"], moved
+
+
+def check_racing_joins():
+    """A subgroup is sent to four slots at one time, twice each and all at once. Just one takes it."""
+    trip = "/trips/%d" % call(ADMIN, "POST", "/trips", {"title": "Farm"}, 201)["id"]
+
+    def add_subgroup():
+        return call(ADMIN, "POST", f"{trip}/subgroups", {"name": "Red"}, 201)["id"]
+
+    def join(slot, group, copy):
+        status, text = send(ADMIN, "PUT", f"{trip}/slots/{slot}/subgroups/{group}", copy=copy)
+        return status, json.loads(text).get("code")
+
+    slots = [
+        call(ADMIN, "POST", f"{trip}/subgroups/{add_subgroup()}/slots", walk("2027-06-02", place), 201)["id"]
+        for place in ["Barn", "Field", "Pond", "Wood"]
+    ]
+    for _ in range(30):
+        group = add_subgroup()
+        outcomes = at_once(lambda n: join(slots[n // 2], group, n), range(8))
+        assert outcomes.count((200, None)) == 2 and outcomes.count((409, "overlap")) == 6, outcomes
 
 
 # Two trips at every quota, which share their adults and their times. Sending this through the API
@@ -180,6 +205,66 @@ def check_the_largest_trips():
     assert len(timed(ADMIN, "GET", "/trips/10/pupils/1000/answers")["items"]) == 10
 
 
+# Two more at every quota, whose 100 subgroups all do the same ten things. In the first, each has its
+# own copies and five adults, and the very last copy is an hour late. In the second, they share ten
+# slots, which each have all 500 adults.
+LARGEST_SHARED_TRIPS = """
+begin;
+create temp view long_text as select repeat(chr(128512), 200) as words;
+insert into account (id, name, role) select n, 'Staff', 'staff' from generate_series(5000, 5499) n;
+insert into trip (id, title, leader_id) values (12, 'Copies', 1), (13, 'Shared', 1);
+insert into subgroup select n, n / 100, words from generate_series(1200, 1399) n, long_text;
+insert into slot
+  select n, n / 1000, start, start + interval '30 minutes', 'walk', words, words
+  from generate_series(12000, 13009) n, long_text, lateral (
+    select timestamptz '2030-01-01Z' + (n / 1000 * 24 + n % 10 + (n = 12999)::int) * interval '1 hour'
+      as start) times;
+insert into attendance
+  select trip_id, slot.id, subgroup.id, starts_at, ends_at from slot join subgroup using (trip_id)
+  where trip_id = 13 or (trip_id = 12 and subgroup.id = slot.id / 10);
+insert into participant
+  select trip_id, n, id, 1, digest_of_day(id) from generate_series(1000, 1999) n, subgroup
+  where trip_id in (12, 13) and id % 100 = n % 100;
+insert into duty
+  select trip_id, slot_id, 5000 + subgroup_id % 100 * 5 + n from attendance, generate_series(0, 4) n
+  where trip_id in (12, 13);
+update trip set revision = 1, plan_digest = digest_of_plan(id) where id in (12, 13);
+commit;
+"""
+
+
+def check_the_largest_shared_trips():
+    load(LARGEST_SHARED_TRIPS)
+
+    # A merge fits at the limit, and makes no room, since the slot then counts twice.
+    one_more = "/trips/12/slots/12999/subgroups/1200"
+    assert timed(ADMIN, "PUT", one_more, status=409)["code"] == "too_large"
+    assert timed(ADMIN, "PUT", "/trips/12/slots/12000/subgroups/1201")["affected_pupil_ids"] == []
+    slots = timed(ADMIN, "GET", "/trips/12")["slots"]
+    assert len(slots) == 999 and slots[0]["adult_ids"] == list(range(5000, 5010)), slots[0]
+    assert timed(ADMIN, "PUT", one_more, status=409)["code"] == "too_large"
+
+    trip, slot = "/trips/13", "/trips/13/slots/13000"
+    slots = timed(ADMIN, "GET", trip)["slots"]
+    assert [each["subgroup_ids"] for each in slots] == [list(range(1300, 1400))] * 10
+    report = timed(ADMIN, "GET", f"{trip}/readiness")
+    assert report["short_of_adults"] == [] and len(report["gaps"]) == 900
+    added = timed(ADMIN, "POST", f"{trip}/subgroups/1300/slots", walk("2029-01-01", "Zoo"), 409)
+    assert added["code"] == "too_large"
+
+    for method, path, body, affected in [
+        ("DELETE", f"{slot}/subgroups/1300", None, 10),
+        ("PUT", f"{slot}/subgroups/1300", None, 10),
+        ("PUT", slot, walk("2029-01-01", "Zoo"), 1000),
+        ("DELETE", slot, None, 1000),
+    ]:
+        assert len(timed(ADMIN, method, path, body)["affected_pupil_ids"]) == affected
+
+    for pupil in range(1000, 2000, 100):
+        call(ADMIN, "DELETE", f"{trip}/pupils/{pupil}")
+    assert timed(ADMIN, "DELETE", f"{trip}/subgroups/1300")["affected_pupil_ids"] == []
+
+
 # A leader can plan these in a few minutes. Each has one slot, with the same two adults.
 MANY_TRIPS = """
 begin;
@@ -247,8 +332,10 @@ def check_a_trip_whose_adults_are_busy():
 
 def check_everything():
     check_a_busy_trip()
+    check_racing_joins()
     if shutil.which("psql"):
         check_the_largest_trips()
+        check_the_largest_shared_trips()
         check_closing_an_adult_on_many_trips()
         check_a_trip_whose_adults_are_busy()
     else:
