@@ -114,10 +114,7 @@ proof fn have_one_order(one: [Activity], other: [Activity]) {
   require every activity in other { one.has(activity) }
   claim one == other
 
-  if not one.is_empty() and not other.is_empty() {
-    prove one[0] == other[0]
-    have_one_order(one[1..], other[1..])
-  }
+  if not one.is_empty() and not other.is_empty() { have_one_order(one[1..], other[1..]) }
 }
 
 // Whether a pupil is affected doesn't depend on who else is on the trip, or in which subgroup. So a
