@@ -64,7 +64,8 @@ leader all that staff can. Only a guardian can answer for a child.
 | | `DELETE /trips/:id/subgroups/:subgroup` | |
 | | `PUT`, `DELETE /trips/:id/pupils/:pupil` | `subgroup_id`, to add or move the pupil |
 | | `POST /trips/:id/subgroups/:subgroup/slots` | `starts_at`, `ends_at`, `kind`, `title`, `place` |
-| | `PUT`, `DELETE /trips/:id/slots/:slot` | The same, to replace it |
+| | `PUT`, `DELETE /trips/:id/slots/:slot` | The same, to replace it. Both apply to all of its subgroups |
+| | `PUT`, `DELETE /trips/:id/slots/:slot/subgroups/:subgroup` | The subgroup joins the slot, or leaves it |
 | | `PUT`, `DELETE /trips/:id/slots/:slot/adults/:account` | |
 | | `GET /trips/:id/pupils/:pupil/answers` | Every past answer, with the day that it was about |
 | | `POST /trips/:id/cancellation` | |
@@ -74,9 +75,13 @@ leader all that staff can. Only a guardian can answer for a child.
 | | `POST /children/:id/trips/:trip/answers` | `decision` (`consent` or `refuse`), and `day_version` to consent |
 | | `GET /children/:id/trips/:trip/answers` | Their own past answers |
 
+Subgroups can share a slot, which then needs adults for all of their pupils together. It's listed once,
+with its `subgroup_ids` in ascending order, and the lowest as `subgroup_id`. A subgroup that joins a
+slot leaves its own exact copy in the same change, so its families aren't asked again.
+
 A readiness has `revision`, `is_ready`, `is_approved`, `is_canceled`, and four lists:
 - `lacking_consent`: each such pupil, and whether theirs is `unanswered`, `refused` or `voided`.
-- `short_of_adults`: each such slot, with its subgroup, its times, the adults needed and counted,
+- `short_of_adults`: each such slot, with its subgroups, its times, the adults needed and counted,
   and any who are double-booked. Its `clashing_trip_ids` are the other trips, not canceled, on which
   any of its adults is due during it, in ascending order.
 - `unscheduled_pupil_ids`: those whose subgroup has no slots.
@@ -103,12 +108,16 @@ are RFC 3339. NOTES.md has the finer rules.
 ### Proved
 Of the functions that decide them, for any plan and answers that they're given:
 - The pupils whom a change affects are exactly those who joined, or whose activities differ. Who else
-  is on the trip makes no difference to that.
+  is on the trip makes no difference to that. A shared slot is among the activities of each pupil in it.
+- A pupil whose activities stay the same isn't affected, whichever slots hold them and whoever shares
+  those, if the slots come in order of time. That a merge keeps their activities is only tested, as is
+  that another subgroup's joining or leaving does.
 - Consent is valid exactly when a guardian consented to the current version of that pupil's day,
   and none refuses.
-- A slot is reported short exactly when its adults can't supervise its pupils at its ratio, leaving
-  out any adult who is due somewhere else at any time during it. Its times, its counts of pupils and
-  of adults needed and counted, and its list of the double-booked are right.
+- A slot is reported short exactly when its adults, each counted once, can't supervise the pupils of
+  all its subgroups together at its ratio, leaving out any adult who is due in another slot at any time
+  during it. It's listed once. Its subgroups, its times, its counts of pupils and of adults needed and
+  counted, and its list of the double-booked are right. The order of its subgroups is only tested.
 - A trip is ready exactly when it has pupils and isn't canceled, each pupil has valid consent and a
   slot, and no slot is short. It's approved exactly while it's ready and at the approved revision.
 - A readiness lists just the pupils who lack consent, each with the true reason, and just those who
@@ -151,9 +160,11 @@ The database checks these at every commit, and rolls back one that would break t
   histories of every kind of change.
 - That a closed account's refusal stands and its consent doesn't, and which slots it stays in. The
   model has guardians who leave or are closed, and adults closed before, during and after their slots.
+- Joining, leaving and merging: which are refused, which slots are removed, and where their adults go.
 - That a valid answer or change is accepted and saved.
-- That no whole reply to a guardian depends on another family, and that a guardian doesn't see the
-  other guardians' answers. Scenes are played with and without a secret, and their replies compared.
+- That no whole reply to a guardian depends on another family or on who shares a slot, and that a
+  guardian doesn't see the other guardians' answers. Scenes are played with and without a secret, and
+  their replies compared.
   Timing isn't compared, and ids are given in order, so they hint at how many pupils and trips there are.
 - Signing in, that every route refuses a token which ended while the request was arriving, and that a
   leader reaches only their own trips.
