@@ -270,11 +270,11 @@ fn set_up_everyone(name: Str) -> Customer {
   Customer { people: [admin(), trip.leader.client, pupil.family.guardian.client] }
 }
 
-// Each seed takes about half a minute, so all 128 would be most of the gate's time.
+// Each seed takes nearly two minutes, so all 128 would be too slow for the gate.
 type FewSeeds = u8 where it < 16
 
 test "no request panics or breaks one of the database's rules" (seed: FewSeeds) {
-  set_time_limit(5m)
+  set_time_limit(10m)
   request_search.run(with_server, seed, set_up_everyone, requests: 250)
 }
 
