@@ -1,7 +1,9 @@
 # Notes
 
 ## Open questions
-None.
+- **Should a closed account stay in a slot when its whole trip is moved within the past?** A move keeps
+  each slot's adults, but changing one slot's times drops a closed account. For now a move drops it only
+  where rule 9 demands that, since it can never be assigned again.
 
 ## Rules that must always hold
 1. Nobody from another family can see my child, or answer for them.
@@ -20,6 +22,8 @@ None.
 11. Changing a shared slot's activity voids consent for every child in it. A merge, or another subgroup
     joining or leaving, never voids mine.
 12. No subgroup is ever in two slots at once.
+13. Moving a trip keeps each slot's length, and the time between any two slots.
+14. Either every slot of a trip moves, or nothing changes.
 
 ## Other rules
 - A pupil's day is the times, kind, title and place of every slot of their subgroup, on all of the
@@ -44,8 +48,10 @@ None.
 - A closed account stays in each slot that had ended when it closed, canceled trips included, and counts
   there. It drops out of every other, even one under way. Only a trip that loses it is revised, and a
   canceled one never is.
-- It also drops out of a slot whose start or end is changed, even to another past time. A leader can
+- It also drops out of a slot that's replaced with another start or end, even a past one. A leader can
   take it off a slot, but can never assign it. Only a merge passes it to another slot.
+- When a whole trip is moved, a closed account drops out of each slot that would then end after it
+  closed, and stays in the others. Moving the trip back doesn't return it.
 - A closed account's double-booking lasts if both slots had ended when it closed. If one was still under
   way, the adult drops out of it, and so starts to count in the one that had ended.
 - An account that was closed before closing times were recorded has no slots or guardianships.
@@ -61,6 +67,11 @@ None.
   leaves that other in the same change. That's a merge. If the old slot is left with no subgroup, it's
   removed, and its adults pass to the joined one, including closed accounts that it had kept. Otherwise
   they stay where they are.
+- A trip's start is that of its earliest slot, even one whose subgroups have no pupils. Moving it to the
+  start that it has changes nothing, even if a slot is in the year 0000. Any other move gets 400 if it
+  would leave a slot's start or end outside the years 0001 to 9999, in UTC.
+- Moving a trip with no slots gets 409 `no_slots`, unless it's canceled. An adult who is due on another
+  trip at the new times doesn't stop a move.
 - A double-booked adult counts in neither slot, even if they overlap only in part. That holds across
   trips, so one leader's draft can stop another's trip from being ready. A short slot gives the ids of
   those other trips, and nothing else about them. An adult needs no time to get from one slot to the next.
