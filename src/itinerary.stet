@@ -1,11 +1,13 @@
 // Leaders schedule each subgroup's activities.
 import error
+import json { Json }
 import server/db { Tx }
 import server/http { Created }
 import server/row
 import server/verbs { Verbs }
 import ./access { OwnTrip, PlanTables }
 import ./ids { SlotId, SubgroupId, TripId }
+import ./moves { SlotTimes }
 import ./plan { Activity }
 import ./revisions { Revised, RevisedWith, revise, revise_by_adding }
 import ./subgroups { check_subgroup }
@@ -14,11 +16,18 @@ pub fn add_routes(edit router: http.Router<access.Bearer>) {
   router.change("POST /trips/:trip_id/subgroups/:subgroup_id/slots", add_slot)
   router.change("PUT /trips/:trip_id/slots/:slot_id", replace_slot)
   router.change("DELETE /trips/:trip_id/slots/:slot_id", remove_slot)
+  router.change("PUT /trips/:trip_id/start", move_trip)
 }
 
 fn check_kind(edit tx: Tx, trip: OwnTrip, kind: Str) {
   known = tx.one<Text>("select kind from {trip.school_kinds()} where kind = {kind}")
   _ = error.check_field("kind", known, "has no ratio yet")
+}
+
+// A change that races with another waits here, and then runs again and sees it. Otherwise it could
+// get the database's error for an overlap.
+fn wait_for_other_changes(edit tx: Tx, trip: OwnTrip) {
+  _ = tx.one<TripId>("select id from {trip.row()} for no key update")
 }
 
 // The database would refuse an overlap too, but its error wouldn't tell the leader what's wrong.
@@ -29,10 +38,7 @@ pub fn check_no_overlap(
   new: Activity,
   replaces: SlotId? = none,
 ) {
-  // A change that races with another waits here, and then runs again and sees it. Otherwise it
-  // would get the database's error.
-  _ = tx.one<TripId>("select id from {trip.row()} for no key update")
-
+  wait_for_other_changes(edit tx, trip)
   clash = tx.one<SlotId>("""
     select slot_id from {trip.attendances()}
     where subgroup_id = any({subgroup_ids}) and slot_id is distinct from {replaces}
@@ -108,5 +114,32 @@ fn replace_slot(trip: OwnTrip, edit tx: Tx, slot_id: SlotId, new: Activity) -> R
 fn remove_slot(trip: OwnTrip, edit tx: Tx, slot_id: SlotId) -> Revised {
   revise(edit tx, trip, (same, tables) => {
     same.must_change("delete from {tables.slots} where id = {slot_id}")
+  })
+}
+
+data NewStart is Json { starts_at: Moment }
+
+fn move_trip(trip: OwnTrip, edit tx: Tx, new: NewStart) -> Revised {
+  revise(edit tx, trip, (same, tables) => {
+    wait_for_other_changes(edit same, trip)
+    slots =
+      same.all<SlotTimes>("select id, starts_at, ends_at from {tables.slots} order by starts_at")
+    first = slots.first() else fail error.conflict("The trip has no slots.", code: "no_slots")
+    if new.starts_at == first.starts_at { return }
+
+    var moved = error.check_field(
+      "starts_at",
+      moves.to_start(slots, new.starts_at),
+      "would put a slot outside the years 0001 to 9999",
+    )
+
+    // The database checks each row for an overlap as it's written, so the slot in front goes first.
+    if new.starts_at > first.starts_at { moved.reverse() }
+    for slot in moved {
+      same.must_change("""
+        update {tables.slots} set starts_at = {slot.starts_at}, ends_at = {slot.ends_at}
+        where id = {slot.id}
+        """)
+    }
   })
 }

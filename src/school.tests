@@ -132,6 +132,10 @@ pub fn Outing.leave(self, slot_id: Int, subgroup_id: Int) -> Reply {
   @delete("/slots/{slot_id}/subgroups/{subgroup_id}")
 }
 
+pub fn Outing.move_to(self, starts_at: Str) -> Reply {
+  @put("/start", json.object().put("starts_at", starts_at).finish())
+}
+
 pub fn Family.path(self, trip: Outing) -> Text { "/children/{@pupil_id}/trips/{trip.id}" }
 
 // The child's day, as their guardian sees it.

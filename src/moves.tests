@@ -1,0 +1,227 @@
+import json
+import keys
+import server/scenarios { Reply }
+import ./school {
+  Family, Outing, Person, add_family, add_person, admin, outcome, set_ratio, start_trip,
+  with_server,
+}
+
+with scenarios
+with Keys, keys.KeyChecks = school.test_keys()
+
+// That time of day, on a date in June.
+fn june(day: Int, clock: Str, year: Int = 2099) -> Text {
+  "{year.zero_pad(4)}-06-{day.zero_pad(2)}T{clock}:00.000Z"
+}
+
+fn walk(starts_at: Str, ends_at: Str) -> Text {
+  school.activity(9, 10).replace(school.at(9), starts_at).replace(school.at(10), ends_at)
+}
+
+fn add_slot(trip: Outing, subgroup_id: Int, body: Str) -> Int {
+  trip.post("/subgroups/{subgroup_id}/slots", body).int_at("id")
+}
+
+data DayOut {
+  zoo: Outing,
+  red: Int,
+  blue: Int,
+  lunch: Int,
+  sam: Person,
+  families: List<Family>,  // Red's two, and then Blue's
+}
+
+// An approved trip on 1 June. Red walks from 09:00 to 12:00 with Sam, and Blue from 09:30 to 11:00
+// with Tess. They share Lunch from 12:00 to 13:00, with Sam.
+fn day_out(year: Int = 2099) -> DayOut {
+  set_ratio("walk", 3)
+  set_ratio("meal", 4)
+  (zoo, sam, tess) = (start_trip("Zoo"), add_person("Sam", "staff"), add_person("Tess", "staff"))
+  (red, blue) = (zoo.add_subgroup("Red"), zoo.add_subgroup("Blue"))
+
+  // The ids aren't in order of time.
+  blue_walk = add_slot(zoo, blue, walk(june(1, "09:30", year), june(1, "11:00", year)))
+  lunch = add_slot(zoo, red, school.activity(12, 13, "meal", "Lunch", "Hall", year))
+  red_walk = zoo.schedule(red, 9, 12, year)
+  _ = zoo.join(lunch, blue)
+  _ = (zoo.assign(red_walk, sam), zoo.assign(blue_walk, tess), zoo.assign(lunch, sam))
+
+  families = List.filled_by(4, n => add_family("Pupil {n}"))
+  for n, family in families {
+    _ = (zoo.place(family, if n < 2 { red } else { blue }), family.consent(zoo))
+  }
+
+  expect zoo.approve(zoo.revision()).status() == 204
+  DayOut { zoo, red, blue, lunch, sam, families }
+}
+
+// The start and end of each item of a list, where `within` leads from an item to its activity.
+fn times(reply: Reply, list: Str, within: Str = ".activity") -> List<(Text, Text)> {
+  List.filled_by(reply.int_at("{list}.size"), n => {
+    (reply.text_at("{list}.{n}{within}.starts_at"), reply.text_at("{list}.{n}{within}.ends_at"))
+  })
+}
+
+fn on_day(day: Int, hours: [(Str, Str)]) -> List<(Text, Text)> {
+  hours.map(((from, to)) => (june(day, from), june(day, to)))
+}
+
+test "a trip moves to another date in one change, and every family is asked again" {
+  with_server(() => {
+    DayOut { zoo, blue, sam, families, .. } = day_out()
+    (seen, before) = (zoo.revision(), zoo.get(""))
+    days = families.map(family => family.view(zoo))
+
+    moved = zoo.move_to(june(8, "09:00"))
+    expect moved.status() == 200 and moved.int_at("readiness.revision") == seen + 1
+    expect moved.json_at("affected_pupil_ids") == json.encode(families.map(each => each.pupil_id))
+    expect zoo.get("").json_at("slots") == before.json_at("slots").replace("06-01T", "06-08T")
+    expect times(sam.client.get("/duties"), "items")
+      == on_day(8, [("09:00", "12:00"), ("12:00", "13:00")])
+
+    report = zoo.get("/readiness")
+    expect moved.json_at("readiness") == report.body and report.json_at("short_of_adults") == "[]"
+    expect times(report, "gaps", within: "") == on_day(8, [("11:00", "12:00")])
+    expect report.int_at("gaps.0.subgroup_id") == blue
+
+    for n, family in families {
+      (view, old_day) = (family.view(zoo), days[n].json_at("day"))
+      expect view.text_at("consent") == "voided"
+      expect view.int_at("day_version") == days[n].int_at("day_version") + 1
+      expect view.json_at("day") == old_day.replace("06-01T", "06-08T")
+      expect zoo.get("/pupils/{family.pupil_id}/answers").json_at("items.0.day") == old_day
+      _ = family.consent(zoo)
+    }
+
+    expect zoo.is_ready() and not zoo.is_approved()
+  })
+}
+
+test "a trip moves later or earlier, though its slots pass over each other's old times" {
+  with_server(() => {
+    DayOut { zoo, .. } = day_out()
+    expect zoo.move_to(june(1, "10:00")).status() == 200
+    expect times(zoo.get(""), "slots")
+      == on_day(1, [("10:00", "13:00"), ("10:30", "12:00"), ("13:00", "14:00")])
+
+    expect zoo.move_to(june(1, "08:00")).status() == 200
+    expect times(zoo.get(""), "slots")
+      == on_day(1, [("08:00", "11:00"), ("08:30", "10:00"), ("11:00", "12:00")])
+  })
+}
+
+test "the start that a trip already has changes nothing, in any offset" {
+  with_server(() => {
+    DayOut { zoo, .. } = day_out()
+    before = zoo.get("").body
+    expect zoo.move_to("2099-06-01T10:00:00+01:00").json_at("affected_pupil_ids") == "[]"
+    expect zoo.get("").body == before and zoo.is_approved()
+  })
+}
+
+test "an adult who is due elsewhere doesn't stop a move, and moving back restores no consent" {
+  with_server(() => {
+    DayOut { zoo, lunch, sam, families, .. } = day_out()
+    farm = start_trip("Farm")
+    milking = add_slot(farm, farm.add_subgroup("Gold"), walk(june(8, "12:30"), june(8, "14:00")))
+    _ = farm.assign(milking, sam)
+    other = farm.get("").body
+
+    moved = zoo.move_to(june(8, "09:00"))
+    expect moved.int_at("readiness.short_of_adults.size") == 1
+    for (field, value) in [
+      ("slot_id", "{lunch}"),
+      ("pupils", "4"),
+      ("adults_needed", "1"),
+      ("adults_counted", "0"),
+      ("clashing_trip_ids", "[{farm.id}]"),
+    ] {
+      expect moved.json_at("readiness.short_of_adults.0.{field}") == value
+    }
+
+    expect farm.get("").body == other
+    expect zoo.move_to(june(1, "09:00")).json_at("readiness.short_of_adults") == "[]"
+    expect families.all(family => family.status(zoo) == "voided")
+  })
+}
+
+test "a trip starts with its earliest slot, even if that has no pupils" {
+  with_server(() => {
+    DayOut { zoo, .. } = day_out()
+    _ = zoo.schedule(zoo.add_subgroup("Green"), 8, 9, year: 2099)
+    expect zoo.move_to(june(8, "08:00")).status() == 200
+    expect times(zoo.get(""), "slots")[..2] == on_day(8, [("08:00", "09:00"), ("09:00", "12:00")])
+  })
+}
+
+test "a start is refused if it isn't a time, or would put a slot outside the years 0001 to 9999" {
+  with_server(() => {
+    DayOut { zoo, .. } = day_out()
+    before = zoo.get("").body
+    for refused in [
+      zoo.put("/start", `{}`),
+      zoo.put("/start", `{"starts_at":null}`),
+      zoo.move_to("soon"),
+      zoo.move_to("9999-12-31T21:00:00Z"),
+      zoo.move_to("9999-12-31T20:00:00Z"),
+      zoo.move_to("9999-12-31T19:00:00-01:00"),
+      zoo.move_to("0000-12-31T23:59:59.999999Z"),
+      zoo.move_to("0001-01-01T00:00:00+01:00"),
+    ] {
+      expect refused.status() == 400 and refused.text_at("field") == "starts_at"
+    }
+
+    expect zoo.get("").body == before and zoo.is_approved()
+    for (start, end) in [
+      ("9999-12-31T19:00:00Z", "9999-12-31T23:00:00.000Z"),
+      ("0001-01-01T00:00:00Z", "0001-01-01T04:00:00.000Z"),
+      ("9999-12-31T19:59:59.999999Z", "9999-12-31T23:59:59.999999Z"),
+    ] {
+      expect zoo.move_to(start).status() == 200
+      expect zoo.get("").text_at("slots.2.activity.ends_at") == end
+    }
+  })
+}
+
+test "the slot that would end too late needn't be the last to start" {
+  with_server(() => {
+    DayOut { zoo, .. } = day_out()
+    _ = zoo.schedule(zoo.add_subgroup("Green"), 10, 15, year: 2099)
+    expect zoo.move_to("9999-12-31T19:00:00Z").status() == 400
+  })
+}
+
+test "a trip in the year 0000 can keep its start, or move out of that year" {
+  with_server(() => {
+    set_ratio("walk", 8)
+    (zoo, start) = (start_trip("Zoo"), june(1, "09:00", year: 0))
+    _ = add_slot(zoo, zoo.add_subgroup("Red"), walk(start, june(1, "11:00", year: 0)))
+    seen = zoo.revision()
+    expect zoo.move_to(start).int_at("readiness.revision") == seen
+    expect zoo.move_to(june(8, "09:00", year: 0)).status() == 400
+    expect zoo.move_to(june(8, "09:00")).status() == 200
+    expect times(zoo.get(""), "slots") == on_day(8, [("09:00", "11:00")])
+  })
+}
+
+test "moving takes the trip's leader or an administrator, and a live trip that has slots" {
+  with_server(() => {
+    DayOut { zoo, sam, families, .. } = day_out()
+    (farm, start, before) = (start_trip("Farm"), june(8, "09:00"), zoo.get("").body)
+    for (caller, status) in [(farm.leader, 404), (sam, 403), (families[0].guardian, 403)] {
+      expect Outing { ..zoo, leader: caller }.move_to(start).status() == status
+    }
+
+    expect zoo.get("").body == before
+    expect Outing { ..zoo, leader: Person { id: 1, client: admin() } }.move_to(start).status()
+      == 200
+    expect outcome(farm.move_to(start)) == "no_slots"
+
+    for trip in [zoo, farm] {
+      _ = trip.post("/cancellation", "")
+      for day in [1, 8] {
+        expect outcome(trip.move_to(june(day, "09:00"))) == "canceled"
+      }
+    }
+  })
+}
