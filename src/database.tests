@@ -245,6 +245,15 @@ test "an account that an older build closed doesn't return to its slots, even pa
   })
 }
 
+test "a trip with an account that an older build closed can keep its start, or move" {
+  test_db.run(main.main, Migrations.steps[..steps_of_first_build], inserts: [old_rows], () => {
+    zoo = Outing { id: 1, leader: Person { id: 1, client: admin() } }
+    expect zoo.move_to(school.at(9)).json_at("readiness.is_approved") == "true"
+    expect zoo.move_to(school.at(9, year: 2020)).int_at("readiness.revision") == 10
+    expect zoo.get("").json_at("slots.0.adult_ids") == "[1]"
+  })
+}
+
 // As the last build before shared slots could have left them. Red and Blue have copies of one walk,
 // Ann and Bo have consent, and the second trip is canceled. The rules need them in one transaction.
 const unshared_rows: Sql = """

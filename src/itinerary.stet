@@ -141,5 +141,14 @@ fn move_trip(trip: OwnTrip, edit tx: Tx, new: NewStart) -> Revised {
         where id = {slot.id}
         """)
     }
+
+    // A closed account no longer counts in a slot that now ends after it closed. Its row goes too,
+    // or moving the trip back would return it.
+    same.execute("""
+      delete from {tables.duties}
+      where not exists (
+        select 1 from {trip.duties()} kept
+        where kept.slot_id = duty.slot_id and kept.adult_id = duty.adult_id)
+      """)
   })
 }

@@ -1,5 +1,6 @@
 import json
 import keys
+import time
 import server/scenarios { Reply }
 import ./school {
   Family, Outing, Person, add_family, add_person, admin, outcome, set_ratio, start_trip,
@@ -222,6 +223,51 @@ test "moving takes the trip's leader or an administrator, and a live trip that h
       for day in [1, 8] {
         expect outcome(trip.move_to(june(day, "09:00"))) == "canceled"
       }
+    }
+  })
+}
+
+// ## Closed accounts
+
+// The adults of Red's walk and of Lunch.
+fn sams_slots(zoo: Outing) -> (Text, Text) {
+  plan = zoo.get("")
+  (plan.json_at("slots.0.adult_ids"), plan.json_at("slots.2.adult_ids"))
+}
+
+test "a closed account drops out of a past trip that's rebooked, and isn't returned by moving back" {
+  with_server(() => {
+    DayOut { zoo, sam, .. } = day_out(year: 2020)
+    sam.close()
+    (seen, blues_adults) = (zoo.revision(), copy zoo.get("").json_at("slots.1.adult_ids"))
+    _ = zoo.move_to(june(1, "09:00", year: 2020))
+    expect sams_slots(zoo) == ("[{sam.id}]", "[{sam.id}]") and zoo.is_approved()
+
+    for n, year in [2099, 2020] {
+      moved = zoo.move_to(june(1, "09:00", year))
+      expect moved.int_at("readiness.revision") == seen + n + 1
+      expect moved.int_at("readiness.short_of_adults.size") == 2 and sams_slots(zoo) == ("[]", "[]")
+      expect zoo.get("").json_at("slots.1.adult_ids") == blues_adults
+    }
+  })
+}
+
+test "a closed account stays in just the moved slots that still end before it closed" {
+  with_server(() => {
+    DayOut { zoo, sam, .. } = day_out(year: 2027)
+    closing = time.parse(june(1, "14:30", year: 2027)) else panic("it's a time")
+    scenarios.move_clock(closing - Clock.now())
+    sam.close()
+    scenarios.move_clock(24h)
+
+    (with_sam, without) = ("[{sam.id}]", "[]")
+    for (start, walk_adults, lunch_adults) in [
+      ("10:29", with_sam, with_sam),
+      ("10:31", with_sam, without),
+      ("08:00", with_sam, without),
+    ] {
+      expect zoo.move_to(june(1, start, year: 2027)).status() == 200
+      expect sams_slots(zoo) == (walk_adults, lunch_adults)
     }
   })
 }
