@@ -19,6 +19,7 @@ type Choice = consent | consent_to_last_day | refuse
 type Action =
   | schedule(Group, Visit)
   | unschedule(Group, Half)
+  | move(Trip, start: Hour)
   | join(Group, host: Group, half: Half)
   | leave(Group, host: Group, half: Half)
   | toggle_duty(Group, Half, Adult)
@@ -107,7 +108,7 @@ fn World.act(edit self, action: Action) {
   before = copy @model
   match action {
     :schedule(group, visit) => {
-      (trip, body) = (@trips[group.trip], json.encode(visit.shown()))
+      (trip, body) = (@trips[group.trip], json.encode(visit.activity().shown()))
       if before.slot_in(group, visit.half) is some(slot) {
         @model.replace_visit(slot.id, visit)
         @revised(before, group.trip, trip.put("/slots/{slot.id}", body))
@@ -116,7 +117,14 @@ fn World.act(edit self, action: Action) {
 
         // A slot that's refused has no id, but the model has to agree that it overlaps.
         id = if reply.status() == 201 { reply.int_at("id") } else { 0 }
-        @model.slots[id] = Slot { id, trip: group.trip, groups: Set.of([group]), visit }
+        @model.slots[id] = Slot {
+          id,
+          trip: group.trip,
+          groups: Set.of([group]),
+          half: visit.half,
+          activity: visit.activity(),
+        }
+
         @revised(before, group.trip, reply)
       }
     }
@@ -124,6 +132,15 @@ fn World.act(edit self, action: Action) {
       slot = before.slot_in(group, half) else return
       _ = @model.slots.swap_remove(slot.id)
       @revised(before, group.trip, @trips[group.trip].delete("/slots/{slot.id}"))
+    }
+    :move(trip, start) => {
+      reply = @trips[trip].move_to(school.at(start))
+      if before.start(trip) is some(was) {
+        @model.move(trip, by: start - was)
+        @revised(before, trip, reply)
+      } else {
+        expect outcome(reply) == if before.canceled.has(trip) { "canceled" } else { "no_slots" }
+      }
     }
     :join(group, host, half) => @join(before, group, before.slot_in(host, half) else return)
     :leave(group, host, half) => @leave(before, group, before.slot_in(host, half) else return)
@@ -514,6 +531,29 @@ test "the server agrees with the model as subgroups join, leave and merge" (seed
     var world = World(), rng = random.new(seed)
     for _ in 0..50 {
       world.act(draw_for_sharing(edit rng))
+      world.compare_staff()
+      world.compare_readiness()
+    }
+
+    world.compare_everyone()
+  })
+}
+
+fn draw_for_moving(edit rng: random.Rng) -> Action {
+  match rng.below(10) {
+    0..=2 => :move(pick(edit rng, Trip.all), 8 + rng.below(5))
+    3..=6 => draw_for_sharing(edit rng)
+    else => draw(edit rng)
+  }
+}
+
+test "the server agrees with the model as whole trips move" (seed: FewSeeds) {
+  set_time_limit(5m)
+  with_server(() => {
+    var world = World(), rng = random.new(seed)
+    world.act(:close_adult(pick(edit rng, Adult.all), 11 + rng.below(2)))
+    for _ in 0..40 {
+      world.act(draw_for_moving(edit rng))
       world.compare_staff()
       world.compare_readiness()
     }

@@ -32,16 +32,30 @@ pub table Visit | half: Half | from: Int | to: Int | kind: Kind | title: Str | p
   picnic        | :afternoon | 11        | 12      | :walk      | "Picnic"   | "Park"
 }
 
-pub data Slot { id: Int, trip: Trip, groups: Set<Group>, visit: Visit, adults: Set<Adult> = Set() }
+// A visit at the hours that it has now, which a move may have changed.
+pub data Activity { from: Int, to: Int, kind: Kind, title: Text, place: Text }
 
-fn Slot.is_at(self, hour: Int) -> Bool { @visit.from <= hour < @visit.to }
+pub fn Visit.activity(self) -> Activity {
+  Activity { from: @from, to: @to, kind: @kind, title: @title, place: @place }
+}
+
+pub data Slot {
+  id: Int,
+  trip: Trip,
+  groups: Set<Group>,
+  half: Half,
+  activity: Activity,
+  adults: Set<Adult> = Set(),
+}
+
+fn Slot.is_at(self, hour: Int) -> Bool { @activity.from <= hour < @activity.to }
 
 pub data Answer {
   child: Child,
   trip: Trip,
   parent: Parent,
   is_consent: Bool,
-  day: List<Visit>,
+  day: List<Activity>,
   day_version: Int,
   is_crossed_out: Bool = false,
 }
@@ -61,7 +75,7 @@ pub data Model {
   ratios: Map<Kind, Int> = Map(),
   guardians: Set<(Child, Parent)> = Set(),
   closed_parents: Set<Parent> = Set(),
-  closed_adults: Set<Adult> = Set(),
+  closed_adults: Map<Adult, Hour> = Map(),  // with when each was closed
   slots: Map<Int, Slot> = Map(),  // by id
   groups: Map<(Child, Trip), Group> = Map(),
   answers: List<Answer> = [],
@@ -75,18 +89,18 @@ pub data Model {
 
 // In order of time.
 fn Model.slots_of(self, group: Group) -> List<Slot> {
-  @slots.values().filter(slot => slot.groups.has(group)).sorted_by(slot => slot.visit.from)
+  @slots.values().filter(slot => slot.groups.has(group)).sorted_by(slot => slot.activity.from)
 }
 
-// An action names a slot as a subgroup's first in one half of the day.
+// An action names a slot as a subgroup's first that was scheduled for one half of the day.
 pub fn Model.slot_in(self, group: Group, half: Half) -> Slot? {
-  @slots_of(group).first_where(slot => slot.visit.half == half)
+  @slots_of(group).first_where(slot => slot.half == half)
 }
 
 // This is none unless the child is on the trip.
-pub fn Model.day(self, child: Child, trip: Trip) -> List<Visit>? {
+pub fn Model.day(self, child: Child, trip: Trip) -> List<Activity>? {
   group = try @groups.get((child, trip))
-  @slots_of(group).map(slot => slot.visit)
+  @slots_of(group).map(slot => slot.activity)
 }
 
 pub fn Model.day_version(self, child: Child, trip: Trip) -> Int {
@@ -128,25 +142,43 @@ pub fn Model.note_new_plan(edit self, trip: Trip) {
 }
 
 pub fn Model.close_adult(edit self, adult: Adult) {
-  @closed_adults.add(adult)
+  if @closed_adults.has(adult) { return }
+  @closed_adults[adult] = @now
   for key in @slots.keys() {
-    has_ended = @slots[key].visit.to <= @now
+    has_ended = @slots[key].activity.to <= @now
     if not has_ended { _ = @slots[key].adults.swap_remove(adult) }
   }
 }
 
 pub fn Model.replace_visit(edit self, id: Int, visit: Visit) {
   edit slot = @slots[id]
-  if (visit.from, visit.to) != (slot.visit.from, slot.visit.to) {
-    slot.adults = slot.adults.difference(@closed_adults)
+  if (visit.from, visit.to) != (slot.activity.from, slot.activity.to) {
+    slot.adults = slot.adults.difference(Set.of(@closed_adults.keys()))
   }
 
-  slot.visit = visit
+  slot.activity = visit.activity()
+}
+
+// This is none if the trip has no slots.
+pub fn Model.start(self, trip: Trip) -> Int? {
+  @slots.values().filter(slot => slot.trip == trip).map(slot => slot.activity.from).min()
+}
+
+pub fn Model.move(edit self, trip: Trip, by: Int) {
+  for id in @slots.keys() {
+    edit slot = @slots[id]
+    if slot.trip != trip { continue }
+    slot.activity.from += by
+    slot.activity.to += by
+    for adult, closed_at in @closed_adults {
+      if slot.activity.to > closed_at { _ = slot.adults.swap_remove(adult) }
+    }
+  }
 }
 
 pub fn Model.join(edit self, id: Int, group: Group) {
   for own in @slots_of(group) {
-    if own.id == id or own.visit != @slots[id].visit { continue }
+    if own.id == id or own.activity != @slots[id].activity { continue }
     if own.groups.size == 1 { @slots[id].adults.add_all(own.adults) }
     @leave(own.id, group)
   }
@@ -164,7 +196,7 @@ pub fn Model.leave_every_slot(edit self, group: Group) {
 }
 
 pub fn Model.has_overlap(self) -> Bool {
-  for hour in 9..12 {
+  for hour in @slots.map((_, slot) => slot.activity.from) {
     if Group.all.any(group => @slots_of(group).count(slot => slot.is_at(hour)) > 1) { return true }
   }
 
@@ -210,7 +242,7 @@ pub fn Model.consent(self, child: Child, trip: Trip) -> Text {
 }
 
 fn Model.is_in_two_places(self, adult: Adult, slot: Slot) -> Bool {
-  for hour in slot.visit.from..slot.visit.to {
+  for hour in slot.activity.from..slot.activity.to {
     for id, other in @slots {
       if id == slot.id or (other.trip != slot.trip and @canceled.has(other.trip)) { continue }
       if other.adults.has(adult) and other.is_at(hour) { return true }
@@ -226,7 +258,7 @@ fn Model.is_due_on(self, trip: Trip, adult: Adult, hour: Int) -> Bool {
 
 fn Model.clashes_with(self, other: Trip, slot: Slot) -> Bool {
   if @canceled.has(other) { return false }
-  for hour in slot.visit.from..slot.visit.to {
+  for hour in slot.activity.from..slot.activity.to {
     if slot.adults.any(adult => @is_due_on(other, adult, hour)) { return true }
   }
 
@@ -256,7 +288,7 @@ fn Model.short_slots(self, trip: Trip) -> List<Short> {
     if slot.trip != trip { continue }
     pupils = @groups.values().count(group => slot.groups.has(group))
     var needed = 0
-    while needed * @ratios[slot.visit.kind] < pupils { needed += 1 }
+    while needed * @ratios[slot.activity.kind] < pupils { needed += 1 }
 
     missing =
       Adult.all.filter(adult => { slot.adults.has(adult) and @is_in_two_places(adult, slot) })
@@ -268,8 +300,8 @@ fn Model.short_slots(self, trip: Trip) -> List<Short> {
       subgroup_id: subgroup_ids[0],
       subgroup_ids,
       slot_id: slot.id,
-      starts_at: school.at(slot.visit.from),
-      ends_at: school.at(slot.visit.to),
+      starts_at: school.at(slot.activity.from),
+      ends_at: school.at(slot.activity.to),
       pupils,
       adults_needed: needed,
       adults_counted: slot.adults.size - missing.size,
@@ -288,7 +320,7 @@ pub data Gap is Json { subgroup_id: Int, starts_at: Text, ends_at: Text }
 fn Model.gaps(self, trip: Trip) -> List<Gap> {
   var found = List<Gap>()
   for group in Group.all.filter(group => group.trip == trip and @groups.values().has(group)) {
-    day = @slots_of(group).map(slot => slot.visit)
+    day = @slots_of(group).map(slot => slot.activity)
     for next in 1..day.size {
       if day[next - 1].to == day[next].from { continue }
       found.push(Gap {
@@ -341,7 +373,7 @@ pub fn Model.report(self, trip: Trip) -> Report {
 
 pub data Shown is Json { starts_at: Text, ends_at: Text, kind: Text, title: Text, place: Text }
 
-pub fn Visit.shown(self) -> Shown {
+pub fn Activity.shown(self) -> Shown {
   Shown {
     starts_at: school.at(@from),
     ends_at: school.at(@to),
@@ -369,7 +401,7 @@ pub fn Model.view(self, child: Child, trip: Trip, parent: Parent) -> View? {
     is_canceled: @canceled.has(trip),
     day_version: @day_version(child, trip),
     consent: @consent(child, trip),
-    day: (try @day(child, trip)).map(visit => visit.shown()),
+    day: (try @day(child, trip)).map(activity => activity.shown()),
   }
 }
 
@@ -388,7 +420,7 @@ pub fn Model.history(self, child: Child, trip: Trip, parent: Parent) -> List<Pas
     number: i + 1,
     decision: if given[i].is_consent { "consent" } else { "refuse" },
     day_version: given[i].day_version,
-    day: given[i].day.map(visit => visit.shown()),
+    day: given[i].day.map(activity => activity.shown()),
   })
 }
 
@@ -396,7 +428,7 @@ pub fn Model.history(self, child: Child, trip: Trip, parent: Parent) -> List<Pas
 pub fn Model.duties(self, adult: Adult) -> List<Int> {
   @slots.values()
     .filter(slot => slot.adults.has(adult) and not @canceled.has(slot.trip))
-    .sorted_by(slot => (slot.visit.from, slot.id))
+    .sorted_by(slot => (slot.activity.from, slot.id))
     .map(slot => slot.id)
 }
 
@@ -411,7 +443,7 @@ pub data Staffed is Json {
 pub fn Model.staff(self, trip: Trip) -> List<Staffed> {
   @slots.values()
     .filter(slot => slot.trip == trip)
-    .sorted_by(slot => (slot.visit.from, slot.id))
+    .sorted_by(slot => (slot.activity.from, slot.id))
     .map(slot => Staffed {
       id: slot.id,
       subgroup_id: @subgroup_ids(slot)[0],

@@ -95,8 +95,10 @@ pub fn set_ratio(kind: Str, pupils_per_adult: Int) {
   expect admin().put("/activity-kinds/{kind}", body).status() == 204
 }
 
-// That hour on the day of the trip.
-pub fn at(hour: Int, year: Int = 2027) -> Text { "{year}-06-01T{hour.zero_pad(2)}:00:00.000Z" }
+// That hour on the day of the trip, or from 24 on, of the days after it.
+pub fn at(hour: Int, year: Int = 2027) -> Text {
+  "{year}-06-{(1 + hour / 24).zero_pad(2)}T{(hour % 24).zero_pad(2)}:00:00.000Z"
+}
 
 pub fn activity(
   from: Int,
