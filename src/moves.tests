@@ -1,5 +1,6 @@
 import json
 import keys
+import tasks
 import time
 import server/scenarios { Reply }
 import ./school {
@@ -269,5 +270,89 @@ test "a closed account stays in just the moved slots that still end before it cl
       expect zoo.move_to(june(1, start, year: 2027)).status() == 200
       expect sams_slots(zoo) == (walk_adults, lunch_adults)
     }
+  })
+}
+
+// ## Races and failures
+
+const day_out_hours: List<(Str, Str)> = [("09:00", "12:00"), ("09:30", "11:00"), ("12:00", "13:00")]
+
+test "whatever fails, every slot moves and every consent is voided, or nothing changes" {
+  set_time_limit(3m)
+  with_server(() => {
+    DayOut { zoo, families, .. } = day_out()
+    (seen, before) = (zoo.revision(), zoo.get("").body)
+    reply = simulate(() => zoo.move_to(june(8, "09:00")))
+
+    after = zoo.get("")
+    if after.body == before {
+      expect reply.end is not :status(200) and zoo.is_approved()
+    } else {
+      expect times(after, "slots") == on_day(8, day_out_hours) and zoo.revision() == seen + 1
+      expect families.all(family => family.status(zoo) == "voided")
+    }
+  })
+}
+
+test "two moves at once leave the whole trip at one of their starts" {
+  with_server(() => {
+    DayOut { zoo, .. } = day_out()
+    seen = zoo.revision()
+    (one, other) = simulate(
+      only: [],
+      () => tasks.all(() => zoo.move_to(june(8, "09:00")), () => zoo.move_to(june(15, "09:00"))),
+    )
+
+    last_day = if one.int_at("readiness.revision") == seen + 2 { 8 } else { 15 }
+    expect (one.status(), other.status()) == (200, 200) and zoo.revision() == seen + 2
+    expect times(zoo.get(""), "slots") == on_day(last_day, day_out_hours)
+  })
+}
+
+test "a slot that's added as its trip moves onto that time moves too, or gets `overlap`" {
+  with_server(() => {
+    DayOut { zoo, red, .. } = day_out()
+    (moved, added) = simulate(
+      only: [],
+      () => tasks.all(
+        () => zoo.move_to(june(1, "10:00")),
+        () => zoo.post("/subgroups/{red}/slots", school.activity(13, 14, year: 2099)),
+      ),
+    )
+
+    var hours: List<(Str, Str)> = [("10:00", "13:00"), ("10:30", "12:00"), ("13:00", "14:00")]
+    if outcome(added) == "201" { hours.push(("14:00", "15:00")) }
+    expect moved.status() == 200 and outcome(added) is "201" | "overlap"
+    expect times(zoo.get(""), "slots") == on_day(1, hours)
+  })
+}
+
+test "consent that races with a move never covers the new day" {
+  with_server(() => {
+    (zoo, ann, _) = school.small_trip()
+    (answered, moved) = simulate(
+      only: [],
+      () => tasks.all(
+        () => ann.family.consent_to(zoo, 1).status(),
+        () => zoo.move_to(june(8, "09:00")).status(),
+      ),
+    )
+
+    expect moved == 200
+    expect (answered, ann.family.status(zoo)) is (200, "voided") | (409, "unanswered")
+  })
+}
+
+test "an adult whose account closes as their past trip is rebooked drops out for good" {
+  with_server(() => {
+    DayOut { zoo, sam, .. } = day_out(year: 2020)
+    (moved, _) = simulate(
+      only: [],
+      () => tasks.all(() => zoo.move_to(june(1, "09:00")).status(), () => sam.close()),
+    )
+
+    expect moved == 200 and sams_slots(zoo) == ("[]", "[]")
+    expect zoo.move_to(june(1, "09:00", year: 2020)).status() == 200
+    expect sams_slots(zoo) == ("[]", "[]")
   })
 }
