@@ -76,7 +76,7 @@ pub data Model {
   guardians: Set<(Child, Parent)> = Set(),
   closed_parents: Set<Parent> = Set(),
   closed_adults: Map<Adult, Hour> = Map(),  // with when each was closed
-  slots: Map<Int, Slot> = Map(),  // by id
+  slots: Map<Int, Slot> = Map(),            // by id
   groups: Map<(Child, Trip), Group> = Map(),
   answers: List<Answer> = [],
   day_changes: Map<(Child, Trip), Int> = Map(),
