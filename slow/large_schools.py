@@ -71,6 +71,12 @@ def check_large_trips_that_all_clash():
     assert clashes_of(100) == [list(range(101, 200))] * 1000
 
 
+def check_moving_a_trip_that_clashes():
+    for start, short in [("2021-01-01T01:00:00Z", 0), ("2021-01-01T00:00:00Z", 1000)]:
+        moved = timed(ADMIN, "PUT", "/trips/100/start", {"starts_at": start})
+        assert len(moved["readiness"]["short_of_adults"]) == short
+
+
 def check_closing_adults_with_a_long_past():
     for adult, id in [(20, 5000), (30, 100)]:
         before = call(ADMIN, "GET", f"/trips/{id}"), clashes_of(id)
@@ -100,6 +106,7 @@ def check_everything():
     check_a_large_trip_among_small_ones()
     check_a_large_trip_among_long_ones()
     check_large_trips_that_all_clash()
+    check_moving_a_trip_that_clashes()
     check_closing_adults_with_a_long_past()
     check_a_guardian_who_refused_every_trip()
 
