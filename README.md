@@ -67,6 +67,7 @@ leader all that staff can. Only a guardian can answer for a child.
 | | `PUT`, `DELETE /trips/:id/slots/:slot` | The same, to replace it. Both apply to all of its subgroups |
 | | `PUT`, `DELETE /trips/:id/slots/:slot/subgroups/:subgroup` | The subgroup joins the slot, or leaves it |
 | | `PUT`, `DELETE /trips/:id/slots/:slot/adults/:account` | |
+| | `PUT /trips/:id/start` | `starts_at`, the new start of its earliest slot. Every slot moves by the same amount |
 | | `GET /trips/:id/pupils/:pupil/answers` | Every past answer, with the day that it was about |
 | | `POST /trips/:id/cancellation` | |
 | Staff | `GET /duties` | Their own slots |
@@ -78,6 +79,9 @@ leader all that staff can. Only a guardian can answer for a child.
 Subgroups can share a slot, which then needs adults for all of their pupils together. It's listed once,
 with its `subgroup_ids` in ascending order, and the lowest as `subgroup_id`. A subgroup that joins a
 slot leaves its own exact copy in the same change, so its families aren't asked again.
+
+Moving a trip's start is one change to its plan. Each slot keeps its id, kind, title, place, subgroups and
+adults, except that a closed account drops out of any that would end after it closed.
 
 A readiness has `revision`, `is_ready`, `is_approved`, `is_canceled`, and four lists:
 - `lacking_consent`: each such pupil, and whether theirs is `unanswered`, `refused` or `voided`.
@@ -126,6 +130,9 @@ Of the functions that decide them, for any plan and answers that they're given:
   That each is listed just once is only tested.
 - Each short slot gets the clashing trips that were found for it, and that changes nothing else in the
   readiness. Finding them is only tested.
+- The times that are worked out for a move keep each slot's length and the time between any two, and the
+  earliest slot gets the start that was asked for. There are such times exactly when the trip has slots,
+  and every start and end would be in the years 0001 to 9999. Saving them is only tested.
 
 Of the routes:
 - A child's trips, day or answers are read for a guardian, or an answer is saved, only after the same
@@ -161,6 +168,8 @@ The database checks these at every commit, and rolls back one that would break t
 - That a closed account's refusal stands and its consent doesn't, and which slots it stays in. The
   model has guardians who leave or are closed, and adults closed before, during and after their slots.
 - Joining, leaving and merging: which are refused, which slots are removed, and where their adults go.
+- Moving a trip: that every slot moves or nothing changes, whatever fails or races with it, and which
+  closed accounts drop out.
 - That a valid answer or change is accepted and saved.
 - That no whole reply to a guardian depends on another family or on who shares a slot, and that a
   guardian doesn't see the other guardians' answers. Scenes are played with and without a secret, and
@@ -171,4 +180,6 @@ The database checks these at every commit, and rolls back one that would break t
 - Races, injected faults, upgrading a database, and two real copies of the server on the largest trips
   and on a school with thousands of trips. slow/large_schools.py, which is run by hand, adds very many
   clashes. A readiness takes about 2 s when 100 of the largest trips all clash, and about 16 s when each
-  of its 1,000 slots names 4,000 other trips.
+  of its 1,000 slots names 4,000 other trips. Moving 1,000 slots takes 1 to 2 s if they're spread over
+  100 subgroups. If they're all one subgroup's, with the longest titles and places, it takes 8 to 15 s
+  (slow/longest_move.py), since the database checks that whole day again for each slot.
