@@ -284,6 +284,8 @@ test "whatever fails, every slot moves and every consent is voided, or nothing c
     (seen, before) = (zoo.revision(), zoo.get("").body)
     reply = simulate(() => zoo.move_to(june(8, "09:00")))
 
+    // A move whose connection was cut runs on, and could commit between two of the reads below.
+    scenarios.wait(1m)
     after = zoo.get("")
     if after.body == before {
       expect reply.end is not :status(200) and zoo.is_approved()
