@@ -110,43 +110,44 @@ are RFC 3339. NOTES.md has the finer rules.
 ## What's proved, and what isn't
 
 ### Proved
-Of the functions that decide them, for any plan and answers that they're given:
-- The pupils whom a change affects are exactly those who joined, or whose activities differ. Who else
-  is on the trip makes no difference to that. A shared slot is among the activities of each pupil in it.
-- A pupil whose activities stay the same isn't affected, whichever slots hold them and whoever shares
-  those, if the slots come in order of time. That a merge keeps their activities is only tested, as is
-  that another subgroup's joining or leaving does.
+These rules are proved for any plan, answers and duties on other trips. Reading those from the database,
+and saving or sending the result, are only tested, apart from the checks in the next section.
+- A change affects exactly the pupils who joined the trip or whose activities differ, shared ones
+  included. Who else is on the trip makes no difference.
+- Putting a pupil's activities in other slots, or sharing them, doesn't affect that pupil. It's only
+  tested that slots are read in order of time, which this needs, and that a merge, or another subgroup's
+  joining or leaving, keeps the pupil's activities.
 - Consent is valid exactly when a guardian consented to the current version of that pupil's day,
   and none refuses.
-- A slot is reported short exactly when its adults, each counted once, can't supervise the pupils of
-  all its subgroups together at its ratio, leaving out any adult who is due in another slot at any time
-  during it. It's listed once. Its subgroups, its times, its counts of pupils and of adults needed and
-  counted, and its list of the double-booked are right. The order of its subgroups is only tested.
+- A slot is reported short exactly when it has too few adults for the pupils of all its subgroups
+  together. Each adult counts once, and not at all if they're due in another slot during it.
+- A short slot is listed once, with the right subgroups, times, counts and double-booked adults. The
+  order of its subgroups is only tested.
+- If other trips were found to clash with a short slot, it names just those. Finding them is only
+  tested, as is that a slot with no clash names none.
 - A trip is ready exactly when it has pupils and isn't canceled, each pupil has valid consent and a
   slot, and no slot is short. It's approved exactly while it's ready and at the approved revision.
 - A readiness lists just the pupils who lack consent, each with the true reason, and just those who
   have no slot. Its `revision` and `is_canceled` are the trip's.
 - Its gaps are exactly the stretches between consecutive slots of subgroups that have pupils, in order.
   That each is listed just once is only tested.
-- Each short slot gets the clashing trips that were found for it, and that changes nothing else in the
-  readiness. Finding them is only tested.
-- The times that are worked out for a move keep each slot's length and the time between any two, and the
-  earliest slot gets the start that was asked for. There are such times exactly when the trip has slots,
-  and every start and end would be in the years 0001 to 9999. Saving them is only tested.
+- A move keeps each slot's length and the time between any two, and gives the earliest slot the start
+  that was asked for. New times are worked out exactly when the trip has slots, and every start and end
+  would be in the years 0001 to 9999.
 
-Of the routes:
-- A child's trips, day or answers are read for a guardian, or an answer is saved, only after the same
-  request has read a guardianship between that child and its caller. This covers routes that are added
-  later, since the compiler keeps a guardian's routes in one module, and lets them use the database only
-  in those ways, to check the caller's token, or to list the caller's own children.
-- Given the guardianships that were read, a guardian is let in exactly when one links them to the
-  child. Other people's make no difference, even to the words of that refusal.
+These are proved of the routes:
+- A guardian's routes, under `/children`, read a child's trips, day or answers, or save an answer, only
+  after the same request has found that the caller is that child's guardian. That also holds for any
+  route that's added to them, in src/families.stet.
+- A guardian is let in to a child exactly when one of the guardianships that were read links the two.
+  Other people's make no difference, even to the words of the error.
 - The route that takes an answer saves only the decision that was sent, and consent only to the
   `day_version` that was named.
 - The route that approves saves only the revision that was named, after a readiness for it said ready.
 
-These proofs stop at the SQL. They know which functions were called and with what, but not which rows
-a statement finds or changes. They trust that signing in found the right account.
+**That a guardian is kept out of the staff's routes, which show every family's children, is only tested.**
+So are signing in, and that only an administrator can approve. No proof knows which rows an SQL
+statement finds or changes.
 
 ### Checked as it runs
 Each row that's read for a guardian says whose it is, and if any is another family's, the request
@@ -175,11 +176,12 @@ The database checks these at every commit, and rolls back one that would break t
   guardian doesn't see the other guardians' answers. Scenes are played with and without a secret, and
   their replies compared.
   Timing isn't compared, and ids are given in order, so they hint at how many pupils and trips there are.
-- Signing in, that every route refuses a token which ended while the request was arriving, and that a
-  leader reaches only their own trips.
+- Signing in, which roles may use the staff's routes, and that a leader reaches only their own trips.
+- That every route refuses a token which ended while the request was arriving.
 - Races, injected faults, upgrading a database, and two real copies of the server on the largest trips
   and on a school with thousands of trips. slow/large_schools.py, which is run by hand, adds very many
   clashes. A readiness takes about 2 s when 100 of the largest trips all clash, and about 16 s when each
   of its 1,000 slots names 4,000 other trips. Moving 1,000 slots takes 1 to 2 s if they're spread over
   100 subgroups. If they're all one subgroup's, with the longest titles and places, it takes 8 to 15 s
-  (slow/longest_move.py), since the database checks that whole day again for each slot.
+  (slow/longest_move.py), since the database checks that whole day again for each slot. Writes to other
+  trips can wait for most of that time.
