@@ -1,6 +1,6 @@
 import keys
 import server/scenarios
-import ./school { Approved, add_family, approved_trip, at, with_server }
+import ./school { Approved, activity, add_family, add_person, approved_trip, at, with_server }
 
 with scenarios
 with Keys, keys.KeyChecks = school.test_keys()
@@ -46,5 +46,36 @@ test "gaps are in order of start and then subgroup, and another subgroup's slot 
       ((subgroup, from, to)) => gap_json(subgroup, from, to)
     )
     expect zoo.place(add_family("Bo"), blue).json_at("readiness.gaps") == "[{expected.join(",")}]"
+  })
+}
+
+test "the time before a subgroup's first slot and after its last is shown, and doesn't stop approval" {
+  with_server(() => {
+    Approved { zoo, .. } = approved_trip()
+    (blue, ben) = (zoo.add_subgroup("Blue"), add_family("Ben"))
+    walk = activity(9, 10, year: 2099).replace(":00:00", ":30:00")
+    slot = zoo.post("/subgroups/{blue}/slots", walk).int_at("id")
+    _ = (zoo.assign(slot, add_person("Tess", "staff")), zoo.place(ben, blue))
+
+    before = gap_json(blue, 9, 10).replace("T10:00", "T09:30")
+    after = gap_json(blue, 10, 11).replace("T10:00", "T10:30")
+    expect zoo.get("/readiness").json_at("gaps") == "[{before},{after}]"
+
+    _ = ben.consent(zoo)
+    expect zoo.is_ready() and zoo.approve(zoo.revision()).status() == 204
+  })
+}
+
+test "a slot with no pupils lengthens the trip, and a subgroup with no slot has no gap" {
+  with_server(() => {
+    Approved { zoo, subgroup: red, .. } = approved_trip()
+    _ = zoo.schedule(zoo.add_subgroup("Green"), 8, 12, year: 2099)
+    expected = "[{gap_json(red, 8, 9)},{gap_json(red, 11, 12)}]"
+    expect zoo.get("/readiness").json_at("gaps") == expected
+
+    yan = add_family("Yan")
+    placed = zoo.place(yan, zoo.add_subgroup("Yellow"))
+    expect placed.json_at("readiness.gaps") == expected
+    expect placed.json_at("readiness.unscheduled_pupil_ids") == "[{yan.pupil_id}]"
   })
 }
