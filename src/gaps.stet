@@ -1,7 +1,7 @@
 // The times between a subgroup's slots, when nobody is assigned to its pupils.
 import json { Json }
 import ./ids { SubgroupId }
-import ./plan { Plan, Slot }
+import ./plan { Participant, Plan, Slot }
 
 pub data Gap { subgroup_id: SubgroupId, starts_at: Moment, ends_at: Moment }
 pub Gap is Json
@@ -104,6 +104,24 @@ fn gap_after(trip: Plan, subgroup_id: SubgroupId, slot: Slot) -> Gap? {
 }
 
 // ## What the claims say
+
+// While the trip runs, a pupil who has a slot is either in one, or in a gap that's shown.
+pub proof fn no_time_alone_is_hidden(trip: Plan, pupil: Participant, instant: Moment) {
+  require trip.pupils.has(pupil)
+  require any slot in trip.slots { slot.subgroup_ids.has(pupil.subgroup_id) }
+  require any slot in trip.slots { slot.activity.starts_at <= instant }
+  require any slot in trip.slots { instant < slot.activity.ends_at }
+
+  claim is_in_a_slot(trip, pupil.subgroup_id, instant) or any gap in between_slots(trip) {
+    gap.subgroup_id == pupil.subgroup_id and gap.starts_at <= instant < gap.ends_at
+  }
+}
+
+spec fn is_in_a_slot(trip: Plan, id: SubgroupId, instant: Moment) -> Bool {
+  any slot in trip.slots {
+    slot.subgroup_ids.has(id) and slot.activity.starts_at <= instant < slot.activity.ends_at
+  }
+}
 
 // They're consecutive slots of this subgroup, which has pupils, and they don't touch.
 spec fn leave_a_gap(trip: Plan, id: SubgroupId, earlier: Slot, later: Slot) -> Bool {

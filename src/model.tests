@@ -164,6 +164,10 @@ pub fn Model.start(self, trip: Trip) -> Int? {
   @slots.values().filter(slot => slot.trip == trip).map(slot => slot.activity.from).min()
 }
 
+fn Model.end(self, trip: Trip) -> Int? {
+  @slots.values().filter(slot => slot.trip == trip).map(slot => slot.activity.to).max()
+}
+
 pub fn Model.move(edit self, trip: Trip, by: Int) {
   for id in @slots.keys() {
     edit slot = @slots[id]
@@ -317,17 +321,27 @@ fn Model.short_slots(self, trip: Trip) -> List<Short> {
 
 pub data Gap is Json { subgroup_id: Int, starts_at: Text, ends_at: Text }
 
+// Each run of hours, while the trip is on, that a subgroup with pupils and a slot spends in none.
 fn Model.gaps(self, trip: Trip) -> List<Gap> {
+  start = @start(trip) else return []
+  end = @end(trip) else return []
   var found = List<Gap>()
   for group in Group.all.filter(group => group.trip == trip and @groups.values().has(group)) {
-    day = @slots_of(group).map(slot => slot.activity)
-    for next in 1..day.size {
-      if day[next - 1].to == day[next].from { continue }
-      found.push(Gap {
-        subgroup_id: @ids.groups[group],
-        starts_at: school.at(day[next - 1].to),
-        ends_at: school.at(day[next].from),
-      })
+    day = @slots_of(group)
+    if day.is_empty() { continue }
+
+    var since = start
+    for hour in start..=end {
+      if hour < end and not day.any(slot => slot.is_at(hour)) { continue }
+      if since < hour {
+        found.push(Gap {
+          subgroup_id: @ids.groups[group],
+          starts_at: school.at(since),
+          ends_at: school.at(hour),
+        })
+      }
+
+      since = hour + 1
     }
   }
 
