@@ -24,6 +24,7 @@
 12. No subgroup is ever in two slots at once.
 13. Moving a trip keeps each slot's length, and the time between any two slots.
 14. Either every slot of a trip moves, or nothing changes.
+15. While a trip runs, any time that a pupil with a slot spends in no slot is in `gaps`.
 
 ## Other rules
 - A pupil's day is the times, kind, title and place of every slot of their subgroup, on all of the
@@ -75,8 +76,7 @@
 - A double-booked adult counts in neither slot, even if they overlap only in part. That holds across
   trips, so one leader's draft can stop another's trip from being ready. A short slot gives the ids of
   those other trips, and nothing else about them. An adult needs no time to get from one slot to the next.
-- A readiness lists the gaps between the consecutive slots of each subgroup that has pupils. A gap
-  doesn't stop readiness or approval.
+- A subgroup with no pupils or no slot has no gaps. A gap doesn't stop readiness or approval.
 - An empty trip isn't ready. It needs a pupil, and every pupil needs at least one slot.
 - A subgroup with no pupils needs no adults. One that has pupils can't be removed.
 - A new ratio applies at once to every trip, including approved and past ones.

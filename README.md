@@ -89,8 +89,10 @@ A readiness has `revision`, `is_ready`, `is_approved`, `is_canceled`, and four l
   and any who are double-booked. Its `clashing_trip_ids` are the other trips, not canceled, on which
   any of its adults is due during it, in ascending order.
 - `unscheduled_pupil_ids`: those whose subgroup has no slots.
-- `gaps`: each stretch between two consecutive slots of a subgroup that has pupils, as `subgroup_id`,
-  `starts_at` and `ends_at`, ordered by start and then subgroup.
+- `gaps`: each stretch of the trip that a subgroup with pupils and a slot spends in no slot, whether
+  before its first, between two or after its last. Each has `subgroup_id`, `starts_at` and `ends_at`, and
+  they're ordered by start and then subgroup. The trip runs from the earliest start to the latest end of
+  all its slots, with pupils or without.
 
 Nobody is assigned during a gap, yet it doesn't stop readiness or approval, since pupils may be at home
 between days. **The administrator must judge each gap before approving.**
@@ -129,8 +131,9 @@ and saving or sending the result, are only tested, apart from the checks in the 
   slot, and no slot is short. It's approved exactly while it's ready and at the approved revision.
 - A readiness lists just the pupils who lack consent, each with the true reason, and just those who
   have no slot. Its `revision` and `is_canceled` are the trip's.
-- Its gaps are exactly the stretches between consecutive slots of subgroups that have pupils, in order.
-  That each is listed just once is only tested.
+- Its gaps are exactly the stretches before, between and after the slots of subgroups that have pupils,
+  in order. So while a trip runs, a pupil who has a slot is always in a slot or a listed gap. That each
+  gap is listed just once is only tested.
 - A move keeps each slot's length and the time between any two, and gives the earliest slot the start
   that was asked for. New times are worked out exactly when the trip has slots, and every start and end
   would be in the years 0001 to 9999.

@@ -1,17 +1,9 @@
 import keys
 import server/scenarios
-import ./school { Approved, activity, add_family, add_person, approved_trip, at, with_server }
+import ./school { Approved, activity, add_family, add_person, approved_trip, gap_json, with_server }
 
 with scenarios
 with Keys, keys.KeyChecks = school.test_keys()
-
-fn gap_json(subgroup_id: Int, from: Int, to: Int) -> Text {
-  json.object()
-    .put("subgroup_id", subgroup_id)
-    .put("starts_at", at(from, year: 2099))
-    .put("ends_at", at(to, year: 2099))
-    .finish()
-}
 
 test "a gap is shown if its subgroup has pupils, and doesn't stop approval" {
   with_server(() => {
@@ -42,9 +34,15 @@ test "gaps are in order of start and then subgroup, and another subgroup's slot 
     slots = [(blue, 14, 15), (blue, 12, 13), (blue, 8, 11), (red, 17, 18), (red, 15, 16)]
     for (subgroup, from, to) in slots { _ = zoo.schedule(subgroup, from, to, year: 2099) }
 
-    expected = [(red, 11, 15), (blue, 11, 12), (blue, 13, 14), (red, 16, 17)].map(
-      ((subgroup, from, to)) => gap_json(subgroup, from, to)
-    )
+    gaps = [
+      (red, 8, 9),
+      (red, 11, 15),
+      (blue, 11, 12),
+      (blue, 13, 14),
+      (blue, 15, 18),
+      (red, 16, 17),
+    ]
+    expected = gaps.map(((subgroup, from, to)) => gap_json(subgroup, from, to))
     expect zoo.place(add_family("Bo"), blue).json_at("readiness.gaps") == "[{expected.join(",")}]"
   })
 }

@@ -83,8 +83,8 @@ test "a trip moves to another date in one change, and every family is asked agai
 
     report = zoo.get("/readiness")
     expect moved.json_at("readiness") == report.body and report.json_at("short_of_adults") == "[]"
-    expect times(report, "gaps", within: "") == on_day(8, [("11:00", "12:00")])
-    expect report.int_at("gaps.0.subgroup_id") == blue
+    expect times(report, "gaps", within: "") == on_day(8, [("09:00", "09:30"), ("11:00", "12:00")])
+    for n in 0..2 { expect report.int_at("gaps.{n}.subgroup_id") == blue }
 
     for n, family in families {
       (view, old_day) = (family.view(zoo), days[n].json_at("day"))

@@ -50,7 +50,7 @@ pub fn assess(facts: Facts) -> Readiness {
   claim result.lacking_consent == lacking_consent(facts)
   claim result.unscheduled_pupil_ids
     == facts.plan.pupils.filter(pupil => not has_a_slot(facts, pupil)).map(pupil => pupil.pupil_id)
-  claim result.gaps == gaps.between_slots(facts.plan)
+  claim result.gaps == gaps.of_trip(facts.plan)
   claim result.revision == facts.state.revision and result.is_canceled == facts.state.is_canceled
 
   // An administrator is never left without a reason why a trip that has pupils isn't ready.
@@ -82,7 +82,7 @@ pub fn assess(facts: Facts) -> Readiness {
     lacking_consent: lacking,
     short_of_adults: short,
     unscheduled_pupil_ids: unscheduled,
-    gaps: gaps.between_slots(facts.plan),
+    gaps: gaps.of_trip(facts.plan),
   }
 }
 

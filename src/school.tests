@@ -117,6 +117,15 @@ pub fn activity(
     .finish()
 }
 
+// A gap between two hours in 2099.
+pub fn gap_json(subgroup_id: Int, from: Int, to: Int) -> Text {
+  json.object()
+    .put("subgroup_id", subgroup_id)
+    .put("starts_at", at(from, year: 2099))
+    .put("ends_at", at(to, year: 2099))
+    .finish()
+}
+
 // Adds a walk between two hours, and returns its slot's id.
 pub fn Outing.schedule(self, subgroup_id: Int, from: Int, to: Int, year: Int = 2027) -> Int {
   @post("/subgroups/{subgroup_id}/slots", activity(from, to, year: year)).int_at("id")

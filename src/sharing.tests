@@ -150,14 +150,10 @@ test "removing a subgroup removes only the slots that it had alone" {
 
 test "a shared slot has each subgroup's own gaps, and is short once if its adult is elsewhere" {
   with_server(() => {
-    LunchTrip { zoo, red, blue, lunch, .. } = lunch_trip()
+    LunchTrip { zoo, red, blue, green, lunch, .. } = lunch_trip()
     _ = zoo.put("/slots/{blue.walk}", activity(9, 11, year: 2099))
-    gap = json.object()
-      .put("subgroup_id", blue.id)
-      .put("starts_at", at(11, year: 2099))
-      .put("ends_at", at(12, year: 2099))
-      .finish()
-    expect zoo.join(lunch, blue.id).json_at("readiness.gaps") == "[{gap}]"
+    gaps = [school.gap_json(blue.id, 11, 12), school.gap_json(green.id, 12, 13)]
+    expect zoo.join(lunch, blue.id).json_at("readiness.gaps") == "[{gaps.join(",")}]"
 
     farm = start_trip("Farm")
     body = activity(12, 14, year: 2099).replace("T12:00", "T12:30")

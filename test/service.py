@@ -177,7 +177,9 @@ def check_the_largest_trips():
         assert len(report["short_of_adults"]) == (1000 if id == 10 else 999)
         other_trip = 11 if id == 10 else 10
         assert all(short["clashing_trip_ids"] == [other_trip] for short in report["short_of_adults"])
-        assert len(report["gaps"]) == (0 if id == 10 else 900)
+
+        # In the second, all but one subgroup start late, and all but one finish early.
+        assert len(report["gaps"]) == (0 if id == 10 else 900 + 99 + 99)
         timed(ADMIN, "POST", f"{trip}/approval", {"revision": 1}, 409)
 
         for method, path, body in [
