@@ -1,7 +1,9 @@
 import keys
+import time
 import server/scenarios
 import ./school {
-  Approved, Family, activity, add_guardian, admin, approved_trip, small_trip, with_server,
+  Approved, Family, Outing, activity, add_guardian, admin, approved_trip, at, small_trip,
+  with_server,
 }
 
 with scenarios
@@ -107,5 +109,64 @@ test "a refusal outlasts its guardian's account" {
     moved = zoo.put("/slots/{slot}", activity(9, 11, place: "Cliffs", year: 2099))
     expect moved.text_at("readiness.lacking_consent.0.consent") == "refused"
     expect gail.consent(zoo).text_at("consent") == "refused"
+  })
+}
+
+// Why the trip's one pupil lacks consent.
+fn lack_of(trip: Outing) -> Text { trip.get("/readiness").text_at("lacking_consent.0.consent") }
+
+test "a closed account's consent stands for a day that had ended, until that day changes" {
+  with_server(() => {
+    Approved { zoo, gail, hal, .. } = approved_trip(year: 2020)
+    seen = zoo.revision()
+    gail.guardian.close()
+    expect zoo.is_ready() and zoo.is_approved() and zoo.revision() == seen
+    expect hal.status(zoo) == "valid"
+
+    for year in [2099, 2020] {
+      expect zoo.move_to(at(9, year)).status() == 200
+      expect lack_of(zoo) == "unanswered" and hal.status(zoo) == "unanswered"
+    }
+  })
+}
+
+test "a day had ended if the account closed just after its last slot, and not if just before" {
+  (offset, status) = each((1s, "valid"), (-1s, "unanswered"))
+  with_server(() => {
+    Approved { zoo, gail, hal, .. } = approved_trip(year: 2027)
+
+    // Another subgroup's slot is no part of Ann's day.
+    _ = zoo.schedule(zoo.add_subgroup("Blue"), 9, 15)
+    end = time.parse(at(11)) else panic("it's a time")
+    scenarios.move_clock(end + offset - Clock.now())
+    gail.guardian.close()
+    expect hal.status(zoo) == status
+
+    scenarios.move_clock(24h)
+    expect hal.status(zoo) == status
+  })
+}
+
+test "a closed account's consent doesn't count for a day with a slot to come, or with no slots" {
+  years = each<List<Int>>([2099], [2020, 2099], [])
+  with_server(() => {
+    Approved { zoo, subgroup, slot, gail, .. } = approved_trip()
+    _ = zoo.delete("/slots/{slot}")
+    for year in years { _ = zoo.schedule(subgroup, 9, 11, year) }
+    expect gail.consent(zoo).text_at("consent") == "valid"
+
+    gail.guardian.close()
+    expect lack_of(zoo) == "unanswered"
+  })
+}
+
+test "a closed account's past consent gives way to a refusal, and ends with its guardianship" {
+  with_server(() => {
+    Approved { zoo, gail, hal, .. } = approved_trip(year: 2020)
+    _ = hal.refuse(zoo)
+    gail.guardian.close()
+    expect lack_of(zoo) == "refused"
+    expect hal.end_guardianship().status() == 204 and zoo.is_ready()
+    expect gail.end_guardianship().status() == 204 and lack_of(zoo) == "unanswered"
   })
 }

@@ -304,3 +304,42 @@ test "copies from before shared slots can be merged without asking any family ag
     expect zoo.get("").json_at("slots.0.adult_ids") == "[1,3]" and zoo.revision() == 10
   })
 }
+
+// As a build that dropped every closed account's consent left them. Ann's walk was in 2020, and
+// Gail was closed after it was approved.
+const closed_guardian_rows: Sql = """
+  do $$ begin
+  insert into account (name, role) values ('Gail', 'guardian'), ('Sam', 'staff');
+  insert into pupil (name) values ('Ann');
+  insert into guardianship values (1, 2);
+  insert into activity_kind values ('walk', 8);
+  insert into trip (title, leader_id, revision) values ('Zoo', 1, 3);
+  insert into subgroup (trip_id, name) values (1, 'Red');
+  insert into slot (trip_id, starts_at, ends_at, kind, title, place)
+  values (1, '2020-06-01T09:00Z', '2020-06-01T11:00Z', 'walk', 'Tour', 'Park');
+  insert into attendance select trip_id, id, 1, starts_at, ends_at from slot;
+  insert into duty values (1, 1, 3);
+  insert into participant values (1, 1, 1, 1, digest_of_day(1));
+  insert into answer (trip_id, pupil_id, guardian_id, number, decision, day_version, day)
+  values (1, 1, 2, 1, 'consent', 1, jsonb_build_array(jsonb_build_object(
+    'starts_at', '2020-06-01T09:00:00.000Z', 'ends_at', '2020-06-01T11:00:00.000Z',
+    'kind', 'walk', 'title', 'Tour', 'place', 'Park')));
+  update trip set revision = 4, approved_revision = 4, plan_digest = digest_of_plan(id);
+  end $$
+  """
+
+test "an account that's already closed keeps its consent, if it's known to have closed after the day" {
+  (closing, is_kept) = each<(Sql, Bool)>(
+    ("update account set is_closed = true, closed_at = '2026-01-01Z' where id = 2", true),
+    ("update account set is_closed = true, closed_at = '2020-06-01T11:00Z' where id = 2", true),
+    (
+      "update account set is_closed = true, closed_at = '2020-06-01T10:59:59.999999Z' where id = 2",
+      false,
+    ),
+    ("update account set is_closed = true where id = 2", false),
+  )
+  test_db.run(main.main, Migrations.steps, inserts: [closed_guardian_rows, closing], () => {
+    zoo = Outing { id: 1, leader: Person { id: 1, client: admin() } }
+    expect zoo.is_ready() == is_kept and zoo.is_approved() == is_kept and zoo.revision() == 4
+  })
+}
