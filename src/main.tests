@@ -31,7 +31,7 @@ type Action =
   | ratio(Kind, is_strict: Bool)
   | approve(Trip, is_stale: Bool)
   | cancel(Trip)
-  | close_parent(Parent)
+  | close_parent(Parent, not_before: Hour)
   | close_adult(Adult, not_before: Hour)
 
 data World {
@@ -192,13 +192,13 @@ fn World.act(edit self, action: Action) {
       expect outcome(@trips[trip].post("/cancellation", "")) == "204"
       @model.canceled.add(trip)
     }
-    :close_parent(parent) => {
+    :close_parent(parent, not_before) => {
+      @wait_until(not_before)
       close(@parents[parent], was_closed: before.closed_parents.has(parent))
-      @model.closed_parents.add(parent)
+      _ = @model.closed_parents.get_or_insert(parent, @model.now)
     }
     :close_adult(adult, not_before) => {
-      @model.now = max(before.now, not_before)
-      set_clock(@model.now)
+      @wait_until(not_before)
       close(@adults[adult], was_closed: before.closed_adults.has(adult))
       @model.close_adult(adult)
       @model.settle(before)
@@ -209,8 +209,9 @@ fn World.act(edit self, action: Action) {
   }
 }
 
-fn set_clock(hour: Hour) {
-  on_the_hour = time.parse(school.at(hour)) else panic("it's a time")
+fn World.wait_until(edit self, hour: Hour) {
+  @model.now = max(@model.now, hour)
+  on_the_hour = time.parse(school.at(@model.now)) else panic("it's a time")
   scenarios.move_clock(on_the_hour + 30m - Clock.now())
 }
 
@@ -422,7 +423,7 @@ fn draw(edit rng: random.Rng) -> Action {
     86..=89 => :ratio(pick(edit rng, Kind.all), rng.chance(0.5))
     90..=96 => :approve(trip, rng.chance(0.2))
     97 => :cancel(trip)
-    98 => :close_parent(parent)
+    98 => :close_parent(parent, 8 + rng.below(5))
     99 => :close_adult(adult, 8 + rng.below(5))
     100..=107 => :join(group, pick(edit rng, Group.all), half)
     else => :leave(group, pick(edit rng, Group.all), half)
@@ -456,7 +457,7 @@ fn draw_for_guardian(edit rng: random.Rng) -> Action {
     6..=9 => :answer(child, trip, parent, :refuse)
     10..=15 => :toggle_guardian(child, parent)
     16..=17 => :approve(trip, false)
-    else => :close_parent(parent)
+    else => :close_parent(parent, 8 + rng.below(5))
   }
 }
 
@@ -469,6 +470,43 @@ test "the server agrees with the model as guardians answer, leave and are closed
     for _ in 0..30 {
       world.act(draw_for_guardian(edit rng))
       world.compare_readiness()
+    }
+
+    world.compare_everyone()
+  })
+}
+
+fn draw_for_days(edit rng: random.Rng) -> Action {
+  (child, trip) = (pick(edit rng, Child.all), pick(edit rng, Trip.all))
+  (group, half) = (pick(edit rng, Group.all), pick(edit rng, Half.all))
+
+  match rng.below(10) {
+    0..=2 => :schedule(group, pick(edit rng, Visit.all))
+    3 => :unschedule(group, half)
+    4..=5 => :move(trip, 8 + rng.below(5))
+    6..=7 => :place(child, group)
+    8 => :remove(child, trip)
+    else => :join(group, pick(edit rng, Group.all), half)
+  }
+}
+
+test "the server agrees with the model as guardians are closed before, during and after a day" (
+  seed: FewSeeds,
+) {
+  set_time_limit(5m)
+  with_server(() => {
+    var world = World(), rng = random.new(seed), parents = copy Parent.all
+    rng.shuffle(edit parents)
+    for parent in parents {
+      for child in Child.all {
+        for trip in Trip.all { world.act(:answer(child, trip, parent, :consent)) }
+      }
+
+      world.act(:close_parent(parent, 9 + rng.below(4)))
+      for _ in 0..4 {
+        world.compare_readiness()
+        world.act(draw_for_days(edit rng))
+      }
     }
 
     world.compare_everyone()

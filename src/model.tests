@@ -74,8 +74,8 @@ pub data Model {
   now: Hour = 8,
   ratios: Map<Kind, Int> = Map(),
   guardians: Set<(Child, Parent)> = Set(),
-  closed_parents: Set<Parent> = Set(),
-  closed_adults: Map<Adult, Hour> = Map(),  // with when each was closed
+  closed_parents: Map<Parent, Hour> = Map(),  // with when each was closed
+  closed_adults: Map<Adult, Hour> = Map(),  // likewise
   slots: Map<Int, Slot> = Map(),            // by id
   groups: Map<(Child, Trip), Group> = Map(),
   answers: List<Answer> = [],
@@ -234,11 +234,18 @@ pub fn Model.may_act_for(self, child: Child, parent: Parent) -> Bool {
   @guardians.has((child, parent)) and not @closed_parents.has(parent)
 }
 
+// Of a closed account's consents, just those to a day that was over still count.
+fn Model.has_lapsed(self, answer: Answer) -> Bool {
+  closed_at = @closed_parents.get(answer.parent) else return false
+  was_over = not answer.day.is_empty() and answer.day.all(activity => activity.to <= closed_at)
+  answer.is_consent and (answer.is_crossed_out or not was_over)
+}
+
 pub fn Model.consent(self, child: Child, trip: Trip) -> Text {
   standing = Parent.all
     .filter(parent => @guardians.has((child, parent)))
     .filter_map(parent => @answers_of(child, trip, parent).last())
-    .filter(answer => not (answer.is_consent and @closed_parents.has(answer.parent)))
+    .filter(answer => not @has_lapsed(answer))
 
   if standing.any(answer => not answer.is_consent) { return "refused" }
   if standing.any(answer => not answer.is_crossed_out) { return "valid" }
