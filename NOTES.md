@@ -25,6 +25,8 @@
 13. Moving a trip keeps each slot's length, and the time between any two slots.
 14. Either every slot of a trip moves, or nothing changes.
 15. While a trip runs, any time that a pupil with a slot spends in no slot is in `gaps`.
+16. Closing a guardian's account never takes away valid consent for a day that had ended.
+17. A closed account's consent never covers a day that ends after it closed.
 
 ## Other rules
 - A pupil's day is the times, kind, title and place of every slot of their subgroup, on all of the
@@ -37,8 +39,11 @@
 - Repeating one's last answer for the same day records nothing new.
 - Once someone is no longer a pupil's guardian, their consent or refusal doesn't count, though it's
   kept. It counts again if they're made a guardian again.
-- A closed account's consent stops counting, but its refusal stands until an administrator ends that
-  guardianship. It can't be made a guardian again.
+- A closed account's consent counts only while it's to the pupil's current `day_version`, and only if
+  that day has a slot and all of its slots had ended when the account closed. Its other consents are as
+  if never given, so a pupil with no other answer is `unanswered`, and not `voided`.
+- A closed account's refusal stands until an administrator ends that guardianship, which also ends its
+  consent. It can't be made a guardian again.
 - `GET /pupils` lists only open accounts as guardians, even if a closed one's refusal stands. An
   administrator finds who refused in the pupil's past answers for the trip.
 - Ending a guardianship removes the approval of each trip that the pupil is on where that guardian's

@@ -53,7 +53,7 @@ leader all that staff can. Only a guardian can answer for a child.
 | | `POST /accounts/:id/token` | Gives a new token, which ends the last |
 | | `DELETE /accounts/:id` | Closes the account |
 | | `POST /pupils` | `name` |
-| | `PUT`, `DELETE /pupils/:id/guardians/:account` | `DELETE` also takes a closed account, which sets its refusals aside. A pupil's past answers say who refused |
+| | `PUT`, `DELETE /pupils/:id/guardians/:account` | `DELETE` also takes a closed account, which sets its refusals and past consents aside. A pupil's past answers say who refused |
 | | `PUT /activity-kinds/:kind` | `pupils_per_adult`. A kind is small letters, digits and hyphens |
 | | `POST /trips/:id/approval` | `revision`, from the readiness that they looked at |
 | Leader | `GET /accounts`, `/pupils`, `/activity-kinds`, `/trips` | Lists |
@@ -169,8 +169,9 @@ The database checks these at every commit, and rolls back one that would break t
 - The SQL that loads a plan, finds each guardian's latest answer and finds when an adult is due on
   another trip too, and the JSON of each reply. They're compared with a plain model, through long
   histories of every kind of change.
-- That a closed account's refusal stands and its consent doesn't, and which slots it stays in. The
-  model has guardians who leave or are closed, and adults closed before, during and after their slots.
+- That a closed account's refusal stands, that its consent stands just for a day that had ended, and which
+  slots it stays in. The model has guardians who leave, and accounts closed before, during and after
+  their days and slots.
 - Joining, leaving and merging: which are refused, which slots are removed, and where their adults go.
 - Moving a trip: that every slot moves or nothing changes, whatever fails or races with it, and which
   closed accounts drop out.

@@ -40,7 +40,7 @@ fn list_accounts(leader: Leader, paging: Paging) -> Page<Account> {
 }
 
 // The row is kept, so that past records can still name the account. So are its guardianships, so
-// that its refusals stand.
+// that its refusals stand, and its consent to days that have ended.
 fn close_account(admin: Admin, edit tx: Tx, id: AccountId) {
   tx.must_change("""
     update {access.accounts_to_edit(admin)} set is_closed = true, closed_at = now(), token_hash = null

@@ -309,3 +309,18 @@ test "no request goes to the database once for each of the school's trips" {
     expect round_trips(trips: 12).filter(((request, count)) => count >= few[request] + 10) == []
   })
 }
+
+test "a guardian who is closed as a past trip moves to the future doesn't consent to its new day" {
+  with_server(() => {
+    Approved { zoo, gail, hal, .. } = approved_trip(year: 2020)
+    (moved, _) = simulate(
+      only: [],
+      () => tasks.all(
+        () => zoo.move_to(school.at(9, year: 2099)).status(),
+        () => gail.guardian.close(),
+      ),
+    )
+
+    expect moved == 200 and hal.status(zoo) == "unanswered"
+  })
+}

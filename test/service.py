@@ -163,8 +163,19 @@ def load(statements):
     subprocess.run(psql, input=statements, text=True, check=True)
 
 
+def check_closed_guardians():
+    """All of the largest trips' guardians are closed, during those trips or after. Then that's undone."""
+    guardians = "where id between 2000 and 2999"
+    for closed_at, lacking in [("2028-01-02Z", 1000), ("2029-01-01Z", 0)]:
+        load(f"update account set is_closed = true, closed_at = '{closed_at}' {guardians}")
+        for id in [10, 11]:
+            assert len(timed(ADMIN, "GET", f"/trips/{id}/readiness")["lacking_consent"]) == lacking
+    load(f"update account set is_closed = false, closed_at = null {guardians}")
+
+
 def check_the_largest_trips():
     load(LARGEST_TRIPS)
+    check_closed_guardians()
     spare_pupil, spare_adult = 1, 1
 
     for id, group, affected in [(10, 1000, 1000), (11, 1100, 10)]:
