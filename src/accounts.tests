@@ -1,7 +1,9 @@
 import keys
 import tasks
 import server/scenarios { anonymous, wait }
-import ./school { Family, Person, add_person, admin, with_server, with_token }
+import ./school {
+  Approved, Family, Person, add_person, admin, approved_trip, with_server, with_token,
+}
 
 with scenarios
 with Keys, keys.KeyChecks = school.test_keys()
@@ -93,5 +95,29 @@ test "a stolen token that has been replaced can't finish a request that lifts a 
 
     expect answered.status() == 401
     expect zoo.get("/readiness").text_at("lacking_consent.0.consent") == "refused"
+  })
+}
+
+test "only an administrator looks up an account, which may be open or closed" {
+  with_server(() => {
+    Approved { zoo, gail, sam, .. } = approved_trip()
+    sam.close()
+    for (id, expected) in [
+      (sam.id, `{"id":3,"name":"Sam","role":"staff","is_closed":true}`),
+      (gail.guardian.id, `{"id":4,"name":"Gail","role":"guardian","is_closed":false}`),
+      (1, `{"id":1,"name":"Administrator","role":"admin","is_closed":false}`),
+    ] {
+      reply = admin().get("/accounts/{id}")
+      expect reply.status() == 200 and reply.body == expected
+    }
+
+    expect admin().get("/accounts/99").status() == 404
+    for caller in [zoo.leader, add_person("Tess", "staff"), gail.guardian] {
+      for id in [sam.id, caller.id, 99] {
+        expect caller.client.get("/accounts/{id}").status() == 403
+      }
+    }
+
+    expect not admin().get("/accounts").contains("Sam")
   })
 }
