@@ -367,7 +367,34 @@ fn World.compare_parent(self, parent: Parent) {
     == own.map(child => @model.ids.children[child])
 }
 
+fn expect_account(id: Int, name: Str, role: Str, is_closed: Bool) {
+  expect admin().get("/accounts/{id}").body
+    == json.object()
+      .put("id", id)
+      .put("name", name)
+      .put("role", role)
+      .put("is_closed", is_closed)
+      .finish()
+}
+
+// Whoever a trip, a slot or an answer can name by their id, an administrator can find out who it
+// is.
+fn World.compare_accounts(self) {
+  for trip, outing in @trips {
+    expect_account(outing.leader.id, "{trip.name}'s leader", "leader", false)
+  }
+
+  for adult, person in @adults {
+    expect_account(person.id, adult.name, "staff", @model.closed_adults.has(adult))
+  }
+
+  for parent, person in @parents {
+    expect_account(person.id, parent.name, "guardian", @model.closed_parents.has(parent))
+  }
+}
+
 fn World.compare_everyone(self) {
+  @compare_accounts()
   @compare_staff()
   for parent in Parent.all { @compare_parent(parent) }
   for trip in Trip.all {
