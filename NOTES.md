@@ -45,7 +45,8 @@
 - A closed account's refusal stands until an administrator ends that guardianship, which also ends its
   consent. It can't be made a guardian again.
 - `GET /pupils` lists only open accounts as guardians, even if a closed one's refusal stands. An
-  administrator finds who refused in the pupil's past answers for the trip.
+  administrator finds who refused in the pupil's past answers for the trip, and their name at
+  `GET /accounts/:id`.
 - Ending a guardianship removes the approval of each trip that the pupil is on where that guardian's
   latest answer for them is a refusal. The `revision` stays.
 - A guardian sees their child's overall consent, but not the other guardians' answers.

@@ -50,6 +50,7 @@ leader all that staff can. Only a guardian can answer for a child.
 | Who | Route | Body, or what it gives |
 |-|-|-|
 | Administrator | `POST /accounts` | `name`, `role`. Gives the `id` and the `token` |
+| | `GET /accounts/:id` | The `id`, `name`, `role` and `is_closed` of any account, open or closed |
 | | `POST /accounts/:id/token` | Gives a new token, which ends the last |
 | | `DELETE /accounts/:id` | Closes the account |
 | | `POST /pupils` | `name` |

@@ -324,6 +324,9 @@ fn standing_answers() -> sql.Rows<Answers> {
 
 // ## What an administrator reaches
 
+// These include the closed ones, which past slots and answers still name.
+pub fn all_accounts(_: Admin) -> sql.Rows<Accounts> { Accounts.rows().read_only() }
+
 // The first administrator can't be closed or given a second token.
 pub fn accounts_to_edit(_: Admin) -> Editable<Accounts> {
   open_accounts().where("id <> {first_admin_id}")

@@ -120,6 +120,7 @@ fn set_up_leader(name: Str) -> Customer {
     staff: [admin()],
     staff_only: [
       "POST DELETE /accounts/*",
+      "GET /accounts/:id",
       "PUT /activity-kinds/*",
       "POST PUT DELETE /pupils/*",
       "POST /trips/:trip_id/approval",

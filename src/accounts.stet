@@ -1,4 +1,5 @@
 // Administrators add and close accounts, and hand out their tokens.
+import error
 import json { Json }
 import sql { Row }
 import server/auth
@@ -14,6 +15,7 @@ import ./revisions
 pub fn add_routes(edit router: http.Router<access.Bearer>) {
   router.change("POST /accounts", add_account)
   router.read("GET /accounts", list_accounts)
+  router.query("GET /accounts/:id", show_account)
   router.change("DELETE /accounts/:id", close_account)
 
   // A token is never stored, so a retry can't be sent the same one. It gets a new one.
@@ -37,6 +39,12 @@ data Account is Json, Row { id: AccountId, name: Text, role: Role }
 
 fn list_accounts(leader: Leader, paging: Paging) -> Page<Account> {
   db.page<Account>(access.accounts(leader), "id", paging.page())
+}
+
+data AnyAccount is Json, Row { id: AccountId, name: Text, role: Role, is_closed: Bool }
+
+fn show_account(admin: Admin, edit tx: Tx, id: AccountId) -> AnyAccount {
+  error.found(tx.find<AnyAccount>(access.all_accounts(admin), id))
 }
 
 // The row is kept, so that past records can still name the account. So are its guardianships, so
