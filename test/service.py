@@ -332,8 +332,45 @@ alter table duty enable trigger user;
 """
 
 
+# Each of its 1,000 slots is an hour long, has the same five adults, and takes in one slot of every
+# crowded trip. That makes 500,000 separate clashes.
+SPANNING_TRIP = """
+begin;
+insert into trip (id, title, leader_id) values (99, 'Spanning', 1);
+insert into subgroup values (99, 99, 'Red');
+insert into slot
+  select n, 99, start, start + interval '1 hour', 'walk', 'Tour', 'Zoo'
+  from generate_series(99000, 99999) n,
+    lateral (select timestamptz '2031-01-01T00:50Z' + n % 1000 * interval '1 hour' as start) times;
+insert into attendance select trip_id, id, 99, starts_at, ends_at from slot where trip_id = 99;
+insert into duty select 99, n, adult from generate_series(99000, 99999) n, generate_series(4000, 4004) adult;
+insert into participant values (99, 1, 99, 1, digest_of_day(99));
+update trip set revision = 1, plan_digest = digest_of_plan(id) where id = 99;
+commit;
+"""
+
+
+def check_very_many_separate_clashes():
+    load(SPANNING_TRIP)
+    adults = list(range(4000, 4005))
+    report = timed(ADMIN, "GET", "/trips/99/readiness")
+    assert len(report["short_of_adults"]) == 1000
+    for short in report["short_of_adults"]:
+        assert (short["adults_needed"], short["adults_counted"]) == (1, 0), short
+        assert short["double_booked_ids"] == adults, short
+        assert short["clashing_trip_ids"] == list(range(100, 200)), short
+
+    refusal = timed(ADMIN, "POST", "/trips/99/approval", {"revision": report["revision"]}, 409)
+    assert refusal["code"] == "not_ready", refusal
+
+    shorts = timed(ADMIN, "DELETE", "/trips/99/slots/99000/adults/4000")["readiness"]["short_of_adults"]
+    assert [short["double_booked_ids"] for short in shorts] == [adults[1:]] + [adults] * 999
+
+    # This frees the adults, for the next check.
+    call(ADMIN, "POST", "/trips/99/cancellation", status=204)
+
+
 def check_a_trip_whose_adults_are_busy():
-    load(CROWDED_TRIPS)
     assert timed(ADMIN, "GET", "/trips/100/readiness")["short_of_adults"] == []
 
     # This takes in the next trip's time too.
@@ -350,6 +387,8 @@ def check_everything():
         check_the_largest_trips()
         check_the_largest_shared_trips()
         check_closing_an_adult_on_many_trips()
+        load(CROWDED_TRIPS)
+        check_very_many_separate_clashes()
         check_a_trip_whose_adults_are_busy()
     else:
         with open(os.environ["SKIP_FILE"], "w") as reason:
