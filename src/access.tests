@@ -282,6 +282,10 @@ test "no request panics or breaks one of the database's rules" (seed: FewSeeds) 
 // One adult's slot on one trip, between two hours.
 data Shift { trip_id: Int, slot_id: Int, adult_id: Int, from: Int, to: Int }
 
+fn Shift.meets(self, other: Shift) -> Bool {
+  other.adult_id == @adult_id and max(other.from, @from) < min(other.to, @to)
+}
+
 fn add_shift(trip: Outing, adult: Person, edit rng: random.Rng) -> Shift {
   from = rng.below(8)
   to = from + 1 + rng.below(3)
@@ -297,8 +301,11 @@ fn other_duties_of(trip: Outing) -> List<OtherDuty> {
   }
 }
 
-// So the work of checking a trip grows with its clashes, and not with the rest of the school.
-test "a trip reads just the times when its adults are due elsewhere too" (seed: FewSeeds) {
+// So the limit on a trip's duties bounds the work of checking it, whatever the rest of the school
+// does.
+test "a trip reads just its duties that clash, in at most a row each however often they do" (
+  seed: FewSeeds,
+) {
   set_time_limit(2m)
   with_server(() => {
     set_ratio("walk", 8)
@@ -310,13 +317,18 @@ test "a trip reads just the times when its adults are due elsewhere too" (seed: 
     }
 
     for trip in trips {
+      clashing = shifts.filter(shift => {
+        shift.trip_id == trip.id
+          and shifts.any(other => other.trip_id != trip.id and shift.meets(other))
+      })
+
       found = other_duties_of(trip)
+      expect found.size <= clashing.size
       for adult in adults {
         for hour in 0..10 {
           now = time.parse(school.at(hour)) else panic("it's a time")
-          due = shifts.filter(shift => shift.adult_id == adult.id and shift.from <= hour < shift.to)
-          clashes = due.any(shift => shift.trip_id == trip.id)
-            and due.any(shift => shift.trip_id != trip.id)
+          clashes =
+            clashing.any(shift => shift.adult_id == adult.id and shift.from <= hour < shift.to)
           expect found.count(
             duty => duty.adult_id == AccountId(adult.id) and duty.starts_at <= now < duty.ends_at
           ) == if clashes { 1 } else { 0 }
@@ -345,10 +357,7 @@ test "a slot clashes with just the other trips that have its adult during it" (s
     }
 
     for shift in shifts {
-      during = shifts.filter(other => {
-        other.adult_id == shift.adult_id and max(other.from, shift.from) < min(other.to, shift.to)
-      })
-
+      during = shifts.filter(other => shift.meets(other))
       expect clashing_trips_of(shift) == trips
         .map(trip => trip.id)
         .filter(id => id != shift.trip_id and during.any(other => other.trip_id == id))
