@@ -409,12 +409,14 @@ pub fn OwnTrip.standing_answers(self) -> sql.Rows<Answers> {
   standing_answers().where("trip_id = {@id}")
 }
 
-// When this trip's adults are due on other trips too. It doesn't say which trips, or what they do
-// there. Each duty of this trip is compared with every row, so their other times are left out.
+// The times of this trip's duties during which the adult is due on another trip too. It doesn't say
+// which, or what they do there. Each duty is compared with every row, so one that clashes is given
+// whole, and not once for each clash. Any other of the adult's that it overlaps is double-booked
+// anyway.
 pub fn OwnTrip.other_duties(self) -> sql.Rows<OtherDuty> {
   """
     with here as (
-      select adult_id, range_agg(tstzrange(starts_at, ends_at)) as times
+      select adult_id, array_agg(tstzrange(starts_at, ends_at)) as shifts
       from {@duties()} join {@slots()} on slot.id = duty.slot_id
       group by adult_id),
     elsewhere as materialized (
@@ -424,9 +426,12 @@ pub fn OwnTrip.other_duties(self) -> sql.Rows<OtherDuty> {
         and duty.adult_id in (select adult_id from here)
         and slot.ends_at > (select min(own.starts_at) from {@slots()} own)
         and slot.starts_at < (select max(own.ends_at) from {@slots()} own)
-      group by adult_id)
-    select adult_id, lower(clash) as starts_at, upper(clash) as ends_at
-    from here join elsewhere using (adult_id), unnest(here.times * elsewhere.times) clash
+      group by adult_id),
+    paired as materialized (select adult_id, shifts, times from here join elsewhere using (adult_id)),
+    clashing as (
+      select adult_id, range_agg(shift) as spans from paired, unnest(shifts) shift
+      where shift && times group by adult_id)
+    select adult_id, lower(span) as starts_at, upper(span) as ends_at from clashing, unnest(spans) span
     """
 }
 

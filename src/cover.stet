@@ -5,7 +5,7 @@ import ./fields { Ratio }
 import ./ids { AccountId, SlotId, SubgroupId, TripId }
 import ./plan { Plan, Slot }
 
-// A time at which an adult is on duty on another trip.
+// A time during some or all of which an adult is on duty on another trip.
 pub data OtherDuty { adult_id: AccountId, starts_at: Moment, ends_at: Moment }
 pub OtherDuty is Row
 

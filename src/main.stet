@@ -65,8 +65,8 @@ pub fn main() {
     fail config.invalid("ADMIN_TOKEN", "it's under 16 bytes, so it could be guessed")
   }
 
-  // Checking the largest trip takes about 60 ms, and more for each time that one of its adults is
-  // due on another trip too.
+  // Checking the largest trip takes about 60 ms, and more for each of its duties that clashes with
+  // another trip.
   http_config = http.Config { max_body: 65_536, cpu: 2s }
 
   // Check the settings first, since a migration can't be undone.
