@@ -343,3 +343,28 @@ test "an account that's already closed keeps its consent, if it's known to have 
     expect zoo.is_ready() == is_kept and zoo.is_approved() == is_kept and zoo.revision() == 4
   })
 }
+
+// As a build that took any year could have left them. The second trip has two slots in 10000.
+const far_future_rows: Sql = """
+  do $$ begin
+  insert into trip (title, leader_id) values ('Moon', 1);
+  insert into subgroup (trip_id, name) values (2, 'Blue');
+  insert into slot (trip_id, starts_at, ends_at, kind, title, place)
+  values (2, '10000-01-01T03:00Z', '10000-01-01T04:00Z', 'walk', 'Tour', 'Park'),
+    (2, '10000-01-01T05:00Z', '10000-01-01T06:00Z', 'walk', 'Tour', 'Park');
+  insert into attendance select trip_id, id, 2, starts_at, ends_at from slot where trip_id = 2;
+  insert into participant values (2, 1, 2, 1, digest_of_day(2));
+  update trip set revision = 1, plan_digest = digest_of_plan(id) where id = 2;
+  end $$
+  """
+
+test "a slot that was stored in the year 10000 can be read, replaced and deleted" {
+  test_db.run(main.main, Migrations.steps, inserts: [closed_guardian_rows, far_future_rows], () => {
+    moon = Outing { id: 2, leader: Person { id: 1, client: admin() } }
+    expect moon.get("").text_at("slots.0.activity.starts_at") == "+010000-01-01T03:00:00.000Z"
+    expect moon.get("/readiness").text_at("gaps.0.ends_at") == "+010000-01-01T05:00:00.000Z"
+    expect moon.put("/slots/2", activity(9, 11, year: 2099)).status() == 200
+    expect moon.delete("/slots/3").status() == 200
+    expect moon.get("").int_at("slots.size") == 1
+  })
+}

@@ -2,7 +2,7 @@ import keys
 import server/db { Db }
 import server/scenarios
 import server/test_db
-import ./school { activity, set_ratio, start_trip, with_server }
+import ./school { Approved, activity, approved_trip, set_ratio, start_trip, walk, with_server }
 
 with scenarios
 with Keys, keys.KeyChecks = school.test_keys()
@@ -70,5 +70,34 @@ test "the earliest and the latest time are kept exactly" {
     expect zoo.post("/subgroups/{zoo.add_subgroup("Red")}/slots", body).status() == 201
     expect zoo.get("").text_at("slots.0.activity.starts_at") == "0000-01-01T00:00:00.000Z"
     expect zoo.get("").text_at("slots.0.activity.ends_at") == last
+  })
+}
+
+test "a slot is refused if it starts or ends outside the years 0001 to 9999, in UTC" {
+  with_server(() => {
+    Approved { zoo, subgroup, slot, .. } = approved_trip()
+    (seen, slots) = (zoo.revision(), "/subgroups/{subgroup}/slots")
+    for (from, to, field) in [
+      ("9999-12-31T18:00:00-05:00", "9999-12-31T19:00:00-05:00", "ends_at"),
+      ("9999-12-31T22:00:00-05:00", "9999-12-31T23:00:00-05:00", "starts_at"),
+      ("0000-01-01T00:00:00+14:00", "0000-01-01T01:00:00+14:00", "starts_at"),
+      ("0000-06-01T09:00:00Z", "0000-06-01T11:00:00Z", "starts_at"),
+      ("+010000-01-01T00:00:00Z", "+099999-01-01T00:00:00Z", "starts_at"),
+    ] {
+      // It makes no difference which of the two is sent first.
+      end_first = walk(to, from)
+        .replace("starts_at", "*")
+        .replace("ends_at", "starts_at")
+        .replace("*", "ends_at")
+      for body in [walk(from, to), end_first] {
+        for refused in [zoo.put("/slots/{slot}", body), zoo.post(slots, body)] {
+          expect refused.status() == 400 and refused.text_at("field") == field
+        }
+      }
+    }
+
+    expect zoo.is_approved() and zoo.revision() == seen
+    expect zoo.post(slots, walk("0001-01-01T00:00:00Z", "0001-01-01T01:00:00Z")).status() == 201
+    expect zoo.post(slots, walk("9999-12-31T23:00:00Z", "9999-12-31T23:59:59.999Z")).status() == 201
   })
 }

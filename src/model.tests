@@ -75,8 +75,8 @@ pub data Model {
   ratios: Map<Kind, Int> = Map(),
   guardians: Set<(Child, Parent)> = Set(),
   closed_parents: Map<Parent, Hour> = Map(),  // with when each was closed
-  closed_adults: Map<Adult, Hour> = Map(),  // likewise
-  slots: Map<Int, Slot> = Map(),            // by id
+  closed_adults: Map<Adult, Hour> = Map(),    // likewise
+  slots: Map<Int, Slot> = Map(),              // by id
   groups: Map<(Child, Trip), Group> = Map(),
   answers: List<Answer> = [],
   day_changes: Map<(Child, Trip), Int> = Map(),

@@ -4,7 +4,7 @@ import tasks
 import time
 import server/scenarios { Reply }
 import ./school {
-  Family, Outing, Person, add_family, add_person, admin, outcome, set_ratio, start_trip,
+  Family, Outing, Person, add_family, add_person, admin, outcome, set_ratio, start_trip, walk,
   with_server,
 }
 
@@ -14,10 +14,6 @@ with Keys, keys.KeyChecks = school.test_keys()
 // That time of day, on a date in June.
 fn june(day: Int, clock: Str, year: Int = 2099) -> Text {
   "{year.zero_pad(4)}-06-{day.zero_pad(2)}T{clock}:00.000Z"
-}
-
-fn walk(starts_at: Str, ends_at: Str) -> Text {
-  school.activity(9, 10).replace(school.at(9), starts_at).replace(school.at(10), ends_at)
 }
 
 fn add_slot(trip: Outing, subgroup_id: Int, body: Str) -> Int {

@@ -117,6 +117,10 @@ pub fn activity(
     .finish()
 }
 
+pub fn walk(starts_at: Str, ends_at: Str) -> Text {
+  activity(9, 10).replace(at(9), starts_at).replace(at(10), ends_at)
+}
+
 // A gap between two hours in 2099.
 pub fn gap_json(subgroup_id: Int, from: Int, to: Int) -> Text {
   json.object()
