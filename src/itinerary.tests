@@ -1,4 +1,5 @@
 import keys
+import random
 import server/db { Db }
 import server/scenarios
 import server/test_db
@@ -99,5 +100,54 @@ test "a slot is refused if it starts or ends outside the years 0001 to 9999, in 
     expect zoo.is_approved() and zoo.revision() == seen
     expect zoo.post(slots, walk("0001-01-01T00:00:00Z", "0001-01-01T01:00:00Z")).status() == 201
     expect zoo.post(slots, walk("9999-12-31T23:00:00Z", "9999-12-31T23:59:59.999Z")).status() == 201
+  })
+}
+
+// The Unix times at which the years 0001 and 10000 begin.
+const year_1 = Moment.from_seconds(-62_135_596_800)
+const year_10000 = Moment.from_seconds(253_402_300_800)
+
+fn is_allowed(moment: Moment) -> Bool { year_1 <= moment < year_10000 }
+
+// A time at or near either end of those years, and one way to write it.
+fn draw_time(edit rng: random.Rng) -> (Moment, Text) {
+  step = [1us, 7h, 365 * 24h][rng.below(3)]
+  moment = [year_1, year_10000][rng.below(2)] + step * (rng.below(5) - 2)
+  hours = rng.below(47) - 23
+  offset = "{if hours < 0 { "-" } else { "+" }}{hours.abs().zero_pad(2)}:00"
+  (moment, json.encode(moment + 1h * hours).trim_chars(`"`).replace("Z", offset))
+}
+
+type FewSeeds = u8 where it < 24
+
+test "no route puts a slot outside the years 0001 to 9999, and any time inside is taken" (
+  seed: FewSeeds,
+) {
+  set_time_limit(2m)
+  with_server(() => {
+    Approved { zoo, slot, .. } = approved_trip()
+    var rng = random.new(seed)
+    for _ in 0..20 {
+      ((start, from), (end, to)) = (draw_time(edit rng), draw_time(edit rng))
+      blue = zoo.add_subgroup("Blue")
+      for reply in [
+        zoo.put("/slots/{slot}", walk(from, to)),
+        zoo.post("/subgroups/{blue}/slots", walk(from, to)),
+      ] {
+        expect (reply.status() == 400) != (is_allowed(start) and is_allowed(end) and start < end)
+        if not is_allowed(start) {
+          expect reply.text_at("field") == "starts_at"
+        } else if not is_allowed(end) {
+          expect reply.text_at("field") == "ends_at"
+        } else if start < end {
+          expect reply.status() is 200 | 201
+        }
+      }
+
+      expect zoo.move_to(draw_time(edit rng).1).status() is 200 | 400
+      expect test_db.rows(
+        "select id from slot where (starts_at < '0001-01-01Z' or ends_at >= '10000-01-01Z')"
+      ) == []
+    }
   })
 }
