@@ -74,6 +74,9 @@
   leaves that other in the same change. That's a merge. If the old slot is left with no subgroup, it's
   removed, and its adults pass to the joined one, including closed accounts that it had kept. Otherwise
   they stay where they are.
+- Adding or replacing a slot gets 400 if its start or end is outside the years 0001 to 9999, in UTC, even
+  if it had those times already. The error names that field, or `starts_at` if both are. A slot that an
+  older build stored with such a time can still be read, replaced and deleted.
 - A trip's start is that of its earliest slot, even one whose subgroups have no pupils. Moving it to the
   start that it has changes nothing, even if a slot is in the year 0000. Any other move gets 400 if it
   would leave a slot's start or end outside the years 0001 to 9999, in UTC.

@@ -100,7 +100,7 @@ between days. **The administrator must judge each gap before approving.**
 
 A change to a plan replies with its `affected_pupil_ids` and the new `readiness`. A list has `items`
 and `next`, which is the `?after=` for its next page. A write may carry an `Idempotency-Key`. Times
-are RFC 3339. NOTES.md has the finer rules.
+are RFC 3339, and a slot's must be in the years 0001 to 9999, in UTC. NOTES.md has the finer rules.
 
 ## Limits
 
@@ -138,6 +138,9 @@ and saving or sending the result, are only tested, apart from the checks in the 
 - A move keeps each slot's length and the time between any two, and gives the earliest slot the start
   that was asked for. New times are worked out exactly when the trip has slots, and every start and end
   would be in the years 0001 to 9999.
+- The times that are sent for a slot pass their check exactly when both are in those years, and the start
+  is before the end. That adding and replacing a slot go through that check is only tested, as is which
+  field the error names.
 
 These are proved of the routes:
 - A guardian's routes, under `/children`, read a child's trips, day or answers, or save an answer, only

@@ -61,11 +61,10 @@ test "an answer keeps its day exactly, however odd its times and its words are" 
       ("0000-02-29T00:00:00Z", "0001-01-01T00:00:00Z"),
       ("1969-12-31T23:59:59.999999Z", "2027-01-01T00:00:00.00012Z"),
     ]
+    body = activity(9, 10, title: `"Zoë" \ 000Z 🦓`, place: "a\tb\n")
+    expect zoo.put("/slots/{ann.slot}", body).status() == 200
     for i, (from, to) in times {
-      body = activity(9, 10, title: `"Zoë" \ 000Z 🦓`, place: "a\tb\n")
-        .replace(school.at(9), from)
-        .replace(school.at(10), to)
-      expect zoo.put("/slots/{ann.slot}", body).status() == 200
+      zoo.store_times(ann.slot, from, to)
       expect ann.family.consent(zoo).text_at("consent") == "valid"
       expect zoo.get("/pupils/{ann.family.pupil_id}/answers").json_at("items.{i}.day")
         == ann.family.view(zoo).json_at("day")

@@ -6,6 +6,7 @@ import server/http { Created }
 import server/row
 import server/verbs { Verbs }
 import ./access { OwnTrip, PlanTables }
+import ./fields { Kind, Name }
 import ./ids { SlotId, SubgroupId, TripId }
 import ./moves { SlotTimes }
 import ./plan { Activity }
@@ -17,6 +18,35 @@ pub fn add_routes(edit router: http.Router<access.Bearer>) {
   router.change("PUT /trips/:trip_id/slots/:slot_id", replace_slot)
   router.change("DELETE /trips/:trip_id/slots/:slot_id", remove_slot)
   router.change("PUT /trips/:trip_id/start", move_trip)
+}
+
+// An Activity takes any year, since older builds saved slots and answers with those. This is what a
+// leader sends.
+data NewActivity is Json {
+  starts_at: Moment,
+  ends_at: Moment,
+  kind: Kind,
+  title: Name,
+  place: Name,
+}
+
+// The times aren't tested by their type, whose error would name whichever was sent first.
+fn NewActivity.checked(self) -> Activity {
+  claim succeeds
+    == (moves.is_allowed(@starts_at) and moves.is_allowed(@ends_at) and @starts_at < @ends_at)
+  claim if succeeds {
+    result.starts_at == @starts_at and result.ends_at == @ends_at
+  }
+
+  check_year("starts_at", @starts_at)
+  check_year("ends_at", @ends_at)
+  if @ends_at <= @starts_at { fail error.bad_request("must end after it starts") }
+  Activity { starts_at: @starts_at, ends_at: @ends_at, kind: @kind, title: @title, place: @place }
+}
+
+fn check_year(field: Str, moment: Moment) {
+  allowed = if moves.is_allowed(moment) { some(moment) } else { none }
+  _ = error.check_field(field, allowed, "must be in the years 0001 to 9999")
 }
 
 fn check_kind(edit tx: Tx, trip: OwnTrip, kind: Str) {
@@ -70,8 +100,9 @@ fn add_slot(
   trip: OwnTrip,
   edit tx: Tx,
   subgroup_id: SubgroupId,
-  new: Activity,
+  sent: NewActivity,
 ) -> Created<RevisedWith<SlotId>> {
+  new = sent.checked()
   Created(revise_by_adding(edit tx, trip, (same, tables) => {
     check_subgroup(edit same, trip, subgroup_id)
     check_kind(edit same, trip, new.kind)
@@ -87,7 +118,8 @@ fn add_slot(
   }))
 }
 
-fn replace_slot(trip: OwnTrip, edit tx: Tx, slot_id: SlotId, new: Activity) -> Revised {
+fn replace_slot(trip: OwnTrip, edit tx: Tx, slot_id: SlotId, sent: NewActivity) -> Revised {
+  new = sent.checked()
   revise(edit tx, trip, (same, tables) => {
     was = activity_of(edit same, trip, slot_id)
     check_kind(edit same, trip, new.kind)

@@ -66,10 +66,10 @@ test "the earliest and the latest time are kept exactly" {
   with_server(() => {
     set_ratio("walk", 8)
     zoo = start_trip("Zoo")
-    (first, last) = ("0000-01-01T00:00:00Z", "9999-12-31T23:59:59.999999Z")
+    (first, last) = ("0001-01-01T00:00:00Z", "9999-12-31T23:59:59.999999Z")
     body = activity(9, 10).replace(school.at(9), first).replace(school.at(10), last)
     expect zoo.post("/subgroups/{zoo.add_subgroup("Red")}/slots", body).status() == 201
-    expect zoo.get("").text_at("slots.0.activity.starts_at") == "0000-01-01T00:00:00.000Z"
+    expect zoo.get("").text_at("slots.0.activity.starts_at") == "0001-01-01T00:00:00.000Z"
     expect zoo.get("").text_at("slots.0.activity.ends_at") == last
   })
 }
@@ -83,7 +83,8 @@ test "a slot is refused if it starts or ends outside the years 0001 to 9999, in 
       ("9999-12-31T22:00:00-05:00", "9999-12-31T23:00:00-05:00", "starts_at"),
       ("0000-01-01T00:00:00+14:00", "0000-01-01T01:00:00+14:00", "starts_at"),
       ("0000-06-01T09:00:00Z", "0000-06-01T11:00:00Z", "starts_at"),
-      ("+010000-01-01T00:00:00Z", "+099999-01-01T00:00:00Z", "starts_at"),
+      ("+010000-01-01T00:00:00Z", "+012000-01-01T00:00:00Z", "starts_at"),
+      ("2099-06-01T09:00:00Z", "0000-06-01T11:00:00Z", "ends_at"),
     ] {
       // It makes no difference which of the two is sent first.
       end_first = walk(to, from)

@@ -50,7 +50,12 @@ pub fn to_start(slots: [SlotTimes], start: Moment) -> List<SlotTimes>? {
   }
 }
 
-fn is_allowed(moment: Moment) -> Bool { first_moment <= moment <= last_moment }
+// Whether a slot may be given this start or end.
+pub fn is_allowed(moment: Moment) -> Bool {
+  claim result == is_in_years_1_to_9999(moment.micros())
+
+  first_moment <= moment <= last_moment
+}
 
 // ## What the claims say
 

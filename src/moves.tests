@@ -193,7 +193,8 @@ test "a trip in the year 0000 can keep its start, or move out of that year" {
   with_server(() => {
     set_ratio("walk", 8)
     (zoo, start) = (start_trip("Zoo"), june(1, "09:00", year: 0))
-    _ = add_slot(zoo, zoo.add_subgroup("Red"), walk(start, june(1, "11:00", year: 0)))
+    slot = zoo.schedule(zoo.add_subgroup("Red"), 9, 11)
+    zoo.store_times(slot, start, june(1, "11:00", year: 0))
     seen = zoo.revision()
     expect zoo.move_to(start).int_at("readiness.revision") == seen
     expect zoo.move_to(june(8, "09:00", year: 0)).status() == 400

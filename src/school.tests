@@ -2,7 +2,7 @@
 import json
 import keys { FakeKeys }
 import sql
-import server/db { Schema }
+import server/db { Db, Schema }
 import server/scenarios { Reply, TestClient, as_user }
 import server/test_db
 import ./database
@@ -133,6 +133,26 @@ pub fn gap_json(subgroup_id: Int, from: Int, to: Int) -> Text {
 // Adds a walk between two hours, and returns its slot's id.
 pub fn Outing.schedule(self, subgroup_id: Int, from: Int, to: Int, year: Int = 2027) -> Int {
   @post("/subgroups/{subgroup_id}/slots", activity(from, to, year: year)).int_at("id")
+}
+
+// Gives a slot other times, of any year, as an older build would have. No route does that now.
+pub fn Outing.store_times(self, slot_id: Int, from: Str, to: Str) {
+  (starts_at, ends_at) =
+    (json.decode<Moment>(json.quote(from)), json.decode<Moment>(json.quote(to)))
+  with db.Pool = db.new_pool(), Db = test_db.of_scene() {
+    db.transaction(tx => {
+      tx.execute(
+        "update slot set starts_at = {starts_at}, ends_at = {ends_at} where id = {slot_id}"
+      )
+      tx.execute(
+        "update trip set revision = revision + 1, plan_digest = digest_of_plan(id) where id = {@id}"
+      )
+      tx.execute("""
+        update participant set day_version = day_version + 1, day_digest = digest_of_day(subgroup_id)
+        where subgroup_id in (select subgroup_id from attendance where slot_id = {slot_id})
+        """)
+    })
+  }
 }
 
 pub fn Outing.assign(self, slot_id: Int, adult: Person) -> Reply {
