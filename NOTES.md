@@ -1,9 +1,7 @@
 # Notes
 
 ## Open questions
-- **Should a closed account stay in a slot when its whole trip is moved within the past?** A move keeps
-  each slot's adults, but changing one slot's times drops a closed account. For now a move drops it only
-  where rule 9 demands that, since it can never be assigned again.
+None.
 
 ## Rules that must always hold
 1. Nobody from another family can see my child, or answer for them.

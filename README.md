@@ -105,6 +105,11 @@ are RFC 3339, and a slot's must be in the years 0001 to 9999, in UTC. NOTES.md h
 ## Limits
 
 - A pupil may be on two trips at once. Each trip asks for its own consent, and nothing compares them.
+- A refusal doesn't pass to a trip that's made again. If a trip is canceled and a new one has the same
+  day, another guardian's consent is enough for it, and its readiness shows nothing of the refusal.
+- No history of a plan is kept. A leader can change who supervised a past slot, and no route shows who
+  had been there. Only an answer keeps the day that it was about.
+- Guardians aren't shown whether a trip is approved.
 - An administrator is trusted with guardians' tokens. They can issue one and answer with it, and the
   answer is recorded as the guardian's.
 - Callers aren't rate limited. A leader can add any number of trips, and each write with a new
@@ -189,8 +194,9 @@ The database checks these at every commit, and rolls back one that would break t
 - Races, injected faults, upgrading a database, and two real copies of the server on the largest trips
   and on a school with thousands of trips. slow/large_schools.py, which is run by hand, adds very many
   clashes. A readiness takes 2 to 3 s when 100 of the largest trips all clash, even at 500,000 separate
-  times, and 15 to 25 s when each of its 1,000 slots names 4,000 other trips.
-  Moving 1,000 slots takes 1 to 2 s if they're spread over
-  100 subgroups. If they're all one subgroup's, with the longest titles and places, it takes 8 to 15 s
-  (slow/longest_move.py), since the database checks that whole day again for each slot. Writes to other
-  trips can wait for most of that time.
+  times, and 15 to 25 s when each of its 1,000 slots names 4,000 other trips. Moving 1,000 slots takes 1 to
+  2 s if they're spread over 100 subgroups. If they're all one subgroup's, with the longest titles and
+  places, it takes 8 to 17 s (slow/longest_move.py), since the database checks that whole day again for each
+  slot. Among dozens of other trips that large it has taken up to 29 s, or 23 s with short texts. Writes to
+  other trips can wait for most of that time. A request has 30 s, and such a move can run out of it while
+  the trip's guardians are answering. It then gets 503, and changes nothing.
