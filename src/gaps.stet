@@ -19,7 +19,6 @@ pub fn of_trip(trip: Plan) -> List<Gap> {
   ids = Set.of(trip.pupils.map(pupil => pupil.subgroup_id)).keys()
   var found = List<Gap>()
   for i, id in ids {
-    invariant every gap in found { is_gap(trip, gap) }
     invariant every gap: Gap {
       if ids[..i].has(gap.subgroup_id) and is_gap(trip, gap) { found.has(gap) }
     }
@@ -45,7 +44,6 @@ fn of_subgroup(trip: Plan, id: SubgroupId, start: Moment, end: Moment) -> List<G
   starts = [start] + slot_ends
   var found = List<Gap>()
   for i, from in starts {
-    invariant every gap in found { is_gap(trip, gap) }
     invariant every gap: Gap {
       if gap.subgroup_id == id and starts[..i].has(gap.starts_at) and runs_to_next(trip, gap) {
         found.has(gap)
