@@ -175,9 +175,9 @@ The database checks these at every commit, and rolls back one that would break t
 - No answer is altered or deleted, every slot has a subgroup, and no subgroup is in two slots at once.
 
 ### Only tested
-- The SQL that loads a plan, finds each guardian's latest answer and finds when an adult is due on
-  another trip too, and the JSON of each reply. They're compared with a plain model, through long
-  histories of every kind of change.
+- The SQL that loads a plan, finds each guardian's latest answer and finds the duties during which an
+  adult is due on another trip too, and the JSON of each reply. They're compared with a plain model, through
+  long histories of every kind of change.
 - That a closed account's refusal stands, that its consent stands just for a day that had ended, and which
   slots it stays in. The model has guardians who leave, and accounts closed before, during and after
   their days and slots.
