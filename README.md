@@ -191,9 +191,9 @@ The database checks these at every commit, and rolls back one that would break t
   Timing isn't compared, and ids are given in order, so they hint at how many pupils and trips there are.
 - Signing in, which roles may use the staff's routes, and that a leader reaches only their own trips.
 - That every route refuses a token which ended while the request was arriving.
-- Races, injected faults, upgrading a database, and two real copies of the server on the largest trips
-  and on a school with thousands of trips. slow/large_schools.py, which is run by hand, adds very many
-  clashes. A readiness takes 2 to 3 s when 100 of the largest trips all clash, even at 500,000 separate
+- Races, injected faults, upgrading a database, and two real copies of the server on the largest trips,
+  on 500,000 clashes and on a school with thousands of trips. slow/large_schools.py, which is run by hand, adds
+  more. A readiness takes 2 to 3 s when 100 of the largest trips all clash, even at 500,000 separate
   times, and 15 to 25 s when each of its 1,000 slots names 4,000 other trips. Moving 1,000 slots takes 1 to
   2 s if they're spread over 100 subgroups. If they're all one subgroup's, with the longest titles and
   places, it takes 8 to 17 s (slow/longest_move.py), since the database checks that whole day again for each
