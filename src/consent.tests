@@ -170,3 +170,33 @@ test "a closed account's past consent gives way to a refusal, and ends with its 
     expect gail.end_guardianship().status() == 204 and lack_of(zoo) == "unanswered"
   })
 }
+
+test "a guardian's consent, and the approval with it, returns if their guardianship does" {
+  with_server(() => {
+    Approved { zoo, gail, .. } = approved_trip()
+    seen = zoo.revision()
+    expect gail.end_guardianship().status() == 204
+    expect lack_of(zoo) == "unanswered" and not zoo.is_approved()
+
+    expect admin().put("/pupils/{gail.pupil_id}/guardians/{gail.guardian.id}", "").status() == 204
+    expect gail.status(zoo) == "valid" and zoo.is_approved() and zoo.revision() == seen
+  })
+}
+
+test "a closed account's past consent follows the same day, and a new place ends it but no duty" {
+  with_server(() => {
+    Approved { zoo, subgroup: red, slot, gail, hal, sam } = approved_trip(year: 2020)
+    sam.close()
+    gail.guardian.close()
+    blue = zoo.add_subgroup("Blue")
+    _ = zoo.assign(zoo.schedule(blue, 9, 11, year: 2020), school.add_person("Tess", "staff"))
+    for subgroup in [blue, red] {
+      expect zoo.place(gail, subgroup).json_at("affected_pupil_ids") == "[]"
+      expect hal.status(zoo) == "valid"
+    }
+
+    expect zoo.put("/slots/{slot}", activity(9, 11, place: "Cliffs", year: 2020)).status() == 200
+    expect lack_of(zoo) == "unanswered"
+    expect zoo.get("").json_at("slots.0.adult_ids") == "[{sam.id}]"
+  })
+}

@@ -2,7 +2,9 @@ import keys
 import server/db { Db }
 import server/scenarios
 import server/test_db
-import ./school { Family, activity, add_guardian, small_trip, with_server }
+import ./school {
+  Approved, Family, activity, add_guardian, admin, approved_trip, small_trip, with_server,
+}
 
 with scenarios
 with Keys, keys.KeyChecks = school.test_keys()
@@ -88,5 +90,23 @@ test "after 1,000 answers a guardian can still refuse, but can't consent" {
     expect ann.family.refuse(zoo).text_at("consent") == "refused"
     expect ann.family.consent(zoo).text_at("code") == "too_many_answers"
     expect test_db.rows("select count(*) from answer") == [[some("1001")]]
+  })
+}
+
+test "past answers come ten to a page, for the guardian and for an administrator" {
+  with_server(() => {
+    Approved { zoo, gail, .. } = approved_trip()
+    for _ in 0..5 { _ = (gail.refuse(zoo), gail.consent(zoo)) }
+    for (client, path) in [
+      (gail.guardian.client, "{gail.path(zoo)}/answers"),
+      (admin(), zoo.path("/pupils/{gail.pupil_id}/answers")),
+    ] {
+      first = client.get(path)
+      second = client.get("{path}?after={first.text_at("next")}")
+      expect first.int_at("items.size") == 10
+      for n in 0..10 { expect first.int_at("items.{n}.number") == n + 1 }
+      expect second.int_at("items.size") == 1 and second.int_at("items.0.number") == 11
+      expect not second.contains(`"next"`)
+    }
   })
 }

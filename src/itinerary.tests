@@ -152,3 +152,26 @@ test "no route puts a slot outside the years 0001 to 9999, and any time inside i
     }
   })
 }
+
+test "a slot's times are checked first, then that its trip is live and it exists, and then its kind" {
+  with_server(() => {
+    Approved { zoo, slot, .. } = approved_trip()
+    (backward, caving) = (activity(11, 9, year: 2099), activity(9, 11, "caving", year: 2099))
+    for id in [slot, 99] {
+      refused = zoo.put("/slots/{id}", backward)
+      expect refused.status() == 400 and refused.text_at("error") == "must end after it starts"
+      expect not refused.contains(`"field"`)
+    }
+
+    unknown = zoo.put("/slots/{slot}", caving)
+    expect unknown.status() == 400 and unknown.text_at("field") == "kind"
+    expect zoo.put("/slots/99", caving).status() == 404
+
+    _ = zoo.post("/cancellation", "")
+    for body in [backward, walk("0000-06-01T09:00:00Z", "0000-06-01T11:00:00Z")] {
+      expect zoo.put("/slots/{slot}", body).status() == 400
+    }
+
+    expect school.outcome(zoo.put("/slots/{slot}", caving)) == "canceled"
+  })
+}

@@ -41,3 +41,21 @@ test "a closed account isn't listed among a pupil's guardians" {
     expect admin().get("/pupils").json_at("items.0.guardian_ids") == "[{father.id}]"
   })
 }
+
+test "a list has 100 items to a page, or fewer if that's asked for" {
+  with_server(() => {
+    for n in 0..101 { _ = school.add_pupil("Pupil {n}") }
+    first = admin().get("/pupils")
+    second = admin().get("/pupils?after={first.text_at("next")}")
+    expect first.int_at("items.size") == 100
+    expect second.int_at("items.size") == 1 and not second.contains(`"next"`)
+    expect admin().get("/pupils?limit=2").int_at("items.size") == 2
+
+    for limit in [0, 101] {
+      refused = admin().get("/pupils?limit={limit}")
+      expect refused.status() == 400 and refused.text_at("field") == "limit"
+    }
+
+    expect admin().get("/pupils?after=zzz").status() == 400
+  })
+}

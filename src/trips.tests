@@ -1,6 +1,8 @@
 import keys
 import server/scenarios
-import ./school { add_person, admin, ready_trip, start_trip, with_server }
+import ./school {
+  Approved, add_person, admin, approved_trip, outcome, ready_trip, start_trip, with_server,
+}
 
 with scenarios
 with Keys, keys.KeyChecks = school.test_keys()
@@ -45,5 +47,21 @@ test "canceling a trip frees its adults" {
     _ = farm.post("/cancellation", "")
     expect zoo.is_ready()
     expect zoo.leader.client.get("/duties").int_at("items.size") == 1
+  })
+}
+
+test "a trip can be canceled twice, keeps its revision, and still takes a refusal" {
+  with_server(() => {
+    Approved { zoo, hal, .. } = approved_trip()
+    seen = zoo.revision()
+    for _ in 0..2 { expect zoo.post("/cancellation", "").status() == 204 }
+    expect zoo.revision() == seen and outcome(zoo.approve(seen)) == "not_ready"
+
+    expect hal.refuse(zoo).status() == 200
+    expect zoo.get("/readiness").json_at("lacking_consent")
+      == `[{"pupil_id":1,"name":"Ann","consent":"refused"}]`
+    for refused in [hal.consent(zoo), hal.answer(zoo, `{"decision":"consent"}`)] {
+      expect outcome(refused) == "canceled"
+    }
   })
 }
