@@ -11,7 +11,7 @@ limits src/main.stet
 
   // One module makes every change to a trip's plan.
   only src/access, src/revisions may use src/access.OwnTrip.plan_tables
-  only src/revisions may use src/access.live_staffing
+  only src/revisions may use src/access.lost_by_closing
 
   // No route takes a caller whose role or token is unchecked.
   nobody may use http.SignedIn.admit, http.IfSignedIn.admit, http.Anyone.admit, http.Visitor.admit

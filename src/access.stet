@@ -1,9 +1,10 @@
 // Which rows each kind of caller may reach. A statement can only take a table from one of this
 // module's functions, so a handler can't forget whose the rows are.
 //
-// Its parts, in access/, say who is calling and define the tables. They share its private names,
-// which no other module can use.
-part access/signing_in, access/callers, access/tables, access/answers, access/clashes
+// Its parts say who is calling, define the tables, and have the longer conditions and queries. They
+// share its private names, which no other module can use.
+part access/signing_in, access/callers, access/tables
+part access/answers, access/closed_accounts, access/clashes
 
 import error
 import json { Json }
@@ -31,16 +32,6 @@ fn live_duties() -> Editable<Duties> {
   Duties.rows().where("""
     exists (select 1 from {Trips.rows()} where trip.id = duty.trip_id and not trip.is_canceled)
     """)
-}
-
-// The duty's adult is closed, and its slot had ended by then.
-fn ended_before_closing() -> sql.Where<Duties> {
-  """
-    exists (
-      select 1 from {Accounts.rows()}, {Slots.rows()}
-      where account.id = duty.adult_id and slot.id = duty.slot_id
-        and slot.ends_at <= account.closed_at)
-    """
 }
 
 fn trips_open_to(caller: SignedIn) -> sql.Rows<Trips> {
@@ -75,12 +66,6 @@ pub fn refused_trips(_: Admin, pupil_id: PupilId, guardian_id: AccountId) -> Edi
       where answer.pupil_id = {pupil_id} and answer.guardian_id = {guardian_id}
         and answer.decision = 'refuse' and participant.subgroup_id is not null)
     """)
-}
-
-// The trips that aren't canceled, and their duties, apart from those that a closed account keeps.
-// package.stet lets only revisions.stet call this.
-pub fn live_staffing(_: Admin) -> (Editable<Trips>, Editable<Duties>) {
-  (Trips.rows().where("not is_canceled"), live_duties().where("not ({ended_before_closing()})"))
 }
 
 // ## What a leader reaches
@@ -118,14 +103,7 @@ pub fn OwnTrip.participants(self) -> sql.Rows<Participants> {
 pub fn OwnTrip.slots(self) -> sql.Rows<Slots> { @plan_tables().slots.read_only() }
 pub fn OwnTrip.attendances(self) -> sql.Rows<Attendances> { @plan_tables().attendances.read_only() }
 
-// A closed account is only in the slots that had ended when it closed. It can have other rows, on a
-// canceled trip or from an early build.
-pub fn OwnTrip.duties(self) -> sql.Rows<Duties> {
-  @plan_tables().duties.read_only().where("""
-    (exists (select 1 from {staff_accounts()} where account.id = duty.adult_id)
-      or {ended_before_closing()})
-    """)
-}
+pub fn OwnTrip.duties(self) -> sql.Rows<Duties> { @plan_tables().kept_duties().read_only() }
 
 pub fn OwnTrip.answers(self) -> sql.Rows<Answers> {
   Answers.rows().read_only().where("trip_id = {@id}")
@@ -158,6 +136,9 @@ pub fn OwnTrip.plan_tables(self) -> PlanTables {
     duties: Duties.rows().restrict_to("trip_id = {@id}"),
   }
 }
+
+// The duties that are in the plan, which leaves out any that a closed account doesn't keep.
+pub fn PlanTables.kept_duties(self) -> Editable<Duties> { @duties.where(duty_is_kept()) }
 
 // ## What a member of staff reaches
 

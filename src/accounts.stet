@@ -47,8 +47,7 @@ fn show_account(admin: Admin, edit tx: Tx, id: AccountId) -> AnyAccount {
   error.found(tx.find<AnyAccount>(access.all_accounts(admin), id))
 }
 
-// The row is kept, so that past records can still name the account. So are its guardianships, so
-// that its refusals stand, and its consent to days that have ended.
+// access/closed_accounts.stet says what the account keeps.
 fn close_account(admin: Admin, edit tx: Tx, id: AccountId) {
   tx.must_change("""
     update {access.accounts_to_edit(admin)} set is_closed = true, closed_at = now(), token_hash = null

@@ -126,12 +126,8 @@ fn replace_slot(trip: OwnTrip, edit tx: Tx, slot_id: SlotId, sent: NewActivity) 
     subgroup_ids = subgroups_in(edit same, trip, slot_id)
     check_no_overlap(edit same, trip, subgroup_ids, new, replaces: slot_id)
 
-    // A closed account supervised the slot at its old times, and can't be put down for any others.
     if new.starts_at != was.starts_at or new.ends_at != was.ends_at {
-      same.execute("""
-        delete from {tables.duties}
-        where slot_id = {slot_id} and adult_id not in (select account.id from {trip.school_staff()})
-        """)
+      same.execute("delete from {tables.lost_by_retiming(slot_id)}")
     }
 
     same.must_change("""
@@ -174,13 +170,6 @@ fn move_trip(trip: OwnTrip, edit tx: Tx, new: NewStart) -> Revised {
         """)
     }
 
-    // A closed account no longer counts in a slot that now ends after it closed. Its row goes too,
-    // or moving the trip back would return it.
-    same.execute("""
-      delete from {tables.duties}
-      where not exists (
-        select 1 from {trip.duties()} kept
-        where kept.slot_id = duty.slot_id and kept.adult_id = duty.adult_id)
-      """)
+    same.execute("delete from {tables.lost_by_moving()}")
   })
 }

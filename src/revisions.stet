@@ -84,13 +84,12 @@ pub fn revise_by_adding<Id: Plain>(
   }
 }
 
-// Takes an adult who has just been closed out of the slots that haven't ended, which is a revision
-// of each of those trips. There may be thousands, and no pupil's day changes, so this does them all
-// at once without reading their plans.
+// Takes an adult who has just been closed out of the slots that they lose, which is a revision of
+// each of those trips. There may be thousands, and no pupil's day changes, so this does them all at
+// once without reading their plans.
 pub fn release_adult(edit tx: Tx, admin: Admin, adult_id: AccountId) {
-  (trips, duties) = access.live_staffing(admin)
-  trip_ids =
-    tx.execute_all<TripId>("delete from {duties} where adult_id = {adult_id} returning trip_id")
+  (trips, lost) = access.lost_by_closing(admin, adult_id)
+  trip_ids = tx.execute_all<TripId>("delete from {lost} returning trip_id")
   tx.execute("""
     update {trips} set revision = revision + 1, plan_digest = digest_of_plan(id)
     where id = any({trip_ids})

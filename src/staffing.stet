@@ -31,13 +31,13 @@ fn assign(trip: OwnTrip, edit tx: Tx, slot_id: SlotId, adult_id: AccountId) -> R
   })
 }
 
+// A row that a closed account doesn't keep gets 404, since the plan doesn't show it. Deleting it
+// would change the plan's digest with no new revision, which the database refuses.
 fn unassign(trip: OwnTrip, edit tx: Tx, slot_id: SlotId, adult_id: AccountId) -> Revised {
   revise(edit tx, trip, (same, tables) => {
-    same.must_change("""
-      delete from {tables.duties}
-      where slot_id = {slot_id} and adult_id = {adult_id}
-        and adult_id in (select listed.adult_id from {trip.duties()} listed where listed.slot_id = {slot_id})
-      """)
+    same.must_change(
+      "delete from {tables.kept_duties()} where slot_id = {slot_id} and adult_id = {adult_id}"
+    )
   })
 }
 
