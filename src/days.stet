@@ -10,7 +10,7 @@ pub fn affected_pupils(before: Plan, after: Plan) -> List<PupilId> {
     any now in after.pupils { now.pupil_id == id and not keeps_day(before, after, now) }
   }
 
-  var is_same_day = Map<Move, Bool>(), affected = List<PupilId>()
+  var is_same_day = Map<SubgroupPair, Bool>(), affected = List<PupilId>()
   for now in after.pupils {
     if not is_unaffected(before, after, now, edit is_same_day) { affected.push(now.pupil_id) }
   }
@@ -19,14 +19,14 @@ pub fn affected_pupils(before: Plan, after: Plan) -> List<PupilId> {
 }
 
 // The subgroup that a pupil was in, and the one that they're in now.
-type Move = (SubgroupId, SubgroupId)
+type SubgroupPair = (SubgroupId, SubgroupId)
 
-// Most pupils make the same move as others, so `is_same_day` keeps the comparisons made so far.
+// Most pupils have the same pair as others, so `is_same_day` keeps the comparisons made so far.
 fn is_unaffected(
   before: Plan,
   after: Plan,
   now: Participant,
-  edit is_same_day: Map<Move, Bool>,
+  edit is_same_day: Map<SubgroupPair, Bool>,
 ) -> Bool {
   proved require is_right(is_same_day, before, after)
   claim is_right(is_same_day, before, after)
@@ -34,12 +34,12 @@ fn is_unaffected(
 
   for was in before.pupils {
     if was.pupil_id != now.pupil_id { continue }
-    move = (was.subgroup_id, now.subgroup_id)
-    if not is_same_day.has(move) {
-      is_same_day[move] = day_of(before, move.0) == day_of(after, move.1)
+    pair = (was.subgroup_id, now.subgroup_id)
+    if not is_same_day.has(pair) {
+      is_same_day[pair] = day_of(before, pair.0) == day_of(after, pair.1)
     }
 
-    if is_same_day[move] { return true }
+    if is_same_day[pair] { return true }
   }
 
   false
@@ -64,9 +64,9 @@ spec fn keeps_day(before: Plan, after: Plan, now: Participant) -> Bool {
   }
 }
 
-spec fn is_right(is_same_day: Map<Move, Bool>, before: Plan, after: Plan) -> Bool {
-  every move, is_same in is_same_day {
-    is_same == (activities(before, move.0) == activities(after, move.1))
+spec fn is_right(is_same_day: Map<SubgroupPair, Bool>, before: Plan, after: Plan) -> Bool {
+  every pair, is_same in is_same_day {
+    is_same == (activities(before, pair.0) == activities(after, pair.1))
   }
 }
 

@@ -1,3 +1,4 @@
+import json
 import keys
 import random
 import server/db { Db }
@@ -108,7 +109,7 @@ test "a slot is refused if it starts or ends outside the years 0001 to 9999, in 
 const year_1 = Moment.from_seconds(-62_135_596_800)
 const year_10000 = Moment.from_seconds(253_402_300_800)
 
-fn is_allowed(moment: Moment) -> Bool { year_1 <= moment < year_10000 }
+fn is_in_range(moment: Moment) -> Bool { year_1 <= moment < year_10000 }
 
 // A time at or near either end of those years, and one way to write it.
 fn draw_time(edit rng: random.Rng) -> (Moment, Text) {
@@ -135,10 +136,10 @@ test "no route puts a slot outside the years 0001 to 9999, and any time inside i
         zoo.put("/slots/{slot}", walk(from, to)),
         zoo.post("/subgroups/{blue}/slots", walk(from, to)),
       ] {
-        expect (reply.status() == 400) != (is_allowed(start) and is_allowed(end) and start < end)
-        if not is_allowed(start) {
+        expect (reply.status() == 400) != (is_in_range(start) and is_in_range(end) and start < end)
+        if not is_in_range(start) {
           expect reply.text_at("field") == "starts_at"
-        } else if not is_allowed(end) {
+        } else if not is_in_range(end) {
           expect reply.text_at("field") == "ends_at"
         } else if start < end {
           expect reply.status() is 200 | 201

@@ -15,6 +15,7 @@ import ./database
 import ./families
 import ./history
 import ./itinerary
+import ./moving
 import ./pupils
 import ./ratios
 import ./sharing
@@ -47,6 +48,7 @@ fn add_routes(edit router: http.Router<access.Bearer>) {
   trips.add_routes(edit router)
   subgroups.add_routes(edit router)
   itinerary.add_routes(edit router)
+  moving.add_routes(edit router)
   sharing.add_routes(edit router)
   families.add_routes(edit router)
   history.add_routes(edit router)

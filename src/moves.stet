@@ -1,13 +1,10 @@
 // Where a trip's slots go when the whole trip is given a new start.
 import sql { Row }
-import time
 import ./ids { SlotId }
+import ./times { is_in_allowed_years, is_in_years_1_to_9999 }
 
 pub data SlotTimes { id: SlotId, starts_at: Moment, ends_at: Moment }
 pub SlotTimes is Row
-
-const first_moment = time.Date { year: 1, month: 1, day: 1 }.start_of_day()
-const last_moment = time.Date { year: 9999, month: 12, day: 31 }.start_of_day() + 24h - 1us
 
 // Moves every slot by the same amount, so that the earliest starts at `start`. Returns none if
 // there are no slots, or if one would be outside the years 0001 to 9999.
@@ -43,18 +40,11 @@ pub fn to_start(slots: [SlotTimes], start: Moment) -> List<SlotTimes>? {
     ends_at: slot.ends_at + by,
   })
 
-  if moved.all(slot => is_allowed(slot.starts_at) and is_allowed(slot.ends_at)) {
+  if moved.all(slot => is_in_allowed_years(slot.starts_at) and is_in_allowed_years(slot.ends_at)) {
     moved
   } else {
     none
   }
-}
-
-// Whether a slot may be given this start or end.
-pub fn is_allowed(moment: Moment) -> Bool {
-  claim result == is_in_years_1_to_9999(moment.micros())
-
-  first_moment <= moment <= last_moment
 }
 
 // ## What the claims say
@@ -75,9 +65,4 @@ spec fn is_earliest(first: SlotTimes, slots: [SlotTimes]) -> Bool {
 spec fn fits(slot: SlotTimes, by: Int) -> Bool {
   is_in_years_1_to_9999(slot.starts_at.micros() + by)
     and is_in_years_1_to_9999(slot.ends_at.micros() + by)
-}
-
-// These are the Unix times at which the years 0001 and 10000 begin.
-spec fn is_in_years_1_to_9999(micros: Int) -> Bool {
-  -62_135_596_800 * 1_000_000 <= micros < 253_402_300_800 * 1_000_000
 }

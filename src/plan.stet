@@ -13,9 +13,11 @@ pub Participant is Json, Row
 
 // What is done, where and when. It includes its start, and not its end.
 pub data Activity { starts_at: Moment, ends_at: Moment, kind: Kind, title: Name, place: Name }
-  where starts_at < ends_at, "must end after it starts"
+  where ends_after_start(starts_at, ends_at)
 
 pub Activity is Json, Row
+
+pub fn ends_after_start(starts_at: Moment, ends_at: Moment) -> Bool { starts_at < ends_at }
 
 // Those that share a slot.
 pub type SubgroupIds = List<SubgroupId> where not it.is_empty()

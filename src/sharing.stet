@@ -5,9 +5,9 @@ import server/http
 import server/verbs { Verbs }
 import ./access { OwnTrip, PlanTables }
 import ./ids { SlotId, SubgroupId }
-import ./itinerary { activity_of, attend, check_no_overlap, subgroups_in }
 import ./plan { Activity }
 import ./revisions { Revised, revise }
+import ./slots { activity_of, attend, lock_and_check_no_overlap, subgroups_in }
 import ./subgroups { check_subgroup }
 
 pub fn add_routes(edit router: http.Router<access.Bearer>) {
@@ -22,7 +22,7 @@ fn join_slot(trip: OwnTrip, edit tx: Tx, slot_id: SlotId, subgroup_id: SubgroupI
     if subgroups_in(edit same, trip, slot_id).has(subgroup_id) { return }
 
     own_copy = find_copy(edit same, trip, subgroup_id, activity)
-    check_no_overlap(edit same, trip, [subgroup_id], activity, replaces: own_copy)
+    lock_and_check_no_overlap(edit same, trip, [subgroup_id], activity, replaces: own_copy)
     if own_copy is some(copy_id) {
       leave_copy(edit same, trip, tables, subgroup_id, copy_id, joined_id: slot_id)
     }
