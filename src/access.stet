@@ -15,7 +15,7 @@ import server/db { Page, Tx }
 import server/http
 import server/tables
 import server/verbs
-import ./cover { Clash, OtherDuty }
+import ./cover { ClashingTime, ClashingTrips }
 import ./ids { AccountId, PupilId, SlotId, TripId }
 import ./privacy { Whose }
 

@@ -294,10 +294,10 @@ fn add_shift(trip: Outing, adult: Person, edit rng: random.Rng) -> Shift {
   Shift { trip_id: trip.id, slot_id, adult_id: adult.id, from, to }
 }
 
-fn other_duties_of(trip: Outing) -> List<OtherDuty> {
+fn clashing_times_of(trip: Outing) -> List<ClashingTime> {
   with db.Pool = db.new_pool(), db.Db = test_db.of_scene() {
-    rows = OwnTrip { id: TripId(trip.id) }.other_duties()
-    db.all<OtherDuty>("select * from {rows}")
+    rows = OwnTrip { id: TripId(trip.id) }.clashing_times()
+    db.all<ClashingTime>("select * from {rows}")
   }
 }
 
@@ -322,7 +322,7 @@ test "a trip reads just its duties that clash, in at most a row each however oft
           and shifts.any(other => other.trip_id != trip.id and shift.meets(other))
       })
 
-      found = other_duties_of(trip)
+      found = clashing_times_of(trip)
       expect found.size <= clashing.size
       for adult in adults {
         for hour in 0..10 {
@@ -340,8 +340,9 @@ test "a trip reads just its duties that clash, in at most a row each however oft
 
 fn clashing_trips_of(shift: Shift) -> List<Int> {
   with db.Pool = db.new_pool(), db.Db = test_db.of_scene() {
-    rows = OwnTrip { id: TripId(shift.trip_id) }.clashes([SlotId(shift.slot_id)])
-    db.all<Clash>("select * from {rows}").flat_map(clash => clash.trip_ids.map(id => Int(id)))
+    rows = OwnTrip { id: TripId(shift.trip_id) }.clashing_trips([SlotId(shift.slot_id)])
+    db.all<ClashingTrips>("select * from {rows}")
+      .flat_map(clash => clash.trip_ids.map(id => Int(id)))
   }
 }
 

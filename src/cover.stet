@@ -5,13 +5,14 @@ import ./fields { Ratio }
 import ./ids { AccountId, SlotId, SubgroupId, TripId }
 import ./plan { Plan, Slot }
 
-// A time during some or all of which an adult is on duty on another trip.
-pub data OtherDuty { adult_id: AccountId, starts_at: Moment, ends_at: Moment }
-pub OtherDuty is Row
+// A time when an adult is on duty on this trip, and for some or all of which they're due on
+// another.
+pub data ClashingTime { adult_id: AccountId, starts_at: Moment, ends_at: Moment }
+pub ClashingTime is Row
 
 // The other trips on which any of a slot's adults is due during it, in ascending order.
-pub data Clash { slot_id: SlotId, trip_ids: List<TripId> }
-pub Clash is Row
+pub data ClashingTrips { slot_id: SlotId, trip_ids: List<TripId> }
+pub ClashingTrips is Row
 
 // A slot that's short of adults.
 pub data Shortfall {
@@ -24,47 +25,47 @@ pub data Shortfall {
   adults_needed: Int,
   adults_counted: Int,
   double_booked_ids: List<AccountId>,
-  clashing_trip_ids: List<TripId> = [],  // `Readiness.name_clashes` fills this in.
+  clashing_trip_ids: List<TripId> = [],  // `Readiness.name_clashing_trips` fills this in.
 }
 
 pub Shortfall is Json
 
-pub fn shortfalls(trip: Plan, elsewhere: [OtherDuty]) -> List<Shortfall> {
+pub fn shortfalls(trip: Plan, clashing_times: [ClashingTime]) -> List<Shortfall> {
   claim every slot in trip.slots {
-    is_covered(trip, elsewhere, slot) or any short in result { describes(short, slot) }
+    is_covered(trip, clashing_times, slot) or any short in result { describes(short, slot) }
   }
 
   claim every short in result {
     any slot in trip.slots {
       describes(short, slot)
-        and not is_covered(trip, elsewhere, slot)
-        and has_right_numbers(short, trip, elsewhere, slot)
+        and not is_covered(trip, clashing_times, slot)
+        and has_right_numbers(short, trip, clashing_times, slot)
     }
   }
 
   // Nothing is listed twice.
-  claim result.size == trip.slots.count(slot => not is_covered(trip, elsewhere, slot))
+  claim result.size == trip.slots.count(slot => not is_covered(trip, clashing_times, slot))
 
   // The administrator is never told that a short slot has all the adults that it needs.
   claim every short in result {
     0 <= short.adults_counted < short.adults_needed <= short.pupils
   }
 
-  trip.slots.filter_map(slot => shortfall(trip, elsewhere, slot))
+  trip.slots.filter_map(slot => shortfall(trip, clashing_times, slot))
 }
 
-fn shortfall(trip: Plan, elsewhere: [OtherDuty], slot: Slot) -> Shortfall? {
-  claim (result is none) == is_covered(trip, elsewhere, slot)
+fn shortfall(trip: Plan, clashing_times: [ClashingTime], slot: Slot) -> Shortfall? {
+  claim (result is none) == is_covered(trip, clashing_times, slot)
   claim if result is some(short) {
     describes(short, slot)
-      and has_right_numbers(short, trip, elsewhere, slot)
+      and has_right_numbers(short, trip, clashing_times, slot)
       and 0 <= short.adults_counted < short.adults_needed <= short.pupils
   }
 
   pupils = trip.pupils.count(pupil => slot.subgroup_ids.has(pupil.subgroup_id))
   needed = adults_needed(pupils, slot.pupils_per_adult)
   adults = slot.adult_ids.keys()
-  counted = adults.count(adult => not is_double_booked(trip, elsewhere, slot, adult))
+  counted = adults.count(adult => not is_double_booked(trip, clashing_times, slot, adult))
   if counted >= needed { return none }
 
   Shortfall {
@@ -76,7 +77,7 @@ fn shortfall(trip: Plan, elsewhere: [OtherDuty], slot: Slot) -> Shortfall? {
     pupils,
     adults_needed: needed,
     adults_counted: counted,
-    double_booked_ids: adults.filter(adult => is_double_booked(trip, elsewhere, slot, adult)),
+    double_booked_ids: adults.filter(adult => is_double_booked(trip, clashing_times, slot, adult)),
   }
 }
 
@@ -87,8 +88,13 @@ fn adults_needed(pupils: Size, pupils_per_adult: Ratio) -> Int {
 }
 
 // Such an adult counts in neither place, since nobody knows which one they'll be in.
-fn is_double_booked(trip: Plan, elsewhere: [OtherDuty], slot: Slot, adult: AccountId) -> Bool {
-  claim result == not is_free(trip, elsewhere, slot, adult)
+fn is_double_booked(
+  trip: Plan,
+  clashing_times: [ClashingTime],
+  slot: Slot,
+  adult: AccountId,
+) -> Bool {
+  claim result == not is_free(trip, clashing_times, slot, adult)
 
   (start, end) = (slot.activity.starts_at, slot.activity.ends_at)
   trip.slots.any(other => {
@@ -97,29 +103,29 @@ fn is_double_booked(trip: Plan, elsewhere: [OtherDuty], slot: Slot, adult: Accou
       and other.id != slot.id
       and other.adult_ids.has(adult)
   })
-    or elsewhere.any(
-      duty => duty.adult_id == adult and duty.starts_at < end and start < duty.ends_at
+    or clashing_times.any(
+      time => time.adult_id == adult and time.starts_at < end and start < time.ends_at
     )
 }
 
 // ## What the claims say
 
 // The adults who have nowhere else to be can supervise all of the slot's pupils between them.
-pub spec fn is_covered(trip: Plan, elsewhere: [OtherDuty], slot: Slot) -> Bool {
-  adults = slot.adult_ids.keys().count(adult => is_free(trip, elsewhere, slot, adult))
+pub spec fn is_covered(trip: Plan, clashing_times: [ClashingTime], slot: Slot) -> Bool {
+  adults = slot.adult_ids.keys().count(adult => is_free(trip, clashing_times, slot, adult))
   trip.pupils.count(pupil => slot.subgroup_ids.has(pupil.subgroup_id))
     <= adults * slot.pupils_per_adult
 }
 
-// Each of the adult's other duties is over before the slot, or begins after it.
-spec fn is_free(trip: Plan, elsewhere: [OtherDuty], slot: Slot, adult: AccountId) -> Bool {
+// Each of the adult's other slots and clashing times is over before the slot, or begins after it.
+spec fn is_free(trip: Plan, clashing_times: [ClashingTime], slot: Slot, adult: AccountId) -> Bool {
   (every other in trip.slots {
     if other.id != slot.id and other.adult_ids.has(adult) {
       is_apart(slot, other.activity.starts_at, other.activity.ends_at)
     }
   })
-    and (every duty in elsewhere {
-      if duty.adult_id == adult { is_apart(slot, duty.starts_at, duty.ends_at) }
+    and (every time in clashing_times {
+      if time.adult_id == adult { is_apart(slot, time.starts_at, time.ends_at) }
     })
 }
 
@@ -141,26 +147,27 @@ pub spec fn describes(short: Shortfall, slot: Slot) -> Bool {
 spec fn has_right_numbers(
   short: Shortfall,
   trip: Plan,
-  elsewhere: [OtherDuty],
+  clashing_times: [ClashingTime],
   slot: Slot,
 ) -> Bool {
   adults = slot.adult_ids.keys()
   short.pupils == trip.pupils.count(pupil => slot.subgroup_ids.has(pupil.subgroup_id))
     and (short.adults_needed - 1) * slot.pupils_per_adult < short.pupils
     and short.pupils <= short.adults_needed * slot.pupils_per_adult
-    and short.adults_counted == adults.count(adult => is_free(trip, elsewhere, slot, adult))
-    and short.double_booked_ids == adults.filter(adult => not is_free(trip, elsewhere, slot, adult))
+    and short.adults_counted == adults.count(adult => is_free(trip, clashing_times, slot, adult))
+    and short.double_booked_ids
+      == adults.filter(adult => not is_free(trip, clashing_times, slot, adult))
 }
 
 // At any instant of a slot that an adult counts in, they aren't due anywhere else.
 pub proof fn nobody_counts_twice(
   trip: Plan,
-  elsewhere: [OtherDuty],
+  clashing_times: [ClashingTime],
   slot: Slot,
   adult: AccountId,
   instant: Moment,
 ) {
-  require not is_double_booked(trip, elsewhere, slot, adult)
+  require not is_double_booked(trip, clashing_times, slot, adult)
   require slot.activity.starts_at <= instant < slot.activity.ends_at
 
   claim every other in trip.slots {
@@ -169,14 +176,14 @@ pub proof fn nobody_counts_twice(
     }
   }
 
-  claim not any duty in elsewhere {
-    duty.adult_id == adult and duty.starts_at <= instant < duty.ends_at
+  claim not any time in clashing_times {
+    time.adult_id == adult and time.starts_at <= instant < time.ends_at
   }
 }
 
 // However generous the ratio, no pupil is left without an adult unless that's reported.
-pub proof fn nobody_is_left_alone(trip: Plan, elsewhere: [OtherDuty]) {
-  require shortfalls(trip, elsewhere).is_empty()
+pub proof fn nobody_is_left_alone(trip: Plan, clashing_times: [ClashingTime]) {
+  require shortfalls(trip, clashing_times).is_empty()
 
   claim every pupil in trip.pupils {
     every slot in trip.slots {
@@ -187,10 +194,10 @@ pub proof fn nobody_is_left_alone(trip: Plan, elsewhere: [OtherDuty]) {
 
 // Sharing never stretches an adult. Unless a slot is reported, its subgroups' sizes add up to no
 // more than its adults may supervise.
-pub proof fn sharing_stretches_nobody(trip: Plan, elsewhere: [OtherDuty], slot: Slot) {
+pub proof fn sharing_stretches_nobody(trip: Plan, clashing_times: [ClashingTime], slot: Slot) {
   require trip.slots.has(slot)
   require every id in slot.subgroup_ids { slot.subgroup_ids.count(each => each == id) == 1 }
-  require every short in shortfalls(trip, elsewhere) { short.slot_id != slot.id }
+  require every short in shortfalls(trip, clashing_times) { short.slot_id != slot.id }
 
   claim total_size(trip, slot.subgroup_ids) <= slot.adult_ids.size * slot.pupils_per_adult
 

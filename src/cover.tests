@@ -21,7 +21,7 @@ fn slot_of(id: Int, from: Int, to: Int, adults: [Int]) -> Slot {
 }
 
 // Returns the slots that are short, if each subgroup has this many pupils.
-fn short_slots(slots: [Slot], size: Size, elsewhere: [OtherDuty] = []) -> List<Int> {
+fn short_slots(slots: [Slot], size: Size, clashing_times: [ClashingTime] = []) -> List<Int> {
   subgroup_ids = Set.of(slots.flat_map(slot => slot.subgroup_ids)).keys()
   pupils = subgroup_ids.flat_map(subgroup_id => List.filled_by(size, n => Participant {
     pupil_id: PupilId(Int(subgroup_id) * size + n),
@@ -30,7 +30,7 @@ fn short_slots(slots: [Slot], size: Size, elsewhere: [OtherDuty] = []) -> List<I
     day_version: 1,
   }))
 
-  shortfalls(Plan { subgroups: [], pupils, slots }, elsewhere).map(short => Int(short.slot_id))
+  shortfalls(Plan { subgroups: [], pupils, slots }, clashing_times).map(short => Int(short.slot_id))
 }
 
 test "one pupil over the ratio needs another adult, and an empty subgroup needs none" {
@@ -48,9 +48,9 @@ test "an adult in overlapping slots counts in neither, and in adjoining slots in
 }
 
 test "so does one who is on another trip" {
-  duty = OtherDuty { adult_id: AccountId(7), starts_at: hour(10), ends_at: hour(11) }
+  clash = ClashingTime { adult_id: AccountId(7), starts_at: hour(10), ends_at: hour(11) }
   slots = [slot_of(1, 9, 10, [7]), slot_of(2, 10, 12, [7]), slot_of(3, 10, 12, [8])]
-  expect short_slots(slots, 4, [duty]) == [2]
+  expect short_slots(slots, 4, [clash]) == [2]
 }
 
 test "a shared slot needs adults for all of its pupils together, and counts each adult once" {

@@ -2,7 +2,7 @@
 import server/db { Tx }
 import server/row
 import ./access { OwnTrip }
-import ./cover { Clash, OtherDuty }
+import ./cover { ClashingTime, ClashingTrips }
 import ./plan { Participant, Plan, Slot, Subgroup }
 import ./readiness { Facts, PupilAnswer, Readiness, TripState }
 
@@ -41,23 +41,29 @@ pub fn readiness_of(edit tx: Tx, trip: OwnTrip) -> Readiness {
 
 // The same, for a caller that has already read the plan as it now stands.
 pub fn readiness_with(edit tx: Tx, trip: OwnTrip, take current: Plan) -> Readiness {
-  elsewhere = tx.all<OtherDuty>("select * from {trip.other_duties()}")
-  is_due_elsewhere = not elsewhere.is_empty()
+  clashing_times = tx.all<ClashingTime>("select * from {trip.clashing_times()}")
+  has_clashes = not clashing_times.is_empty()
   var report = readiness.assess(Facts {
     state: state_of(edit tx, trip),
     plan: current,
     answers: tx.all<PupilAnswer>(
       "select pupil_id, decision, day_version from {trip.standing_answers()}"
     ),
-    elsewhere,
+    clashing_times,
   })
 
+  // Finding the clashing trips is slow, so it's done only if some might be named. With no clash at
+  // all, any adult who is double-booked is so within this trip.
+  if has_clashes { name_clashing_trips(edit tx, trip, edit report) }
+  report
+}
+
+fn name_clashing_trips(edit tx: Tx, trip: OwnTrip, edit report: Readiness) {
+  // Only a short slot names them, and it has none unless one of its adults is double-booked.
   slot_ids = report.short_of_adults
     .filter(short => not short.double_booked_ids.is_empty())
     .map(short => short.slot_id)
-  if is_due_elsewhere and not slot_ids.is_empty() {
-    report.name_clashes(tx.all<Clash>("select * from {trip.clashes(slot_ids)}"))
-  }
+  if slot_ids.is_empty() { return }
 
-  report
+  report.name_clashing_trips(tx.all<ClashingTrips>("select * from {trip.clashing_trips(slot_ids)}"))
 }

@@ -4,7 +4,7 @@ import json { Json }
 import sql { Row }
 import server/row_ids
 import ./consent { Answer }
-import ./cover { Clash, OtherDuty, Shortfall }
+import ./cover { ClashingTime, ClashingTrips, Shortfall }
 import ./gaps { Gap }
 import ./ids { PupilId }
 import ./plan { Participant, Plan }
@@ -20,7 +20,7 @@ pub data Facts {
   state: TripState,
   plan: Plan,
   answers: List<PupilAnswer>,
-  elsewhere: List<OtherDuty>,
+  clashing_times: List<ClashingTime>,
 }
 
 pub data LackingConsent { pupil_id: PupilId, name: Text, consent: consent.Status }
@@ -46,7 +46,7 @@ pub fn assess(facts: Facts) -> Readiness {
   claim result.is_ready == is_ready(facts)
   claim result.is_approved
     == (is_ready(facts) and facts.state.approved_revision == some(facts.state.revision))
-  claim result.short_of_adults == cover.shortfalls(facts.plan, facts.elsewhere)
+  claim result.short_of_adults == cover.shortfalls(facts.plan, facts.clashing_times)
   claim result.lacking_consent == lacking_consent(facts)
   claim result.unscheduled_pupil_ids
     == facts.plan.pupils.filter(pupil => not has_a_slot(facts, pupil)).map(pupil => pupil.pupil_id)
@@ -61,7 +61,7 @@ pub fn assess(facts: Facts) -> Readiness {
       > 0
 
   lacking = lacking_consent(facts)
-  short = cover.shortfalls(facts.plan, facts.elsewhere)
+  short = cover.shortfalls(facts.plan, facts.clashing_times)
 
   // A pupil with no slots is short of adults in none of them, yet nobody is looking after them.
   unscheduled = facts.plan.pupils
@@ -88,7 +88,7 @@ pub fn assess(facts: Facts) -> Readiness {
 
 // Gives each short slot its clashing trips. Those can be many, and only a short slot shows them, so
 // they're looked up once the trip has been assessed.
-pub fn Readiness.name_clashes(edit self, clashes: [Clash]) {
+pub fn Readiness.name_clashing_trips(edit self, clashes: [ClashingTrips]) {
   claim self == Readiness { ..old self, short_of_adults: @short_of_adults }
   claim @short_of_adults.size == (old @short_of_adults).size
   claim every i, short in @short_of_adults {
@@ -146,7 +146,9 @@ spec fn is_ready(facts: Facts) -> Bool {
     and facts.plan.pupils.size > 0
     and (every pupil in facts.plan.pupils { has_consent(facts, pupil) })
     and (every pupil in facts.plan.pupils { has_a_slot(facts, pupil) })
-    and (every slot in facts.plan.slots { cover.is_covered(facts.plan, facts.elsewhere, slot) })
+    and (every slot in facts.plan.slots {
+      cover.is_covered(facts.plan, facts.clashing_times, slot)
+    })
 }
 
 spec fn has_a_slot(facts: Facts, pupil: Participant) -> Bool {
