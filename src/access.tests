@@ -2,15 +2,13 @@
 import keys
 import random
 import tasks
-import time
 import server/access_test { Customer }
 import server/request_search
 import server/scenarios { anonymous, wait }
-import server/test_db
 import server/two_worlds
 import ./school {
-  Family, Outing, Person, activity, add_family, add_guardian, add_person, admin, set_ratio,
-  start_trip, with_server,
+  Family, Outing, Person, activity, add_family, add_guardian, add_person, admin, existing_trip,
+  set_ratio, start_trip, with_server,
 }
 
 with scenarios
@@ -37,7 +35,7 @@ fn share_and_leave(trip: Outing, slot_id: Int) {
 }
 
 fn set_up_family(name: Str) -> Customer {
-  zoo = Outing { id: 1, leader: Person { id: 1, client: admin() } }
+  zoo = existing_trip(1)
   family = add_family(name)
   share_and_leave(zoo, 1)
   _ = (zoo.place(family, 1), family.refuse(zoo), family.consent(zoo))
@@ -53,7 +51,7 @@ test "a former guardian loses every route to the child" {
   with_server(() => {
     (zoo, ann, _) = school.ready_trip()
     (former, pupil_id) = (ann.family.guardian, ann.family.pupil_id)
-    _ = admin().delete("/pupils/{pupil_id}/guardians/{former.id}")
+    _ = ann.family.end_guardianship()
 
     expect former.client.get("/children").json_at("items") == "[]"
     for path in [
@@ -79,18 +77,19 @@ fn status_as_token_ends(method: Str, route: Str, ending: Ending) -> Int {
   }
 
   path = scenarios.fill_in_path(route, ["1"])[0]
-  (reply, ended) = tasks.all(
+  (reply, _) = tasks.all(
     () => caller.client.with_slow_body(2s).call(method, path, `{    }`),
     () => {
       wait(1s)
       match ending {
-        :closed => admin().delete("/accounts/{caller.id}")
-        :replaced => admin().post("/accounts/{caller.id}/token", "")
+        :closed => caller.close()
+        :replaced => {
+          expect admin().post("/accounts/{caller.id}/token", "").status() == 201
+        }
       }
     },
   )
 
-  expect ended.status() is 201 | 204
   reply.status()
 }
 
@@ -252,7 +251,7 @@ test "repeating a request's idempotency key shows nothing to a stranger or a for
     expect mother.post(path, body).text_at("consent") == "refused"
     expect stranger.post(path, body).status() == 404
 
-    _ = admin().delete("/pupils/{ann.family.pupil_id}/guardians/{ann.family.guardian.id}")
+    _ = ann.family.end_guardianship()
     repeat = mother.post(path, body)
     expect repeat.text_at("code") == "already_done" and not repeat.contains("refused")
   })
@@ -295,10 +294,8 @@ fn add_shift(trip: Outing, adult: Person, edit rng: random.Rng) -> Shift {
 }
 
 fn clashing_times_of(trip: Outing) -> List<ClashingTime> {
-  with db.Pool = db.new_pool(), db.Db = test_db.of_scene() {
-    rows = OwnTrip { id: TripId(trip.id) }.clashing_times()
-    db.all<ClashingTime>("select * from {rows}")
-  }
+  rows = OwnTrip { id: TripId(trip.id) }.clashing_times()
+  school.query<ClashingTime>("select * from {rows}")
 }
 
 // So the limit on a trip's duties bounds the work of checking it, whatever the rest of the school
@@ -326,7 +323,7 @@ test "a trip reads just its duties that clash, in at most a row each however oft
       expect found.size <= clashing.size
       for adult in adults {
         for hour in 0..10 {
-          now = time.parse(school.at(hour)) else panic("it's a time")
+          now = school.moment(school.at(hour))
           clashes =
             clashing.any(shift => shift.adult_id == adult.id and shift.from <= hour < shift.to)
           expect found.count(
@@ -339,11 +336,9 @@ test "a trip reads just its duties that clash, in at most a row each however oft
 }
 
 fn clashing_trips_of(shift: Shift) -> List<Int> {
-  with db.Pool = db.new_pool(), db.Db = test_db.of_scene() {
-    rows = OwnTrip { id: TripId(shift.trip_id) }.clashing_trips([SlotId(shift.slot_id)])
-    db.all<ClashingTrips>("select * from {rows}")
-      .flat_map(clash => clash.trip_ids.map(id => Int(id)))
-  }
+  rows = OwnTrip { id: TripId(shift.trip_id) }.clashing_trips([SlotId(shift.slot_id)])
+  school.query<ClashingTrips>("select * from {rows}")
+    .flat_map(clash => clash.trip_ids.map(id => Int(id)))
 }
 
 test "a slot clashes with just the other trips that have its adult during it" (seed: FewSeeds) {

@@ -2,7 +2,7 @@ import keys
 import tasks
 import server/scenarios { anonymous, wait }
 import ./school {
-  Approved, Family, Person, add_person, admin, approved_trip, with_server, with_token,
+  Approved, Family, Person, add_person, admin, approved_trip, first_admin, with_server, with_token,
 }
 
 with scenarios
@@ -43,10 +43,10 @@ test "a new token ends the last one" {
 test "a closed account can't sign in again, and the first administrator's can't be closed" {
   with_server(() => {
     lee = add_person("Lee", "leader")
-    expect admin().delete("/accounts/{lee.id}").status() == 204
+    lee.close()
     expect lee.client.get("/accounts").status() == 401
     expect admin().post("/accounts/{lee.id}/token", "").status() == 404
-    expect admin().delete("/accounts/1").status() == 404
+    expect first_admin().try_to_close().status() == 404
   })
 }
 
@@ -67,7 +67,7 @@ test "an administrator whose account is closed can't finish a request that adds 
       () => eve.client.with_slow_body(2s).post("/accounts", `{"name":"Eve again","role":"admin"}`),
       () => {
         wait(1s)
-        expect admin().delete("/accounts/{eve.id}").status() == 204
+        eve.close()
       },
     )
 

@@ -52,9 +52,10 @@ test "closing an adult's account is a change of staff, so it needs a new approva
     (sam, idle) = (add_person("Sam", "staff"), add_person("Ida", "staff"))
     seen = zoo.assign(ann.slot, sam).int_at("readiness.revision")
     _ = zoo.approve(seen)
-    expect admin().delete("/accounts/{idle.id}").status() == 204 and zoo.is_approved()
+    idle.close()
+    expect zoo.is_approved()
 
-    expect admin().delete("/accounts/{sam.id}").status() == 204
+    sam.close()
     expect zoo.is_ready() and not zoo.is_approved()
     expect zoo.approve(seen).text_at("code") == "plan_changed"
   })
@@ -75,7 +76,7 @@ test "setting a refusal aside by ending the guardianship needs a new approval" {
   })
 }
 
-test "a refusal that was lifted costs no approval, and a closed account's consent doesn't count" {
+test "a refusal that was lifted costs no approval, and closing ends consent to a day that's to come" {
   with_server(() => {
     Approved { zoo, gail, hal, .. } = approved_trip()
     _ = (hal.refuse(zoo), hal.consent(zoo))

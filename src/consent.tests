@@ -1,9 +1,8 @@
 import keys
-import time
 import server/scenarios
 import ./school {
-  Approved, Family, Outing, activity, add_guardian, admin, approved_trip, at, small_trip,
-  with_server,
+  Approved, Family, Outing, activity, add_guardian, admin, approved_trip, at, moment, move_clock_to,
+  small_trip, with_server,
 }
 
 with scenarios
@@ -75,7 +74,7 @@ test "the answer of someone who is no longer a guardian doesn't count" {
     pupil_id = ann.family.pupil_id
     father = Family { pupil_id, guardian: add_guardian("Ann's father", pupil_id) }
     _ = father.consent(zoo)
-    _ = admin().delete("/pupils/{pupil_id}/guardians/{father.guardian.id}")
+    _ = father.end_guardianship()
     expect ann.family.status(zoo) == "unanswered"
   })
 }
@@ -137,8 +136,7 @@ test "a day had ended if the account closed just after its last slot, and not if
 
     // Another subgroup's slot is no part of Ann's day.
     _ = zoo.schedule(zoo.add_subgroup("Blue"), 9, 15)
-    end = time.parse(at(11)) else panic("it's a time")
-    scenarios.move_clock(end + offset - Clock.now())
+    move_clock_to(moment(at(11)) + offset)
     gail.guardian.close()
     expect hal.status(zoo) == status
 

@@ -1,25 +1,17 @@
 // No route should be able to break the database's rules, so these tests send it plain statements.
 import keys
 import sql
-import server/db { Db }
 import server/scenarios
 import server/test_db
 import ./main
-import ./school {
-  Approved, Outing, Person, activity, admin, approved_trip, small_trip, with_server,
-}
+import ./school { Approved, activity, admin, approved_trip, existing_trip, small_trip, with_server }
 
 with scenarios
 with Keys, keys.KeyChecks = school.test_keys()
 
 // Returns the rule for which the database refuses the transaction, or none if it commits.
 fn broken_rule(statements: [sql.Statement]) -> Text? {
-  with db.Pool = db.new_pool(), Db = test_db.of_scene() {
-    db.transaction(tx => for statement in statements { tx.execute(statement) }) catch e {
-      return "{e.detail()}".trim_prefix("it broke the rule ")
-    }
-  }
-
+  school.execute(statements) catch e { return "{e.detail()}".trim_prefix("it broke the rule ") }
   none
 }
 
@@ -225,7 +217,7 @@ const steps_of_first_build = 17
 
 test "a database from the first build keeps its consents and approvals, and can still be changed" {
   test_db.run(main.main, Migrations.steps[..steps_of_first_build], inserts: [old_rows], () => {
-    zoo = Outing { id: 1, leader: Person { id: 1, client: admin() } }
+    zoo = existing_trip(1)
     expect zoo.is_approved() and zoo.revision() == 9
     expect zoo.delete("/slots/1/adults/3").status() == 404 and zoo.is_approved()
 
@@ -247,7 +239,7 @@ test "an account that an older build closed doesn't return to its slots, even pa
 
 test "a trip with an account that an older build closed can keep its start, or move" {
   test_db.run(main.main, Migrations.steps[..steps_of_first_build], inserts: [old_rows], () => {
-    zoo = Outing { id: 1, leader: Person { id: 1, client: admin() } }
+    zoo = existing_trip(1)
     expect zoo.move_to(school.at(9)).json_at("readiness.is_approved") == "true"
     expect zoo.move_to(school.at(9, year: 2020)).int_at("readiness.revision") == 10
     expect zoo.get("").json_at("slots.0.adult_ids") == "[1]"
@@ -283,7 +275,7 @@ const steps_before_sharing = 33
 
 test "trips from before shared slots keep their revisions, approvals, consents and answers" {
   test_db.run(main.main, Migrations.steps[..steps_before_sharing], inserts: [unshared_rows], () => {
-    zoo = Outing { id: 1, leader: Person { id: 1, client: admin() } }
+    zoo = existing_trip(1)
     expect zoo.is_approved() and zoo.revision() == 9
     expect zoo.get("").int_at("slots.0.subgroup_id") == 2
     expect zoo.get("/pupils/1/answers").json_at("items.0.day") == "[{activity(9, 11)}]"
@@ -299,7 +291,7 @@ test "trips from before shared slots keep their revisions, approvals, consents a
 
 test "copies from before shared slots can be merged without asking any family again" {
   test_db.run(main.main, Migrations.steps[..steps_before_sharing], inserts: [unshared_rows], () => {
-    zoo = Outing { id: 1, leader: Person { id: 1, client: admin() } }
+    zoo = existing_trip(1)
     expect zoo.join(3, 2).json_at("affected_pupil_ids") == "[]" and zoo.is_ready()
     expect zoo.get("").json_at("slots.0.adult_ids") == "[1,3]" and zoo.revision() == 10
   })
@@ -339,7 +331,7 @@ test "an account that's already closed keeps its consent, if it's known to have 
     ("update account set is_closed = true where id = 2", false),
   )
   test_db.run(main.main, Migrations.steps, inserts: [closed_guardian_rows, closing], () => {
-    zoo = Outing { id: 1, leader: Person { id: 1, client: admin() } }
+    zoo = existing_trip(1)
     expect zoo.is_ready() == is_kept and zoo.is_approved() == is_kept and zoo.revision() == 4
   })
 }
@@ -360,7 +352,7 @@ const far_future_rows: Sql = """
 
 test "a slot that was stored in the year 10000 can be read, replaced and deleted" {
   test_db.run(main.main, Migrations.steps, inserts: [closed_guardian_rows, far_future_rows], () => {
-    moon = Outing { id: 2, leader: Person { id: 1, client: admin() } }
+    moon = existing_trip(2)
     expect moon.get("").text_at("slots.0.activity.starts_at") == "+010000-01-01T03:00:00.000Z"
     expect moon.get("/readiness").text_at("gaps.0.ends_at") == "+010000-01-01T05:00:00.000Z"
     expect moon.put("/slots/2", activity(9, 11, year: 2099)).status() == 200

@@ -1,6 +1,6 @@
 import keys
 import server/scenarios
-import ./school { activity, add_family, admin, set_ratio, start_trip, with_server }
+import ./school { activity, add_family, set_ratio, start_trip, with_server }
 
 with scenarios
 with Keys, keys.KeyChecks = school.test_keys()
@@ -35,7 +35,7 @@ test "a trip is hidden once the child is taken off it, or the guardianship ends"
     expect trips.int_at("items.size") == 1 and trips.text_at("items.0.title") == "Farm"
     expect ann.view(zoo).status() == 404
 
-    _ = admin().delete("/pupils/{ann.pupil_id}/guardians/{ann.guardian.id}")
+    _ = ann.end_guardianship()
     expect ann.view(farm).status() == 404
   })
 }

@@ -1,6 +1,9 @@
 import keys
 import server/scenarios
-import ./school { Approved, activity, add_family, add_person, approved_trip, gap_json, with_server }
+import ./school {
+  Approved, activity_between, add_family, add_person, approved_trip, at, gap_between, gap_json,
+  with_server,
+}
 
 with scenarios
 with Keys, keys.KeyChecks = school.test_keys()
@@ -51,12 +54,12 @@ test "the time before a subgroup's first slot and after its last is shown, and d
   with_server(() => {
     Approved { zoo, .. } = approved_trip()
     (blue, ben) = (zoo.add_subgroup("Blue"), add_family("Ben"))
-    walk = activity(9, 10, year: 2099).replace(":00:00", ":30:00")
-    slot = zoo.post("/subgroups/{blue}/slots", walk).int_at("id")
+    (from, to) = (at(9, year: 2099, minute: 30), at(10, year: 2099, minute: 30))
+    slot = zoo.add_slot(blue, activity_between(from, to))
     _ = (zoo.assign(slot, add_person("Tess", "staff")), zoo.place(ben, blue))
 
-    before = gap_json(blue, 9, 10).replace("T10:00", "T09:30")
-    after = gap_json(blue, 10, 11).replace("T10:00", "T10:30")
+    before = gap_between(blue, at(9, year: 2099), from)
+    after = gap_between(blue, to, at(11, year: 2099))
     expect zoo.get("/readiness").json_at("gaps") == "[{before},{after}]"
 
     _ = ben.consent(zoo)

@@ -1,9 +1,8 @@
 import keys
-import server/db { Db }
 import server/scenarios
 import server/test_db
 import ./school {
-  Approved, Family, activity, add_guardian, admin, approved_trip, small_trip, with_server,
+  Approved, Family, activity, add_guardian, admin, approved_trip, execute, small_trip, with_server,
 }
 
 with scenarios
@@ -43,13 +42,10 @@ test "the database refuses to alter or delete an answer, or to revive one" {
   with_server(() => {
     (zoo, ann, _) = small_trip()
     _ = ann.family.consent(zoo)
-    with db.Pool = db.new_pool(), Db = test_db.of_scene() {
-      expect db.transaction(tx => tx.execute("update answer set decision = 'refuse'")) fails _
-      expect db.transaction(tx => tx.execute("delete from answer")) fails _
-      expect db.transaction(tx => tx.execute("update participant set day_version = 0")) fails _
-      db.transaction(tx => tx.execute("update participant set day_version = 1"))
-    }
-
+    expect execute(["update answer set decision = 'refuse'"]) fails _
+    expect execute(["delete from answer"]) fails _
+    expect execute(["update participant set day_version = 0"]) fails _
+    execute(["update participant set day_version = 1"])
     expect test_db.rows("select decision from answer") == [[some("consent")]]
   })
 }
@@ -78,13 +74,13 @@ test "after 1,000 answers a guardian can still refuse, but can't consent" {
   with_server(() => {
     (zoo, ann, _) = small_trip()
     _ = ann.family.refuse(zoo)
-    with db.Pool = db.new_pool(), Db = test_db.of_scene() {
-      db.transaction(tx => tx.execute("""
+    execute([
+      """
         insert into answer (trip_id, pupil_id, guardian_id, number, decision, day_version, day)
         select trip_id, pupil_id, guardian_id, n, decision, day_version, day
         from answer, generate_series(2, 999) n
-        """))
-    }
+        """,
+    ])
 
     for _ in 0..2 { expect ann.family.consent(zoo).text_at("consent") == "valid" }
     expect ann.family.refuse(zoo).text_at("consent") == "refused"

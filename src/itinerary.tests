@@ -1,10 +1,11 @@
 import json
 import keys
 import random
-import server/db { Db }
 import server/scenarios
 import server/test_db
-import ./school { Approved, activity, approved_trip, set_ratio, start_trip, walk, with_server }
+import ./school {
+  Approved, activity, activity_between, approved_trip, set_ratio, start_trip, with_server,
+}
 
 with scenarios
 with Keys, keys.KeyChecks = school.test_keys()
@@ -39,11 +40,9 @@ test "a subgroup is in one place at a time" {
     next = zoo.schedule(red, 11, 12)
     expect zoo.put("/slots/{next}", activity(10, 12)).text_at("code") == "overlap"
 
-    with db.Pool = db.new_pool(), Db = test_db.of_scene() {
-      expect db.transaction(
-        tx => tx.execute("update slot set starts_at = starts_at - {1h} where id = {next}")
-      ) fails error.Error { status: 409, .. }
-    }
+    expect school.execute([
+      "update slot set starts_at = starts_at - {1h} where id = {next}",
+    ]) fails error.Error { status: 409, .. }
   })
 }
 
@@ -68,7 +67,7 @@ test "the earliest and the latest time are kept exactly" {
     set_ratio("walk", 8)
     zoo = start_trip("Zoo")
     (first, last) = ("0001-01-01T00:00:00Z", "9999-12-31T23:59:59.999999Z")
-    body = activity(9, 10).replace(school.at(9), first).replace(school.at(10), last)
+    body = activity_between(first, last)
     expect zoo.post("/subgroups/{zoo.add_subgroup("Red")}/slots", body).status() == 201
     expect zoo.get("").text_at("slots.0.activity.starts_at") == "0001-01-01T00:00:00.000Z"
     expect zoo.get("").text_at("slots.0.activity.ends_at") == last
@@ -88,11 +87,14 @@ test "a slot is refused if it starts or ends outside the years 0001 to 9999, in 
       ("2099-06-01T09:00:00Z", "0000-06-01T11:00:00Z", "ends_at"),
     ] {
       // It makes no difference which of the two is sent first.
-      end_first = walk(to, from)
-        .replace("starts_at", "*")
-        .replace("ends_at", "starts_at")
-        .replace("*", "ends_at")
-      for body in [walk(from, to), end_first] {
+      end_first = json.object()
+        .put("ends_at", to)
+        .put("starts_at", from)
+        .put("kind", "walk")
+        .put("title", "Tour")
+        .put("place", "Park")
+        .finish()
+      for body in [activity_between(from, to), end_first] {
         for refused in [zoo.put("/slots/{slot}", body), zoo.post(slots, body)] {
           expect refused.status() == 400 and refused.text_at("field") == field
         }
@@ -100,8 +102,12 @@ test "a slot is refused if it starts or ends outside the years 0001 to 9999, in 
     }
 
     expect zoo.is_approved() and zoo.revision() == seen
-    expect zoo.post(slots, walk("0001-01-01T00:00:00Z", "0001-01-01T01:00:00Z")).status() == 201
-    expect zoo.post(slots, walk("9999-12-31T23:00:00Z", "9999-12-31T23:59:59.999Z")).status() == 201
+    expect zoo.post(slots, activity_between("0001-01-01T00:00:00Z", "0001-01-01T01:00:00Z"))
+        .status()
+      == 201
+    expect zoo.post(slots, activity_between("9999-12-31T23:00:00Z", "9999-12-31T23:59:59.999Z"))
+        .status()
+      == 201
   })
 }
 
@@ -133,8 +139,8 @@ test "no route puts a slot outside the years 0001 to 9999, and any time inside i
       ((start, from), (end, to)) = (draw_time(edit rng), draw_time(edit rng))
       blue = zoo.add_subgroup("Blue")
       for reply in [
-        zoo.put("/slots/{slot}", walk(from, to)),
-        zoo.post("/subgroups/{blue}/slots", walk(from, to)),
+        zoo.put("/slots/{slot}", activity_between(from, to)),
+        zoo.post("/subgroups/{blue}/slots", activity_between(from, to)),
       ] {
         expect (reply.status() == 400) != (is_in_range(start) and is_in_range(end) and start < end)
         if not is_in_range(start) {
@@ -169,7 +175,7 @@ test "a slot's times are checked first, then that its trip is live and it exists
     expect zoo.put("/slots/99", caving).status() == 404
 
     _ = zoo.post("/cancellation", "")
-    for body in [backward, walk("0000-06-01T09:00:00Z", "0000-06-01T11:00:00Z")] {
+    for body in [backward, activity_between("0000-06-01T09:00:00Z", "0000-06-01T11:00:00Z")] {
       expect zoo.put("/slots/{slot}", body).status() == 400
     }
 

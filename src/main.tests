@@ -2,7 +2,6 @@
 import json { Json }
 import keys
 import random
-import time
 import server/scenarios { Reply }
 import ./model {
   Adult, Child, Group, Half, Hour, Ids, Kind, Model, Parent, Past, Slot, Staffed, Trip, Visit,
@@ -211,12 +210,11 @@ fn World.act(edit self, action: Action) {
 
 fn World.wait_until(edit self, hour: Hour) {
   @model.now = max(@model.now, hour)
-  on_the_hour = time.parse(school.at(@model.now)) else panic("it's a time")
-  scenarios.move_clock(on_the_hour + 30m - Clock.now())
+  school.move_clock_to(school.moment(school.at(@model.now, minute: 30)))
 }
 
 fn close(person: Person, was_closed: Bool) {
-  expect admin().delete("/accounts/{person.id}").status() == if was_closed { 404 } else { 204 }
+  if was_closed { expect person.try_to_close().status() == 404 } else { person.close() }
 }
 
 fn World.join(edit self, before: Model, group: Group, slot: Slot) {

@@ -1,24 +1,17 @@
 import json
 import keys
 import tasks
-import time
 import server/scenarios { Reply }
 import ./school {
-  Family, Outing, Person, add_family, add_person, admin, outcome, set_ratio, start_trip, walk,
-  with_server,
+  Family, Outing, Person, activity_between, add_family, add_person, at, existing_trip, moment,
+  move_clock_to, outcome, set_ratio, start_trip, with_server,
 }
 
 with scenarios
 with Keys, keys.KeyChecks = school.test_keys()
 
-// That time of day, on a date in June.
-fn june(day: Int, clock: Str, year: Int = 2099) -> Text {
-  "{year.zero_pad(4)}-06-{day.zero_pad(2)}T{clock}:00.000Z"
-}
-
-fn add_slot(trip: Outing, subgroup_id: Int, body: Str) -> Int {
-  trip.post("/subgroups/{subgroup_id}/slots", body).int_at("id")
-}
+// A week after the day out begins.
+const next_week = at(9, year: 2099, day: 8)
 
 data DayOut {
   zoo: Outing,
@@ -38,8 +31,8 @@ fn day_out(year: Int = 2099) -> DayOut {
   (red, blue) = (zoo.add_subgroup("Red"), zoo.add_subgroup("Blue"))
 
   // The ids aren't in order of time.
-  blue_walk = add_slot(zoo, blue, walk(june(1, "09:30", year), june(1, "11:00", year)))
-  lunch = add_slot(zoo, red, school.activity(12, 13, "meal", "Lunch", "Hall", year))
+  blue_walk = zoo.add_slot(blue, activity_between(at(9, year, minute: 30), at(11, year)))
+  lunch = zoo.add_slot(red, school.activity(12, 13, "meal", "Lunch", "Hall", year))
   red_walk = zoo.schedule(red, 9, 12, year)
   _ = zoo.join(lunch, blue)
   _ = (zoo.assign(red_walk, sam), zoo.assign(blue_walk, tess), zoo.assign(lunch, sam))
@@ -60,8 +53,18 @@ fn times(reply: Reply, list: Str, within: Str = ".activity") -> List<(Text, Text
   })
 }
 
-fn on_day(day: Int, hours: [(Str, Str)]) -> List<(Text, Text)> {
-  hours.map(((from, to)) => (june(day, from), june(day, to)))
+// The times of Red's walk, Blue's walk and Lunch, if the day out begins at that hour.
+fn day_out_times(hour: Int, day: Int = 1) -> List<(Text, Text)> {
+  [
+    (at(hour, 2099, day), at(hour + 3, 2099, day)),
+    (at(hour, 2099, day, minute: 30), at(hour + 2, 2099, day)),
+    (at(hour + 3, 2099, day), at(hour + 4, 2099, day)),
+  ]
+}
+
+// The times of slots that are between whole hours.
+fn on_day(day: Int, hours: [(Int, Int)]) -> List<(Text, Text)> {
+  hours.map(((from, to)) => (at(from, 2099, day), at(to, 2099, day)))
 }
 
 test "a trip moves to another date in one change, and every family is asked again" {
@@ -70,16 +73,16 @@ test "a trip moves to another date in one change, and every family is asked agai
     (seen, before) = (zoo.revision(), zoo.get(""))
     days = families.map(family => family.view(zoo))
 
-    moved = zoo.move_to(june(8, "09:00"))
+    moved = zoo.move_to(next_week)
     expect moved.status() == 200 and moved.int_at("readiness.revision") == seen + 1
     expect moved.json_at("affected_pupil_ids") == json.encode(families.map(each => each.pupil_id))
     expect zoo.get("").json_at("slots") == before.json_at("slots").replace("06-01T", "06-08T")
-    expect times(sam.client.get("/duties"), "items")
-      == on_day(8, [("09:00", "12:00"), ("12:00", "13:00")])
+    expect times(sam.client.get("/duties"), "items") == on_day(8, [(9, 12), (12, 13)])
 
     report = zoo.get("/readiness")
     expect moved.json_at("readiness") == report.body and report.json_at("short_of_adults") == "[]"
-    expect times(report, "gaps", within: "") == on_day(8, [("09:00", "09:30"), ("11:00", "12:00")])
+    expect times(report, "gaps", within: "")
+      == [(next_week, at(9, 2099, day: 8, minute: 30))] + on_day(8, [(11, 12)])
     for n in 0..2 { expect report.int_at("gaps.{n}.subgroup_id") == blue }
 
     for n, family in families {
@@ -98,13 +101,11 @@ test "a trip moves to another date in one change, and every family is asked agai
 test "a trip moves later or earlier, though its slots pass over each other's old times" {
   with_server(() => {
     DayOut { zoo, .. } = day_out()
-    expect zoo.move_to(june(1, "10:00")).status() == 200
-    expect times(zoo.get(""), "slots")
-      == on_day(1, [("10:00", "13:00"), ("10:30", "12:00"), ("13:00", "14:00")])
+    expect zoo.move_to(at(10, year: 2099)).status() == 200
+    expect times(zoo.get(""), "slots") == day_out_times(10)
 
-    expect zoo.move_to(june(1, "08:00")).status() == 200
-    expect times(zoo.get(""), "slots")
-      == on_day(1, [("08:00", "11:00"), ("08:30", "10:00"), ("11:00", "12:00")])
+    expect zoo.move_to(at(8, year: 2099)).status() == 200
+    expect times(zoo.get(""), "slots") == day_out_times(8)
   })
 }
 
@@ -121,11 +122,14 @@ test "an adult who is due elsewhere doesn't stop a move, and moving back restore
   with_server(() => {
     DayOut { zoo, lunch, sam, families, .. } = day_out()
     farm = start_trip("Farm")
-    milking = add_slot(farm, farm.add_subgroup("Gold"), walk(june(8, "12:30"), june(8, "14:00")))
+    milking = farm.add_slot(
+      farm.add_subgroup("Gold"),
+      activity_between(at(12, year: 2099, day: 8, minute: 30), at(14, year: 2099, day: 8)),
+    )
     _ = farm.assign(milking, sam)
     other = farm.get("").body
 
-    moved = zoo.move_to(june(8, "09:00"))
+    moved = zoo.move_to(next_week)
     expect moved.int_at("readiness.short_of_adults.size") == 1
     for (field, value) in [
       ("slot_id", "{lunch}"),
@@ -138,7 +142,7 @@ test "an adult who is due elsewhere doesn't stop a move, and moving back restore
     }
 
     expect farm.get("").body == other
-    expect zoo.move_to(june(1, "09:00")).json_at("readiness.short_of_adults") == "[]"
+    expect zoo.move_to(at(9, year: 2099)).json_at("readiness.short_of_adults") == "[]"
     expect families.all(family => family.status(zoo) == "voided")
   })
 }
@@ -147,8 +151,8 @@ test "a trip starts with its earliest slot, even if that has no pupils" {
   with_server(() => {
     DayOut { zoo, .. } = day_out()
     _ = zoo.schedule(zoo.add_subgroup("Green"), 8, 9, year: 2099)
-    expect zoo.move_to(june(8, "08:00")).status() == 200
-    expect times(zoo.get(""), "slots")[..2] == on_day(8, [("08:00", "09:00"), ("09:00", "12:00")])
+    expect zoo.move_to(at(8, year: 2099, day: 8)).status() == 200
+    expect times(zoo.get(""), "slots")[..2] == on_day(8, [(8, 9), (9, 12)])
   })
 }
 
@@ -192,34 +196,33 @@ test "the slot that would end too late needn't be the last to start" {
 test "a trip in the year 0000 can keep its start, or move out of that year" {
   with_server(() => {
     set_ratio("walk", 8)
-    (zoo, start) = (start_trip("Zoo"), june(1, "09:00", year: 0))
+    (zoo, start) = (start_trip("Zoo"), at(9, year: 0))
     slot = zoo.schedule(zoo.add_subgroup("Red"), 9, 11)
-    zoo.store_times(slot, start, june(1, "11:00", year: 0))
+    zoo.store_times(slot, start, at(11, year: 0))
     seen = zoo.revision()
     expect zoo.move_to(start).int_at("readiness.revision") == seen
-    expect zoo.move_to(june(8, "09:00", year: 0)).status() == 400
-    expect zoo.move_to(june(8, "09:00")).status() == 200
-    expect times(zoo.get(""), "slots") == on_day(8, [("09:00", "11:00")])
+    expect zoo.move_to(at(9, year: 0, day: 8)).status() == 400
+    expect zoo.move_to(next_week).status() == 200
+    expect times(zoo.get(""), "slots") == on_day(8, [(9, 11)])
   })
 }
 
 test "moving takes the trip's leader or an administrator, and a live trip that has slots" {
   with_server(() => {
     DayOut { zoo, sam, families, .. } = day_out()
-    (farm, start, before) = (start_trip("Farm"), june(8, "09:00"), zoo.get("").body)
+    (farm, start, before) = (start_trip("Farm"), next_week, zoo.get("").body)
     for (caller, status) in [(farm.leader, 404), (sam, 403), (families[0].guardian, 403)] {
       expect Outing { ..zoo, leader: caller }.move_to(start).status() == status
     }
 
     expect zoo.get("").body == before
-    expect Outing { ..zoo, leader: Person { id: 1, client: admin() } }.move_to(start).status()
-      == 200
+    expect existing_trip(zoo.id).move_to(start).status() == 200
     expect outcome(farm.move_to(start)) == "no_slots"
 
     for trip in [zoo, farm] {
       _ = trip.post("/cancellation", "")
       for day in [1, 8] {
-        expect outcome(trip.move_to(june(day, "09:00"))) == "canceled"
+        expect outcome(trip.move_to(at(9, year: 2099, day: day))) == "canceled"
       }
     }
   })
@@ -238,11 +241,11 @@ test "a closed account drops out of a past trip that's rebooked, and isn't retur
     DayOut { zoo, sam, .. } = day_out(year: 2020)
     sam.close()
     (seen, blues_adults) = (zoo.revision(), copy zoo.get("").json_at("slots.1.adult_ids"))
-    _ = zoo.move_to(june(1, "09:00", year: 2020))
+    _ = zoo.move_to(at(9, year: 2020))
     expect sams_slots(zoo) == ("[{sam.id}]", "[{sam.id}]") and zoo.is_approved()
 
     for n, year in [2099, 2020] {
-      moved = zoo.move_to(june(1, "09:00", year))
+      moved = zoo.move_to(at(9, year))
       expect moved.int_at("readiness.revision") == seen + n + 1
       expect moved.int_at("readiness.short_of_adults.size") == 2 and sams_slots(zoo) == ("[]", "[]")
       expect zoo.get("").json_at("slots.1.adult_ids") == blues_adults
@@ -253,18 +256,17 @@ test "a closed account drops out of a past trip that's rebooked, and isn't retur
 test "a closed account stays in just the moved slots that still end before it closed" {
   with_server(() => {
     DayOut { zoo, sam, .. } = day_out(year: 2027)
-    closing = time.parse(june(1, "14:30", year: 2027)) else panic("it's a time")
-    scenarios.move_clock(closing - Clock.now())
+    move_clock_to(moment(at(14, minute: 30)))
     sam.close()
     scenarios.move_clock(24h)
 
     (with_sam, without) = ("[{sam.id}]", "[]")
     for (start, walk_adults, lunch_adults) in [
-      ("10:29", with_sam, with_sam),
-      ("10:31", with_sam, without),
-      ("08:00", with_sam, without),
+      (at(10, minute: 29), with_sam, with_sam),
+      (at(10, minute: 31), with_sam, without),
+      (at(8), with_sam, without),
     ] {
-      expect zoo.move_to(june(1, start, year: 2027)).status() == 200
+      expect zoo.move_to(start).status() == 200
       expect sams_slots(zoo) == (walk_adults, lunch_adults)
     }
   })
@@ -272,14 +274,12 @@ test "a closed account stays in just the moved slots that still end before it cl
 
 // ## Races and failures
 
-const day_out_hours: List<(Str, Str)> = [("09:00", "12:00"), ("09:30", "11:00"), ("12:00", "13:00")]
-
 test "whatever fails, every slot moves and every consent is voided, or nothing changes" {
   set_time_limit(3m)
   with_server(() => {
     DayOut { zoo, families, .. } = day_out()
     (seen, before) = (zoo.revision(), zoo.get("").body)
-    reply = simulate(() => zoo.move_to(june(8, "09:00")))
+    reply = simulate(() => zoo.move_to(next_week))
 
     // A move whose connection was cut runs on, and could commit between two of the reads below.
     scenarios.wait(1m)
@@ -287,7 +287,7 @@ test "whatever fails, every slot moves and every consent is voided, or nothing c
     if after.body == before {
       expect reply.end is not :status(200) and zoo.is_approved()
     } else {
-      expect times(after, "slots") == on_day(8, day_out_hours) and zoo.revision() == seen + 1
+      expect times(after, "slots") == day_out_times(9, day: 8) and zoo.revision() == seen + 1
       expect families.all(family => family.status(zoo) == "voided")
     }
   })
@@ -299,12 +299,12 @@ test "two moves at once leave the whole trip at one of their starts" {
     seen = zoo.revision()
     (one, other) = simulate(
       only: [],
-      () => tasks.all(() => zoo.move_to(june(8, "09:00")), () => zoo.move_to(june(15, "09:00"))),
+      () => tasks.all(() => zoo.move_to(next_week), () => zoo.move_to(at(9, year: 2099, day: 15))),
     )
 
     last_day = if one.int_at("readiness.revision") == seen + 2 { 8 } else { 15 }
     expect (one.status(), other.status()) == (200, 200) and zoo.revision() == seen + 2
-    expect times(zoo.get(""), "slots") == on_day(last_day, day_out_hours)
+    expect times(zoo.get(""), "slots") == day_out_times(9, last_day)
   })
 }
 
@@ -314,15 +314,15 @@ test "a slot that's added as its trip moves onto that time moves too, or gets `o
     (moved, added) = simulate(
       only: [],
       () => tasks.all(
-        () => zoo.move_to(june(1, "10:00")),
+        () => zoo.move_to(at(10, year: 2099)),
         () => zoo.post("/subgroups/{red}/slots", school.activity(13, 14, year: 2099)),
       ),
     )
 
-    var hours: List<(Str, Str)> = [("10:00", "13:00"), ("10:30", "12:00"), ("13:00", "14:00")]
-    if outcome(added) == "201" { hours.push(("14:00", "15:00")) }
+    var expected = day_out_times(10)
+    if outcome(added) == "201" { expected.append(on_day(1, [(14, 15)])) }
     expect moved.status() == 200 and outcome(added) is "201" | "overlap"
-    expect times(zoo.get(""), "slots") == on_day(1, hours)
+    expect times(zoo.get(""), "slots") == expected
   })
 }
 
@@ -333,7 +333,7 @@ test "consent that races with a move never covers the new day" {
       only: [],
       () => tasks.all(
         () => ann.family.consent_to(zoo, 1).status(),
-        () => zoo.move_to(june(8, "09:00")).status(),
+        () => zoo.move_to(next_week).status(),
       ),
     )
 
@@ -347,11 +347,11 @@ test "an adult whose account closes as their past trip is rebooked drops out for
     DayOut { zoo, sam, .. } = day_out(year: 2020)
     (moved, _) = simulate(
       only: [],
-      () => tasks.all(() => zoo.move_to(june(1, "09:00")).status(), () => sam.close()),
+      () => tasks.all(() => zoo.move_to(at(9, year: 2099)).status(), () => sam.close()),
     )
 
     expect moved == 200 and sams_slots(zoo) == ("[]", "[]")
-    expect zoo.move_to(june(1, "09:00", year: 2020)).status() == 200
+    expect zoo.move_to(at(9, year: 2020)).status() == 200
     expect sams_slots(zoo) == ("[]", "[]")
   })
 }

@@ -37,7 +37,7 @@ test "a closed account isn't listed among a pupil's guardians" {
     father = add_guardian("Ann's father", ann.pupil_id)
     expect admin().get("/pupils").int_at("items.0.guardian_ids.size") == 2
 
-    expect admin().delete("/accounts/{ann.guardian.id}").status() == 204
+    ann.guardian.close()
     expect admin().get("/pupils").json_at("items.0.guardian_ids") == "[{father.id}]"
   })
 }

@@ -1,8 +1,8 @@
 import keys
 import server/scenarios
 import ./school {
-  Approved, activity, add_family, add_person, admin, approved_trip, at, ready_trip, set_ratio,
-  small_trip, start_trip, with_server,
+  Approved, activity, activity_between, add_family, add_person, admin, approved_trip, at,
+  ready_trip, set_ratio, small_trip, start_trip, with_server,
 }
 
 with scenarios
@@ -71,7 +71,7 @@ test "an adult who is on another trip at that time, or has left the school, does
 
     _ = (zoo.assign(ann.slot, sam), zoo.delete("/slots/{ann.slot}/adults/{zoo.leader.id}"))
     expect zoo.is_ready()
-    _ = admin().delete("/accounts/{sam.id}")
+    sam.close()
     expect not zoo.is_ready()
   })
 }
@@ -118,8 +118,8 @@ test "a closed account still clashes in the slots that kept it, and not in one t
     _ = beach.assign(beach.schedule(beach.add_subgroup("Blue"), 9, 11), zoo.leader)
 
     // A canceled trip keeps the row of a duty that was under way.
-    endless = activity(12, 13, year: 2020).replace(at(13, year: 2020), at(13, year: 2099))
-    under_way = zoo.post("/subgroups/{subgroup}/slots", endless).int_at("id")
+    endless = activity_between(at(12, year: 2020), at(13, year: 2099))
+    under_way = zoo.add_slot(subgroup, endless)
     _ = (zoo.assign(under_way, sam), zoo.assign(under_way, zoo.leader))
     _ = zoo.post("/cancellation", "")
     sam.close()

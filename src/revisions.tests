@@ -63,15 +63,12 @@ test "an adult whose account closes as they're assigned is left with no duty" {
   with_server(() => {
     (zoo, ann, _) = small_trip()
     (sam, seen) = (school.add_person("Sam", "staff"), zoo.revision())
-    (assigned, closed) = simulate(
+    (assigned, _) = simulate(
       only: [],
-      () => tasks.all(
-        () => zoo.assign(ann.slot, sam).status(),
-        () => school.admin().delete("/accounts/{sam.id}").status(),
-      ),
+      () => tasks.all(() => zoo.assign(ann.slot, sam).status(), () => sam.close()),
     )
 
-    expect closed == 204 and zoo.get("").json_at("slots.0.adult_ids") == "[]"
+    expect zoo.get("").json_at("slots.0.adult_ids") == "[]"
     expect (assigned, zoo.revision() - seen) is (200, 2) | (404, 0)
   })
 }
@@ -112,12 +109,12 @@ test "when two guardians answer at once, both answers are kept and the refusal w
 test "consent that races with the end of a guardianship doesn't count" {
   with_server(() => {
     (zoo, ann, _) = small_trip()
-    (pupil_id, mother) = (ann.family.pupil_id, ann.family.guardian)
+    pupil_id = ann.family.pupil_id
     (answered, ended) = simulate(
       only: [],
       () => tasks.all(
         () => ann.family.consent_to(zoo, 1).status(),
-        () => school.admin().delete("/pupils/{pupil_id}/guardians/{mother.id}").status(),
+        () => ann.family.end_guardianship().status(),
       ),
     )
 

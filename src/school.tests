@@ -1,7 +1,7 @@
 // Helpers for the scenes, which run the real server beside an empty database.
 import json
 import keys { FakeKeys }
-import sql
+import sql { Row }
 import server/db { Db, Schema }
 import server/scenarios { Reply, TestClient, as_user }
 import server/test_db
@@ -27,6 +27,17 @@ pub fn with_distinct_ids(scene: fn()) {
   test_db.run(main.main, database.Migrations.steps, inserts: [ranges], scene)
 }
 
+// Runs these in one transaction, on the scene's database and not through the server.
+pub fn execute(statements: [sql.Statement]) {
+  with db.Pool = db.new_pool(), Db = test_db.of_scene() {
+    db.transaction(tx => for statement in statements { tx.execute(statement) })
+  }
+}
+
+pub fn query<T: Row + Copy + Owned>(statement: sql.Statement<T>) -> List<T> {
+  with db.Pool = db.new_pool(), Db = test_db.of_scene() { db.all<T>(statement) }
+}
+
 pub fn with_token(name: Str, token: Str) -> TestClient {
   as_user(name).with_header("authorization", "Bearer {token}")
 }
@@ -40,12 +51,15 @@ pub fn outcome(reply: Reply) -> Text {
 
 pub data Person { id: Int, client: TestClient }
 
+pub fn first_admin() -> Person { Person { id: 1, client: admin() } }
+
 pub fn add_person(name: Str, role: Str) -> Person {
   reply = admin().post("/accounts", json.object().put("name", name).put("role", role).finish())
   Person { id: reply.int_at("id"), client: with_token(name, reply.text_at("token")) }
 }
 
-pub fn Person.close(self) { expect admin().delete("/accounts/{@id}").status() == 204 }
+pub fn Person.try_to_close(self) -> Reply { admin().delete("/accounts/{@id}") }
+pub fn Person.close(self) { expect @try_to_close().status() == 204 }
 
 fn named(name: Str) -> Text { json.object().put("name", name).finish() }
 
@@ -78,6 +92,9 @@ pub fn start_trip(title: Str) -> Outing {
   Outing { id: reply.int_at("id"), leader }
 }
 
+// A trip that's there already, whose methods send requests as the first administrator.
+pub fn existing_trip(id: Int) -> Outing { Outing { id, leader: first_admin() } }
+
 pub fn Outing.path(self, rest: Str) -> Text { "/trips/{@id}{rest}" }
 pub fn Outing.get(self, rest: Str) -> Reply { @leader.client.get(@path(rest)) }
 pub fn Outing.post(self, rest: Str, body: Str) -> Reply { @leader.client.post(@path(rest), body) }
@@ -95,11 +112,33 @@ pub fn set_ratio(kind: Str, pupils_per_adult: Int) {
   expect admin().put("/activity-kinds/{kind}", body).status() == 204
 }
 
-// That hour on the day of the trip, or from 24 on, of the days after it.
-pub fn at(hour: Int, year: Int = 2027) -> Text {
-  "{year}-06-{(1 + hour / 24).zero_pad(2)}T{(hour % 24).zero_pad(2)}:00:00.000Z"
+// A time in June, written as the server writes it. Hours from 24 on run into the days after.
+pub fn at(hour: Int, year: Int = 2027, day: Int = 1, minute: Int = 0) -> Text {
+  date = "{year.zero_pad(4)}-06-{(day + hour / 24).zero_pad(2)}"
+  "{date}T{(hour % 24).zero_pad(2)}:{minute.zero_pad(2)}:00.000Z"
 }
 
+pub fn moment(text: Str) -> Moment { json.decode<Moment>(json.quote(text)) }
+
+pub fn move_clock_to(now: Moment) { scenarios.move_clock(now - Clock.now()) }
+
+pub fn activity_between(
+  starts_at: Str,
+  ends_at: Str,
+  kind: Str = "walk",
+  title: Str = "Tour",
+  place: Str = "Park",
+) -> Text {
+  json.object()
+    .put("starts_at", starts_at)
+    .put("ends_at", ends_at)
+    .put("kind", kind)
+    .put("title", title)
+    .put("place", place)
+    .finish()
+}
+
+// The same, between two hours of 1 June.
 pub fn activity(
   from: Int,
   to: Int,
@@ -108,51 +147,41 @@ pub fn activity(
   place: Str = "Park",
   year: Int = 2027,
 ) -> Text {
-  json.object()
-    .put("starts_at", at(from, year))
-    .put("ends_at", at(to, year))
-    .put("kind", kind)
-    .put("title", title)
-    .put("place", place)
-    .finish()
+  activity_between(at(from, year), at(to, year), kind, title, place)
 }
 
-pub fn walk(starts_at: Str, ends_at: Str) -> Text {
-  activity(9, 10).replace(at(9), starts_at).replace(at(10), ends_at)
-}
-
-// A gap between two hours in 2099.
-pub fn gap_json(subgroup_id: Int, from: Int, to: Int) -> Text {
+pub fn gap_between(subgroup_id: Int, starts_at: Str, ends_at: Str) -> Text {
   json.object()
     .put("subgroup_id", subgroup_id)
-    .put("starts_at", at(from, year: 2099))
-    .put("ends_at", at(to, year: 2099))
+    .put("starts_at", starts_at)
+    .put("ends_at", ends_at)
     .finish()
+}
+
+// The same, between two hours of 1 June 2099.
+pub fn gap_json(subgroup_id: Int, from: Int, to: Int) -> Text {
+  gap_between(subgroup_id, at(from, year: 2099), at(to, year: 2099))
+}
+
+pub fn Outing.add_slot(self, subgroup_id: Int, body: Str) -> Int {
+  @post("/subgroups/{subgroup_id}/slots", body).int_at("id")
 }
 
 // Adds a walk between two hours, and returns its slot's id.
 pub fn Outing.schedule(self, subgroup_id: Int, from: Int, to: Int, year: Int = 2027) -> Int {
-  @post("/subgroups/{subgroup_id}/slots", activity(from, to, year: year)).int_at("id")
+  @add_slot(subgroup_id, activity(from, to, year: year))
 }
 
 // Gives a slot other times, of any year, as an older build would have. No route does that now.
 pub fn Outing.store_times(self, slot_id: Int, from: Str, to: Str) {
-  (starts_at, ends_at) =
-    (json.decode<Moment>(json.quote(from)), json.decode<Moment>(json.quote(to)))
-  with db.Pool = db.new_pool(), Db = test_db.of_scene() {
-    db.transaction(tx => {
-      tx.execute(
-        "update slot set starts_at = {starts_at}, ends_at = {ends_at} where id = {slot_id}"
-      )
-      tx.execute(
-        "update trip set revision = revision + 1, plan_digest = digest_of_plan(id) where id = {@id}"
-      )
-      tx.execute("""
-        update participant set day_version = day_version + 1, day_digest = digest_of_day(subgroup_id)
-        where subgroup_id in (select subgroup_id from attendance where slot_id = {slot_id})
-        """)
-    })
-  }
+  execute([
+    "update slot set starts_at = {moment(from)}, ends_at = {moment(to)} where id = {slot_id}",
+    "update trip set revision = revision + 1, plan_digest = digest_of_plan(id) where id = {@id}",
+    """
+      update participant set day_version = day_version + 1, day_digest = digest_of_day(subgroup_id)
+      where subgroup_id in (select subgroup_id from attendance where slot_id = {slot_id})
+      """,
+  ])
 }
 
 pub fn Outing.assign(self, slot_id: Int, adult: Person) -> Reply {

@@ -2,8 +2,8 @@ import json
 import keys
 import server/scenarios { Reply }
 import ./school {
-  Family, Outing, Person, activity, add_family, add_person, admin, at, outcome, set_ratio,
-  start_trip, with_server,
+  Family, Outing, Person, activity, activity_between, add_family, add_person, admin, at, outcome,
+  set_ratio, start_trip, with_server,
 }
 
 with scenarios
@@ -15,7 +15,7 @@ data Party { id: Int, walk: Int, adult: Person, families: List<Family> }
 fn add_party(zoo: Outing, name: Str, adult_name: Str, year: Int) -> Party {
   (id, adult) = (zoo.add_subgroup(name), add_person(adult_name, "staff"))
   body = activity(9, 12, place: "Trail {id}", year: year)
-  walk = zoo.post("/subgroups/{id}/slots", body).int_at("id")
+  walk = zoo.add_slot(id, body)
   _ = zoo.assign(walk, adult)
 
   families = List.filled_by(2, n => add_family("{name} {n}"))
@@ -28,7 +28,7 @@ fn lunch_until(hour: Int, place: Str = "Hall", year: Int = 2099) -> Text {
 }
 
 fn Party.add_lunch(self, zoo: Outing, adult: Person, year: Int = 2099) -> Int {
-  slot = zoo.post("/subgroups/{@id}/slots", lunch_until(13, year: year)).int_at("id")
+  slot = zoo.add_slot(@id, lunch_until(13, year: year))
   expect zoo.assign(slot, adult).status() == 200
   slot
 }
@@ -106,7 +106,7 @@ test "replacing or deleting a shared slot applies to all of its subgroups" {
     blue.consent(zoo)
     before = zoo.get("").body
 
-    longer = lunch_until(13).replace("T13:00", "T13:30")
+    longer = activity_between(at(12, 2099), at(13, 2099, minute: 30), "meal", "Lunch", "Hall")
     for refused in [zoo.put("/slots/{lunch}", longer), zoo.join(red.walk, green.id)] {
       expect outcome(refused) == "overlap"
     }
@@ -156,8 +156,8 @@ test "a shared slot has each subgroup's own gaps, and is short once if its adult
     expect zoo.join(lunch, blue.id).json_at("readiness.gaps") == "[{gaps.join(",")}]"
 
     farm = start_trip("Farm")
-    body = activity(12, 14, year: 2099).replace("T12:00", "T12:30")
-    slot = farm.post("/subgroups/{farm.add_subgroup("Gold")}/slots", body).int_at("id")
+    body = activity_between(at(12, year: 2099, minute: 30), at(14, year: 2099))
+    slot = farm.add_slot(farm.add_subgroup("Gold"), body)
     _ = farm.assign(slot, red.adult)
 
     report = zoo.get("/readiness")
@@ -250,14 +250,15 @@ test "a slot that differs in any one part isn't a copy" {
   with_server(() => {
     LunchTrip { zoo, blue, lunch, .. } = lunch_trip()
     second = blue.add_lunch(zoo, blue.adult)
-    for (part, other) in [
-      ("12:00:00.000", "12:00:00.000001"),
-      ("13:00:00.000", "13:00:00.000001"),
-      ("meal", "walk"),
-      ("Lunch", "lunch"),
-      ("Hall", "Hall "),
+    (noon, one) = (at(12, year: 2099), at(13, year: 2099))
+    for body in [
+      activity_between("2099-06-01T12:00:00.000001Z", one, "meal", "Lunch", "Hall"),
+      activity_between(noon, "2099-06-01T13:00:00.000001Z", "meal", "Lunch", "Hall"),
+      activity_between(noon, one, "walk", "Lunch", "Hall"),
+      activity_between(noon, one, "meal", "lunch", "Hall"),
+      activity_between(noon, one, "meal", "Lunch", "Hall "),
     ] {
-      expect zoo.put("/slots/{second}", lunch_until(13).replace(part, other)).status() == 200
+      expect zoo.put("/slots/{second}", body).status() == 200
       expect zoo.join(lunch, blue.id).text_at("code") == "overlap"
     }
   })

@@ -1,8 +1,8 @@
 import keys
-import time
 import server/scenarios
 import ./school {
-  Approved, activity, add_person, admin, approved_trip, small_trip, start_trip, with_server,
+  Approved, activity, add_person, approved_trip, at, first_admin, moment, move_clock_to, small_trip,
+  start_trip, with_server,
 }
 
 with scenarios
@@ -32,7 +32,7 @@ test "only the school's current staff can supervise, and only in the trip's own 
     expect start_trip("Farm").assign(ann.slot, sam).status() == 404
 
     _ = zoo.assign(ann.slot, sam)
-    _ = admin().delete("/accounts/{sam.id}")
+    sam.close()
     expect zoo.get("").json_at("slots.0.adult_ids") == "[]"
     expect zoo.assign(ann.slot, sam).status() == 404
   })
@@ -42,7 +42,7 @@ test "the first administrator can't be closed, and keeps their slots" {
   with_server(() => {
     (zoo, ann, _) = small_trip()
     seen = zoo.put("/slots/{ann.slot}/adults/1", "").int_at("readiness.revision")
-    expect admin().delete("/accounts/1").status() == 404
+    expect first_admin().try_to_close().status() == 404
     expect zoo.get("").json_at("slots.0.adult_ids") == "[1]" and zoo.revision() == seen
   })
 }
@@ -107,8 +107,7 @@ test "a slot keeps its adult if they're closed just after its end, and not if ju
   with_server(() => {
     Approved { zoo, slot, sam, .. } = approved_trip(year: 2027)
     if is_canceled { _ = zoo.post("/cancellation", "") }
-    end = time.parse(school.at(11)) else panic("it's a time")
-    scenarios.move_clock(end + offset - Clock.now())
+    move_clock_to(moment(at(11)) + offset)
     sam.close()
 
     scenarios.move_clock(1h)
