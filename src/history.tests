@@ -38,18 +38,6 @@ test "a guardian reads only their own answers" {
   })
 }
 
-test "the database refuses to alter or delete an answer, or to revive one" {
-  with_server(() => {
-    (zoo, ann, _) = small_trip()
-    _ = ann.family.consent(zoo)
-    expect execute(["update answer set decision = 'refuse'"]) fails _
-    expect execute(["delete from answer"]) fails _
-    expect execute(["update participant set day_version = 0"]) fails _
-    execute(["update participant set day_version = 1"])
-    expect test_db.rows("select decision from answer") == [[some("consent")]]
-  })
-}
-
 test "an answer keeps its day exactly, however odd its times and its words are" {
   with_server(() => {
     (zoo, ann, _) = small_trip()

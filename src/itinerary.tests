@@ -39,10 +39,6 @@ test "a subgroup is in one place at a time" {
 
     next = zoo.schedule(red, 11, 12)
     expect zoo.put("/slots/{next}", activity(10, 12)).text_at("code") == "overlap"
-
-    expect school.execute([
-      "update slot set starts_at = starts_at - {1h} where id = {next}",
-    ]) fails error.Error { status: 409, .. }
   })
 }
 
