@@ -9,7 +9,7 @@ import pathlib
 import sys
 
 sys.path.insert(0, str(pathlib.Path(__file__).parent.parent / "test"))
-from service import ADMIN, call, load, timed, with_servers
+from support.servers import ADMIN, call, sql, timed, with_servers
 
 HOUR = "interval '1 hour'"
 
@@ -20,7 +20,7 @@ def add_trips(ids, first_adult, slots, start, length=HOUR):
     trips = f"generate_series({ids[0]}, {ids[-1]}) t"
     adults = f"generate_series({first_adult}, {first_adult + 4}) adult"
     numbers = f"generate_series(0, {slots - 1}) n"
-    load(f"""
+    sql(f"""
         insert into account (id, name, role) select adult, 'Staff', 'staff' from {adults}
           on conflict do nothing;
         -- The rules' checks would make this slow to load.
@@ -85,7 +85,7 @@ def check_closing_adults_with_a_long_past():
 
 
 def check_a_guardian_who_refused_every_trip():
-    load("""
+    sql("""
         insert into account (id, name, role) values (40, 'Guardian', 'guardian');
         insert into guardianship values (1, 40);
         alter table answer disable trigger user;
@@ -101,7 +101,6 @@ def check_a_guardian_who_refused_every_trip():
 
 
 def check_everything():
-    call(ADMIN, "PUT", "/activity-kinds/walk", {"pupils_per_adult": 30}, 204)
     call(ADMIN, "POST", "/pupils", {"name": "Ann"}, 201)
     check_a_large_trip_among_small_ones()
     check_a_large_trip_among_long_ones()

@@ -10,12 +10,12 @@ import sys
 
 sys.path.insert(0, str(pathlib.Path(__file__).parent.parent / "test"))
 from moves import HOUR, check_move
-from service import ADMIN, LARGEST_TRIPS, call, load, with_servers
+from service import LARGEST_TRIPS
+from support.servers import sql, with_servers
 
 
 def check_everything():
-    call(ADMIN, "PUT", "/activity-kinds/walk", {"pupils_per_adult": 30}, 204)
-    load(LARGEST_TRIPS)
+    sql(LARGEST_TRIPS)
     check_move(10, HOUR)
     check_move(10, -HOUR)
 

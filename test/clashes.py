@@ -1,10 +1,7 @@
 #!/usr/bin/env python3
 """Runs the built program on a school whose 100 largest trips share five adults."""
 
-import os
-import shutil
-
-from service import ADMIN, call, load, timed, walk, with_servers
+from support.servers import ADMIN, call, sql, timed, walk, with_servers
 
 # 100 trips, each with all the slots and duties that it may have. They share their five adults, but
 # each has its own half minute of every hour, so nobody is double-booked.
@@ -54,7 +51,7 @@ commit;
 
 
 def check_very_many_separate_clashes():
-    load(SPANNING_TRIP)
+    sql(SPANNING_TRIP)
     adults = list(range(4000, 4005))
     report = timed(ADMIN, "GET", "/trips/99/readiness")
     assert len(report["short_of_adults"]) == 1000
@@ -84,15 +81,10 @@ def check_a_trip_whose_adults_are_busy():
 
 
 def check_everything():
-    call(ADMIN, "PUT", "/activity-kinds/walk", {"pupils_per_adult": 30}, 204)
     call(ADMIN, "POST", "/pupils", {"name": "Ann"}, 201)
-    load(CROWDED_TRIPS)
+    sql(CROWDED_TRIPS)
     check_very_many_separate_clashes()
     check_a_trip_whose_adults_are_busy()
 
 
-if shutil.which("psql"):
-    with_servers(check_everything)
-else:
-    with open(os.environ["SKIP_FILE"], "w") as reason:
-        reason.write("the crowded trips need psql, which isn't on the PATH")
+with_servers(check_everything)

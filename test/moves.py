@@ -4,11 +4,9 @@ allow. The slowest of those is in slow/longest_move.py."""
 
 import datetime
 import json
-import os
-import shutil
 
-from service import ADMIN, LARGEST_SHARED_TRIPS, LARGEST_TRIPS
-from service import at_once, call, load, send, timed, walk, with_servers
+from service import LARGEST_SHARED_TRIPS, LARGEST_TRIPS
+from support.servers import ADMIN, at_once, call, send, sql, timed, walk, with_servers
 
 HOUR = datetime.timedelta(hours=1)
 
@@ -78,20 +76,15 @@ def check_move(id, by):
 
 def check_the_largest_trips():
     for statements in [LARGEST_TRIPS, LARGEST_SHARED_TRIPS, BACK_TO_BACK]:
-        load(statements)
+        sql(statements)
     for id, by in [(14, HOUR), (14, -HOUR), (11, HOUR), (12, -HOUR), (13, HOUR)]:
         assert len(read_trip(id)["pupils"]) == 1000
         check_move(id, by)
 
 
 def check_everything():
-    call(ADMIN, "PUT", "/activity-kinds/walk", {"pupils_per_adult": 30}, 204)
     check_racing_moves()
-    if shutil.which("psql"):
-        check_the_largest_trips()
-    else:
-        with open(os.environ["SKIP_FILE"], "w") as reason:
-            reason.write("the largest trips need psql, which isn't on the PATH")
+    check_the_largest_trips()
 
 
 if __name__ == "__main__":

@@ -2,84 +2,13 @@
 """Runs two copies of the built program on one real database. It has many callers act at once, and
 then sends the largest trip that the quotas allow through each route."""
 
-import concurrent.futures
 import json
-import os
-import secrets
-import shutil
-import subprocess
-import time
-import urllib.error
-import urllib.request
 
-ADMIN = secrets.token_hex(16)
-PORTS = [int(os.environ["PORT"]), int(os.environ["PORT"]) + 1]
-
-
-def send(token, method, path, body=None, copy=0):
-    request = urllib.request.Request(
-        f"http://127.0.0.1:{PORTS[copy % 2]}{path}",
-        method=method,
-        data=None if body is None else json.dumps(body).encode(),
-        headers={"Authorization": f"Bearer {token}", "Content-Type": "application/json"},
-    )
-    try:
-        reply = urllib.request.urlopen(request, timeout=60)
-    except urllib.error.HTTPError as refusal:
-        reply = refusal
-    return reply.status, reply.read()
-
-
-def call(token, method, path, body=None, status=200, copy=0):
-    got, text = send(token, method, path, body, copy)
-    assert got == status, f"{method} {path}: {got} {text[:200]}"
-    return json.loads(text) if text else None
-
-
-def timed(token, method, path, body=None, status=200):
-    start = time.monotonic()
-    reply = call(token, method, path, body, status)
-    print(f"{time.monotonic() - start:6.3f} s  {method} {path}")
-    return reply
-
-
-def wait_until_up(copy):
-    for _ in range(300):
-        try:
-            return call(ADMIN, "GET", "/accounts", copy=copy)
-        except OSError:
-            time.sleep(0.1)
-    raise AssertionError("the server didn't start")
-
-
-def at_once(action, items):
-    with concurrent.futures.ThreadPoolExecutor(30) as pool:
-        return list(pool.map(action, items))
-
-
-def add_account(role):
-    return call(ADMIN, "POST", "/accounts", {"name": role, "role": role}, 201)
-
-
-def add_guardian(pupil):
-    guardian = add_account("guardian")
-    call(ADMIN, "PUT", f"/pupils/{pupil}/guardians/{guardian['id']}", status=204)
-    return guardian["token"]
-
-
-def walk(day, place):
-    return {
-        "starts_at": f"{day}T09:00:00Z",
-        "ends_at": f"{day}T11:00:00Z",
-        "kind": "walk",
-        "title": "Tour",
-        "place": place,
-    }
+from support.servers import ADMIN, add_account, add_guardian, at_once, call, send, sql, timed, walk, with_servers
 
 
 def check_a_busy_trip():
     """A class of 30 is placed at once, and its guardians all answer at once, on both copies."""
-    call(ADMIN, "PUT", "/activity-kinds/walk", {"pupils_per_adult": 30}, 204)
     leader = add_account("leader")
     token = leader["token"]
     trip = "/trips/%d" % call(token, "POST", "/trips", {"title": "Zoo"}, 201)["id"]
@@ -158,23 +87,18 @@ alter table answer enable trigger user;
 """
 
 
-def load(statements):
-    psql = ["psql", "-q", "-v", "ON_ERROR_STOP=1", os.environ["DATABASE_URL"]]
-    subprocess.run(psql, input=statements, text=True, check=True)
-
-
 def check_closed_guardians():
     """All of the largest trips' guardians are closed, during those trips or after. Then that's undone."""
     guardians = "where id between 2000 and 2999"
     for closed_at, lacking in [("2028-01-02Z", 1000), ("2029-01-01Z", 0)]:
-        load(f"update account set is_closed = true, closed_at = '{closed_at}' {guardians}")
+        sql(f"update account set is_closed = true, closed_at = '{closed_at}' {guardians}")
         for id in [10, 11]:
             assert len(timed(ADMIN, "GET", f"/trips/{id}/readiness")["lacking_consent"]) == lacking
-    load(f"update account set is_closed = false, closed_at = null {guardians}")
+    sql(f"update account set is_closed = false, closed_at = null {guardians}")
 
 
 def check_the_largest_trips():
-    load(LARGEST_TRIPS)
+    sql(LARGEST_TRIPS)
     check_closed_guardians()
     spare_pupil, spare_adult = 1, 1
 
@@ -247,7 +171,7 @@ commit;
 
 
 def check_the_largest_shared_trips():
-    load(LARGEST_SHARED_TRIPS)
+    sql(LARGEST_SHARED_TRIPS)
 
     # A merge fits at the limit, and makes no room, since the slot then counts twice.
     one_more = "/trips/12/slots/12999/subgroups/1200"
@@ -296,7 +220,7 @@ commit;
 
 
 def check_closing_an_adult_on_many_trips():
-    load(MANY_TRIPS)
+    sql(MANY_TRIPS)
     timed(ADMIN, "DELETE", "/accounts/3000", status=204)
     for id in [20000, 23999]:
         trip = call(ADMIN, "GET", f"/trips/{id}")
@@ -306,31 +230,9 @@ def check_closing_an_adult_on_many_trips():
 def check_everything():
     check_a_busy_trip()
     check_racing_joins()
-    if shutil.which("psql"):
-        check_the_largest_trips()
-        check_the_largest_shared_trips()
-        check_closing_an_adult_on_many_trips()
-    else:
-        with open(os.environ["SKIP_FILE"], "w") as reason:
-            reason.write("the largest trips need psql, which isn't on the PATH")
-
-
-def with_servers(check):
-    servers = [
-        subprocess.Popen(
-            [os.environ["PROGRAM"]],
-            env={**os.environ, "PORT": str(port), "ADMIN_TOKEN": ADMIN},
-        )
-        for port in PORTS
-    ]
-    try:
-        wait_until_up(0)
-        wait_until_up(1)
-        check()
-    finally:
-        for server in servers:
-            server.terminate()
-            server.wait()
+    check_the_largest_trips()
+    check_the_largest_shared_trips()
+    check_closing_an_adult_on_many_trips()
 
 
 if __name__ == "__main__":

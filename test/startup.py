@@ -5,7 +5,7 @@ import os
 import subprocess
 import urllib.request
 
-from service import PORTS, with_servers
+from support.servers import PORTS, with_servers
 
 
 def check_bad_tokens():
