@@ -9,15 +9,15 @@ import pathlib
 import sys
 
 sys.path.insert(0, str(pathlib.Path(__file__).parent.parent / "test"))
-from moves import HOUR, check_move
-from service import LARGEST_TRIPS
-from support.servers import sql, with_servers
+from support import schools
+from support.moving import HOUR, check_move
+from support.servers import with_servers
 
 
 def check_everything():
-    sql(LARGEST_TRIPS)
-    check_move(10, HOUR)
-    check_move(10, -HOUR)
+    one_day, _, _ = schools.add_largest_trips()
+    check_move(one_day.id, HOUR)
+    check_move(one_day.id, -HOUR)
 
 
 with_servers(check_everything)

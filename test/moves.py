@@ -2,42 +2,11 @@
 """Races moves on two copies of the built program, and then moves the largest trips that the quotas
 allow. The slowest of those is in slow/longest_move.py."""
 
-import datetime
 import json
 
-from service import LARGEST_SHARED_TRIPS, LARGEST_TRIPS
-from support.servers import ADMIN, at_once, call, send, sql, timed, walk, with_servers
-
-HOUR = datetime.timedelta(hours=1)
-
-# Each of its 100 subgroups has ten pupils, and ten slots in a row of an hour each.
-BACK_TO_BACK = """
-begin;
-insert into trip (id, title, leader_id) values (14, 'Back to back', 1);
-insert into subgroup select n, 14, 'Red' from generate_series(1400, 1499) n;
-insert into slot
-  select n, 14, start, start + interval '1 hour', 'walk', 'Tour', 'Zoo'
-  from generate_series(14000, 14999) n,
-    lateral (select timestamptz '2099-06-01T09:00Z' + n % 10 * interval '1 hour' as start) times;
-insert into attendance select trip_id, id, id / 10, starts_at, ends_at from slot where trip_id = 14;
-insert into participant
-  select trip_id, n, id, 1, digest_of_day(id) from generate_series(1000, 1999) n, subgroup
-  where trip_id = 14 and id % 100 = n % 100;
-update trip set revision = 1, plan_digest = digest_of_plan(id) where id = 14;
-commit;
-"""
-
-
-def parse_time(text):
-    return datetime.datetime.strptime(text, "%Y-%m-%dT%H:%M:%S.%f%z")
-
-
-def read_trip(id):
-    trip = call(ADMIN, "GET", f"/trips/{id}")
-    for slot in trip["slots"]:
-        for field in ["starts_at", "ends_at"]:
-            slot["activity"][field] = parse_time(slot["activity"][field])
-    return trip
+from support import schools
+from support.moving import HOUR, check_move, read_trip
+from support.servers import ADMIN, at_once, call, send, walk, with_servers
 
 
 def check_racing_moves():
@@ -59,27 +28,23 @@ def check_racing_moves():
             call(ADMIN, "DELETE", f"/trips/{id}/slots/{json.loads(text)['id']}")
 
 
-def check_move(id, by):
-    expected = read_trip(id)
-    expected["revision"] += 1
-    for pupil in expected["pupils"]:
-        pupil["day_version"] += 1
-    for slot in expected["slots"]:
-        slot["activity"]["starts_at"] += by
-        slot["activity"]["ends_at"] += by
-
-    start = expected["slots"][0]["activity"]["starts_at"].isoformat()
-    moved = timed(ADMIN, "PUT", f"/trips/{id}/start", {"starts_at": start})
-    assert moved["affected_pupil_ids"] == [pupil["pupil_id"] for pupil in expected["pupils"]]
-    assert read_trip(id) == expected
-
-
 def check_the_largest_trips():
-    for statements in [LARGEST_TRIPS, LARGEST_SHARED_TRIPS, BACK_TO_BACK]:
-        sql(statements)
-    for id, by in [(14, HOUR), (14, -HOUR), (11, HOUR), (12, -HOUR), (13, HOUR)]:
-        assert len(read_trip(id)["pupils"]) == 1000
-        check_move(id, by)
+    _, many_days, _ = schools.add_largest_trips()
+    copies, shared = schools.add_largest_shared_trips()
+
+    # Each of its 100 subgroups has ten pupils, and ten slots in a row of an hour each.
+    [back_to_back] = schools.add_trips(
+        1,
+        slots=1000,
+        start="2099-06-01T09:00Z",
+        later="n % 10 * interval '1 hour'",
+        subgroups=100,
+        attends="g = n / 10",
+        pupils=many_days.pupils,
+    )
+    for trip, by in [(back_to_back, HOUR), (back_to_back, -HOUR), (many_days, HOUR), (copies, -HOUR), (shared, HOUR)]:
+        assert len(read_trip(trip.id)["pupils"]) == 1000
+        check_move(trip.id, by)
 
 
 def check_everything():
@@ -87,5 +52,4 @@ def check_everything():
     check_the_largest_trips()
 
 
-if __name__ == "__main__":
-    with_servers(check_everything)
+with_servers(check_everything)

@@ -4,6 +4,7 @@ then sends the largest trip that the quotas allow through each route."""
 
 import json
 
+from support import schools
 from support.servers import ADMIN, add_account, add_guardian, at_once, call, send, sql, timed, walk, with_servers
 
 
@@ -52,179 +53,120 @@ def check_racing_joins():
         assert outcomes.count((200, None)) == 2 and outcomes.count((409, "overlap")) == 6, outcomes
 
 
-# Two trips at every quota, which share their adults and their times. Sending this through the API
-# would take minutes. In the first, all of the slots are one subgroup's. In the second, they're
-# spread over all of its subgroups. Every text is as long as it can be.
-LARGEST_TRIPS = """
-begin;
-create temp view long_text as select repeat(chr(128512), 200) as words;
-insert into account (id, name, role) select n, 'Staff', 'staff' from generate_series(1000, 1004) n;
-insert into account (id, name, role) select n, 'Guardian', 'guardian' from generate_series(2000, 2999) n;
-insert into pupil select n, words from generate_series(1000, 1999) n, long_text;
-insert into guardianship select n, n + 1000 from generate_series(1000, 1999) n;
-insert into trip (id, title, leader_id) values (10, 'One day', 1), (11, 'Many days', 1);
-insert into subgroup select n, n / 100, words from generate_series(1000, 1199) n, long_text;
-insert into slot
-  select n, n / 1000, start, start + interval '1 hour', 'walk', words, words
-  from generate_series(10000, 11999) n, long_text,
-    lateral (select timestamptz '2028-01-01Z' + n % 1000 * interval '1 hour' as start) times;
-insert into attendance
-  select trip_id, id, case when trip_id = 10 then 1000 else 1100 + id % 100 end, starts_at, ends_at
-  from slot where trip_id >= 10;
-create temp table days as select id, trip_id, digest_of_day(id) as digest from subgroup;
-insert into participant
-  select trip_id, n, id, 1, digest from generate_series(1000, 1999) n, days
-  where id in (1000, 1100 + n % 100);
-insert into duty
-  select n / 1000, n, adult from generate_series(10000, 11999) n, generate_series(1000, 1004) adult;
-update trip set revision = 1, plan_digest = digest_of_plan(id) where id >= 10;
-commit;
--- These consents leave out their copies of the day, which would come to over a gigabyte.
-alter table answer disable trigger user;
-insert into answer (trip_id, pupil_id, guardian_id, number, decision, day_version, day)
-  select trip_id, pupil_id, pupil_id + 1000, 1, 'consent', 1, '[]' from participant where trip_id >= 10;
-alter table answer enable trigger user;
-"""
-
-
-def check_closed_guardians():
+def check_closed_guardians(trips, guardians):
     """All of the largest trips' guardians are closed, during those trips or after. Then that's undone."""
-    guardians = "where id between 2000 and 2999"
+    theirs = f"where id = any({schools.array(guardians)})"
     for closed_at, lacking in [("2028-01-02Z", 1000), ("2029-01-01Z", 0)]:
-        sql(f"update account set is_closed = true, closed_at = '{closed_at}' {guardians}")
-        for id in [10, 11]:
-            assert len(timed(ADMIN, "GET", f"/trips/{id}/readiness")["lacking_consent"]) == lacking
-    sql(f"update account set is_closed = false, closed_at = null {guardians}")
+        sql(f"update account set is_closed = true, closed_at = '{closed_at}' {theirs}")
+        for trip in trips:
+            assert len(timed(ADMIN, "GET", f"{trip.path}/readiness")["lacking_consent"]) == lacking
+    sql(f"update account set is_closed = false, closed_at = null {theirs}")
 
 
-def check_the_largest_trips():
-    sql(LARGEST_TRIPS)
-    check_closed_guardians()
-    spare_pupil, spare_adult = 1, 1
+def check_one_largest_trip(trip, other_trip, *, short_slots, gaps, affected, free_day):
+    """Reads and changes the trip. One slot, which has `affected` pupils, is left on `free_day`."""
+    path, slot, group = trip.path, f"{trip.path}/slots/{trip.slots[900]}", trip.subgroups[0]
+    assert len(timed(ADMIN, "GET", path)["slots"]) == 1000
+    report = timed(ADMIN, "GET", f"{path}/readiness")
+    assert report["lacking_consent"] == [], report["lacking_consent"][:1]
+    assert len(report["short_of_adults"]) == short_slots
+    assert all(short["clashing_trip_ids"] == [other_trip.id] for short in report["short_of_adults"])
+    assert len(report["gaps"]) == gaps
+    timed(ADMIN, "POST", f"{path}/approval", {"revision": 1}, 409)
 
-    for id, group, affected in [(10, 1000, 1000), (11, 1100, 10)]:
-        trip, slot = f"/trips/{id}", f"/trips/{id}/slots/{id * 1000 + 900}"
-        assert len(timed(ADMIN, "GET", trip)["slots"]) == 1000
-        report = timed(ADMIN, "GET", f"{trip}/readiness")
-        assert report["lacking_consent"] == [], report["lacking_consent"][:1]
+    [spare_pupil], [spare_adult] = schools.add_pupils(1), schools.add_accounts("staff", 1)
+    for method, one_more, body in [
+        ("POST", f"{path}/subgroups", {"name": "One more"}),
+        ("POST", f"{path}/subgroups/{group}/slots", walk("2029-01-01", "Zoo")),
+        ("PUT", f"{path}/pupils/{spare_pupil}", {"subgroup_id": group}),
+        ("PUT", f"{slot}/adults/{spare_adult}", None),
+    ]:
+        assert timed(ADMIN, method, one_more, body, 409)["code"] == "too_large"
 
-        # Every adult is double-booked, until the first round moves one slot out of the way.
-        assert len(report["short_of_adults"]) == (1000 if id == 10 else 999)
-        other_trip = 11 if id == 10 else 10
-        assert all(short["clashing_trip_ids"] == [other_trip] for short in report["short_of_adults"])
+    moved = timed(ADMIN, "PUT", slot, walk(free_day, "Zoo"))
+    assert len(moved["affected_pupil_ids"]) == affected
+    timed(ADMIN, "PUT", f"{path}/pupils/{trip.pupils[1]}", {"subgroup_id": trip.subgroups[2]})
+    timed(ADMIN, "DELETE", f"{path}/pupils/{trip.pupils[1]}")
+    timed(ADMIN, "DELETE", f"{slot}/adults/{trip.adults[0]}")
 
-        # In the second, all but one subgroup start late, and all but one finish early.
-        assert len(report["gaps"]) == (0 if id == 10 else 900 + 99 + 99)
-        timed(ADMIN, "POST", f"{trip}/approval", {"revision": 1}, 409)
 
-        for method, path, body in [
-            ("POST", f"{trip}/subgroups", {"name": "One more"}),
-            ("POST", f"{trip}/subgroups/{group}/slots", walk("2029-01-01", "Zoo")),
-            ("PUT", f"{trip}/pupils/{spare_pupil}", {"subgroup_id": group}),
-            ("PUT", f"{slot}/adults/{spare_adult}", None),
-        ]:
-            assert timed(ADMIN, method, path, body, 409)["code"] == "too_large"
-
-        moved = timed(ADMIN, "PUT", slot, walk(f"20{id}-01-01", "Zoo"))
-        assert len(moved["affected_pupil_ids"]) == affected
-        timed(ADMIN, "PUT", f"{trip}/pupils/1001", {"subgroup_id": group + 2})
-        timed(ADMIN, "DELETE", f"{trip}/pupils/1001")
-        timed(ADMIN, "DELETE", f"{slot}/adults/1000")
-
-    timed(ADMIN, "DELETE", "/accounts/1001", status=204)
-    guardian, child = add_guardian(1000), "/children/1000/trips/10"
+def check_answering_for_the_longest_day(trip):
+    pupil = trip.pupils[0]
+    guardian, child = add_guardian(pupil), f"/children/{pupil}{trip.path}"
     day = timed(guardian, "GET", child)
     assert len(day["day"]) == 1000
     for decision in ["refuse", "consent"] * 5:
         answer = {"decision": decision, "day_version": day["day_version"]}
         timed(guardian, "POST", f"{child}/answers", answer)
     assert len(timed(guardian, "GET", f"{child}/answers")["items"]) == 10
-    assert len(timed(ADMIN, "GET", "/trips/10/pupils/1000/answers")["items"]) == 10
+    assert len(timed(ADMIN, "GET", f"{trip.path}/pupils/{pupil}/answers")["items"]) == 10
 
 
-# Two more at every quota, whose 100 subgroups all do the same ten things. In the first, each has its
-# own copies and five adults, and the very last copy is an hour late. In the second, they share ten
-# slots, which each have all 500 adults.
-LARGEST_SHARED_TRIPS = """
-begin;
-create temp view long_text as select repeat(chr(128512), 200) as words;
-insert into account (id, name, role) select n, 'Staff', 'staff' from generate_series(5000, 5499) n;
-insert into trip (id, title, leader_id) values (12, 'Copies', 1), (13, 'Shared', 1);
-insert into subgroup select n, n / 100, words from generate_series(1200, 1399) n, long_text;
-insert into slot
-  select n, n / 1000, start, start + interval '30 minutes', 'walk', words, words
-  from generate_series(12000, 13009) n, long_text, lateral (
-    select timestamptz '2030-01-01Z' + (n / 1000 * 24 + n % 10 + (n = 12999)::int) * interval '1 hour'
-      as start) times;
-insert into attendance
-  select trip_id, slot.id, subgroup.id, starts_at, ends_at from slot join subgroup using (trip_id)
-  where trip_id = 13 or (trip_id = 12 and subgroup.id = slot.id / 10);
-insert into participant
-  select trip_id, n, id, 1, digest_of_day(id) from generate_series(1000, 1999) n, subgroup
-  where trip_id in (12, 13) and id % 100 = n % 100;
-insert into duty
-  select trip_id, slot_id, 5000 + subgroup_id % 100 * 5 + n from attendance, generate_series(0, 4) n
-  where trip_id in (12, 13);
-update trip set revision = 1, plan_digest = digest_of_plan(id) where id in (12, 13);
-commit;
-"""
+def check_the_largest_trips():
+    one_day, many_days, guardians = schools.add_largest_trips()
+    check_closed_guardians([one_day, many_days], guardians)
+
+    # Every adult is double-booked, until the first of these moves one slot out of the way. In the second
+    # trip, all but one subgroup start late, and all but one finish early.
+    check_one_largest_trip(one_day, many_days, short_slots=1000, gaps=0, affected=1000, free_day="2010-01-01")
+    check_one_largest_trip(
+        many_days, one_day, short_slots=999, gaps=900 + 99 + 99, affected=10, free_day="2011-01-01"
+    )
+
+    timed(ADMIN, "DELETE", f"/accounts/{one_day.adults[1]}", status=204)
+    check_answering_for_the_longest_day(one_day)
 
 
-def check_the_largest_shared_trips():
-    sql(LARGEST_SHARED_TRIPS)
-
-    # A merge fits at the limit, and makes no room, since the slot then counts twice.
-    one_more = "/trips/12/slots/12999/subgroups/1200"
+def check_merging_at_the_limit(trip):
+    """A merge fits at the limit, and makes no room, since the slot then counts twice."""
+    one_more = f"{trip.path}/slots/{trip.slots[-1]}/subgroups/{trip.subgroups[0]}"
     assert timed(ADMIN, "PUT", one_more, status=409)["code"] == "too_large"
-    assert timed(ADMIN, "PUT", "/trips/12/slots/12000/subgroups/1201")["affected_pupil_ids"] == []
-    slots = timed(ADMIN, "GET", "/trips/12")["slots"]
-    assert len(slots) == 999 and slots[0]["adult_ids"] == list(range(5000, 5010)), slots[0]
+    merge = f"{trip.path}/slots/{trip.slots[0]}/subgroups/{trip.subgroups[1]}"
+    assert timed(ADMIN, "PUT", merge)["affected_pupil_ids"] == []
+    slots = timed(ADMIN, "GET", trip.path)["slots"]
+    assert len(slots) == 999 and slots[0]["adult_ids"] == trip.adults[:10], slots[0]
     assert timed(ADMIN, "PUT", one_more, status=409)["code"] == "too_large"
 
-    trip, slot = "/trips/13", "/trips/13/slots/13000"
-    slots = timed(ADMIN, "GET", trip)["slots"]
-    assert [each["subgroup_ids"] for each in slots] == [list(range(1300, 1400))] * 10
-    report = timed(ADMIN, "GET", f"{trip}/readiness")
+
+def check_slots_that_everyone_shares(trip):
+    slot, group = f"{trip.path}/slots/{trip.slots[0]}", f"subgroups/{trip.subgroups[0]}"
+    slots = timed(ADMIN, "GET", trip.path)["slots"]
+    assert [each["subgroup_ids"] for each in slots] == [trip.subgroups] * 10
+    report = timed(ADMIN, "GET", f"{trip.path}/readiness")
     assert report["short_of_adults"] == [] and len(report["gaps"]) == 900
-    added = timed(ADMIN, "POST", f"{trip}/subgroups/1300/slots", walk("2029-01-01", "Zoo"), 409)
+    added = timed(ADMIN, "POST", f"{trip.path}/{group}/slots", walk("2029-01-01", "Zoo"), 409)
     assert added["code"] == "too_large"
 
     for method, path, body, affected in [
-        ("DELETE", f"{slot}/subgroups/1300", None, 10),
-        ("PUT", f"{slot}/subgroups/1300", None, 10),
+        ("DELETE", f"{slot}/{group}", None, 10),
+        ("PUT", f"{slot}/{group}", None, 10),
         ("PUT", slot, walk("2029-01-01", "Zoo"), 1000),
         ("DELETE", slot, None, 1000),
     ]:
         assert len(timed(ADMIN, method, path, body)["affected_pupil_ids"]) == affected
 
-    for pupil in range(1000, 2000, 100):
-        call(ADMIN, "DELETE", f"{trip}/pupils/{pupil}")
-    assert timed(ADMIN, "DELETE", f"{trip}/subgroups/1300")["affected_pupil_ids"] == []
+    # These are the first subgroup's pupils.
+    for pupil in trip.pupils[::100]:
+        call(ADMIN, "DELETE", f"{trip.path}/pupils/{pupil}")
+    assert timed(ADMIN, "DELETE", f"{trip.path}/{group}")["affected_pupil_ids"] == []
 
 
-# A leader can plan these in a few minutes. Each has one slot, with the same two adults.
-MANY_TRIPS = """
-begin;
-insert into account (id, name, role) values (3000, 'Leader', 'leader'), (3001, 'Staff', 'staff');
-insert into trip (id, title, leader_id) select n, 'Zoo', 3000 from generate_series(20000, 23999) n;
-insert into subgroup select id, id, 'Red' from trip where leader_id = 3000;
-insert into slot
-  select id, id, '2099-06-01T09:00Z', '2099-06-01T11:00Z', 'walk', 'Tour', 'Zoo'
-  from trip where leader_id = 3000;
-insert into attendance select id, id, id, starts_at, ends_at from slot where trip_id >= 20000;
-insert into duty select id, id, adult from trip, generate_series(3000, 3001) adult where leader_id = 3000;
-analyze;
-update trip set revision = 1, plan_digest = digest_of_plan(id) where leader_id = 3000;
-commit;
-"""
+def check_the_largest_shared_trips():
+    copies, shared = schools.add_largest_shared_trips()
+    check_merging_at_the_limit(copies)
+    check_slots_that_everyone_shares(shared)
 
 
 def check_closing_an_adult_on_many_trips():
-    sql(MANY_TRIPS)
-    timed(ADMIN, "DELETE", "/accounts/3000", status=204)
-    for id in [20000, 23999]:
-        trip = call(ADMIN, "GET", f"/trips/{id}")
-        assert trip["revision"] == 2 and trip["slots"][0]["adult_ids"] == [3001], trip
+    """A leader can plan this many in a few minutes."""
+    [leader], [helper] = schools.add_accounts("leader", 1), schools.add_accounts("staff", 1)
+    trips = schools.add_trips(
+        4000, slots=1, start="2099-06-01T09:00Z", length="2 hours", adults=[leader, helper], leader=leader, analyze=True
+    )
+    timed(ADMIN, "DELETE", f"/accounts/{leader}", status=204)
+    for trip in [trips[0], trips[-1]]:
+        plan = call(ADMIN, "GET", trip.path)
+        assert plan["revision"] == 2 and plan["slots"][0]["adult_ids"] == [helper], plan
 
 
 def check_everything():
@@ -235,5 +177,4 @@ def check_everything():
     check_closing_an_adult_on_many_trips()
 
 
-if __name__ == "__main__":
-    with_servers(check_everything)
+with_servers(check_everything)
