@@ -1,45 +1,81 @@
 # School trip consent service
 
-An HTTP service on Postgres. Leaders plan trips, guardians consent for their own children, and an
-administrator approves a trip once every pupil has consent and every subgroup has enough adults.
-Each change to a plan voids the consent of just the pupils whose day it alters, and rechecks the trip.
+This service keeps track of guardians' consent and of staff cover for a school's trips. It's an HTTP
+service, and keeps its data in Postgres.
 
-## Running it
+A leader splits a trip's pupils into subgroups, schedules each subgroup's activities in slots, and assigns
+adults to those. Guardians consent for their own children. An administrator approves the trip once every
+pupil has consent and every slot has enough adults. When the plan changes, the service voids the consent of
+just the pupils whose own day is different, and checks the trip again.
 
-It needs Postgres 14 or later. `stet build` writes the program to tmp/main.
+## Trying it
 
+You need `stet`, Postgres 14 or later, `curl` and `openssl`. Run all of these in one bash shell, from the
+project's top. First build the program, and start it on a new development database.
+
+    stet build
     export ADMIN_TOKEN=$(openssl rand -hex 16)   # the first administrator's token
-    kit/bin/with-database tmp/main               # serves 127.0.0.1:8080, on a development database
-
-In production, run the program itself with `DATABASE_URL`, and set `HOST`, `PORT` and `HOSTS` (the
-names that it answers to) as needed. It creates its tables, and several copies can share them.
-To upgrade from a build without the migration `create_attendance`, stop its copies first.
-They can't read the slots after it, and such a build won't start again. With 100,000 slots, the
-upgrade takes about 20 s.
-
-This takes a trip from nothing to approved, on a new database and with the same `ADMIN_TOKEN`:
+    DATA=$(mktemp -d) kit/bin/with-database tmp/main > server.log 2>&1 &
+    SERVER=$!
+    curl -s --retry 30 --retry-delay 1 --retry-connrefused 127.0.0.1:8080/healthz; echo
 
     api() { curl -s -X "$2" "127.0.0.1:8080$3" -H "Authorization: Bearer $1" ${4:+--json "$4"}; echo; }
     token() { sed 's/.*"token":"\([^"]*\)".*/\1/'; }
 
+The administrator sets up the school. Gail is Ann's guardian, and Hal is Bo's.
+
     LEE=$(api $ADMIN_TOKEN POST /accounts '{"name":"Lee","role":"leader"}' | token)      # account 2
-    GAIL=$(api $ADMIN_TOKEN POST /accounts '{"name":"Gail","role":"guardian"}' | token)  # account 3
-    api $ADMIN_TOKEN POST /pupils '{"name":"Ann"}'
-    api $ADMIN_TOKEN PUT /pupils/1/guardians/3
+    SAM=$(api $ADMIN_TOKEN POST /accounts '{"name":"Sam","role":"staff"}' | token)       # account 3
+    GAIL=$(api $ADMIN_TOKEN POST /accounts '{"name":"Gail","role":"guardian"}' | token)  # account 4
+    HAL=$(api $ADMIN_TOKEN POST /accounts '{"name":"Hal","role":"guardian"}' | token)    # account 5
+    api $ADMIN_TOKEN POST /pupils '{"name":"Ann"}'   # pupil 1
+    api $ADMIN_TOKEN POST /pupils '{"name":"Bo"}'    # pupil 2
+    api $ADMIN_TOKEN PUT /pupils/1/guardians/4
+    api $ADMIN_TOKEN PUT /pupils/2/guardians/5
     api $ADMIN_TOKEN PUT /activity-kinds/walk '{"pupils_per_adult":8}'
+
+Lee plans a trip, on which Ann's subgroup walks with Lee, and Bo's with Sam.
+
+    walk() {
+      echo '{"kind":"walk","title":"Tour","place":"'"$1"'",
+        "starts_at":"2099-06-01T09:00:00Z","ends_at":"2099-06-01T11:00:00Z"}'
+    }
 
     api $LEE POST /trips '{"title":"Zoo"}'
     api $LEE POST /trips/1/subgroups '{"name":"Red"}'
-    api $LEE POST /trips/1/subgroups/1/slots '{"kind":"walk","title":"Tour","place":"City Zoo",
-      "starts_at":"2027-06-01T09:00:00Z","ends_at":"2027-06-01T11:00:00Z"}'
+    api $LEE POST /trips/1/subgroups '{"name":"Blue"}'
+    api $LEE POST /trips/1/subgroups/1/slots "$(walk Aviary)"
+    api $LEE POST /trips/1/subgroups/2/slots "$(walk Aquarium)"
     api $LEE PUT /trips/1/pupils/1 '{"subgroup_id":1}'
-    api $ADMIN_TOKEN GET /trips/1/readiness   # Ann lacks consent, and Red is short from 9 to 11
-
+    api $LEE PUT /trips/1/pupils/2 '{"subgroup_id":2}'
+    api $ADMIN_TOKEN GET /trips/1/readiness   # Both lack consent, and both slots are short of adults.
     api $LEE PUT /trips/1/slots/1/adults/2
-    api $GAIL GET /children/1/trips/1
+    api $LEE PUT /trips/1/slots/2/adults/3
+    api $SAM GET /duties
+
+Each guardian consents to the version of the day that they're shown, and the administrator approves.
+
+    api $GAIL GET /children/1/trips/1   # "day_version":1
     api $GAIL POST /children/1/trips/1/answers '{"decision":"consent","day_version":1}'
-    api $ADMIN_TOKEN POST /trips/1/approval '{"revision":4}'
-    api $ADMIN_TOKEN GET /trips/1/readiness   # ready and approved
+    api $HAL POST /children/2/trips/1/answers '{"decision":"consent","day_version":1}'
+    api $ADMIN_TOKEN POST /trips/1/approval '{"revision":8}'
+    api $ADMIN_TOKEN GET /trips/1/readiness   # "is_approved":true
+
+Now Lee sends Red somewhere else. That voids Ann's consent and ends the approval, but Bo's consent stands.
+
+    api $LEE PUT /trips/1/slots/1 "$(walk Cliffs)"   # "affected_pupil_ids":[1], "is_approved":false
+    api $GAIL GET /children/1/trips/1                # "consent":"voided"
+    api $HAL GET /children/2/trips/1                 # "consent":"valid"
+
+    kill $SERVER
+
+## Running it for a school
+
+Run tmp/main with `DATABASE_URL` and an `ADMIN_TOKEN` of at least 16 bytes. Set `HOST`, `PORT` and `HOSTS`
+(the names that it answers to) as needed. It creates its tables, and several copies can share them.
+
+To upgrade from a build without the migration `create_attendance`, stop that build's copies first.
+They can't read the slots after it, and won't start again.
 
 ## Routes
 
@@ -54,7 +90,7 @@ leader all that staff can. Only a guardian can answer for a child.
 | | `POST /accounts/:id/token` | Gives a new token, which ends the last |
 | | `DELETE /accounts/:id` | Closes the account |
 | | `POST /pupils` | `name` |
-| | `PUT`, `DELETE /pupils/:id/guardians/:account` | `DELETE` also takes a closed account, which sets its refusals and past consents aside. A pupil's past answers say who refused |
+| | `PUT`, `DELETE /pupils/:id/guardians/:account` | `DELETE` also takes a closed account, which sets its refusals and past consents aside. A pupil's past answers give the id of whoever refused |
 | | `PUT /activity-kinds/:kind` | `pupils_per_adult`. A kind is small letters, digits and hyphens |
 | | `POST /trips/:id/approval` | `revision`, from the readiness that they looked at |
 | Leader | `GET /accounts`, `/pupils`, `/activity-kinds`, `/trips` | Lists |
@@ -79,18 +115,18 @@ leader all that staff can. Only a guardian can answer for a child.
 
 Subgroups can share a slot, which then needs adults for all of their pupils together. It's listed once,
 with its `subgroup_ids` in ascending order, and the lowest as `subgroup_id`. A subgroup that joins a
-slot leaves its own exact copy in the same change, so its families aren't asked again.
+slot leaves its own exact copy in the same change. That's called a merge, and its families aren't asked again.
 
 Moving a trip's start is one change to its plan. Each slot keeps its id, kind, title, place, subgroups and
-adults, except that a closed account drops out of any that would end after it closed.
+adults, except for any closed account that NOTES.md says it loses.
 
 A readiness has `revision`, `is_ready`, `is_approved`, `is_canceled`, and four lists:
-- `lacking_consent`: each such pupil, and whether theirs is `unanswered`, `refused` or `voided`.
-- `short_of_adults`: each such slot, with its subgroups, its times, the adults needed and counted,
+- `lacking_consent` has each such pupil, and whether theirs is `unanswered`, `refused` or `voided`.
+- `short_of_adults` has each such slot, with its subgroups, its times, the adults needed and counted,
   and any who are double-booked. Its `clashing_trip_ids` are the other trips, not canceled, on which
-  any of its adults is due during it, in ascending order.
-- `unscheduled_pupil_ids`: those whose subgroup has no slots.
-- `gaps`: each stretch of the trip that a subgroup with pupils and a slot spends in no slot, whether
+  any of its adults is due during it, in ascending order. Nothing else is shown of those trips.
+- `unscheduled_pupil_ids` has the pupils whose subgroup has no slots.
+- `gaps` has each stretch of the trip that a subgroup with pupils and a slot spends in no slot, whether
   before its first, between two or after its last. Each has `subgroup_id`, `starts_at` and `ends_at`, and
   they're ordered by start and then subgroup. The trip runs from the earliest start to the latest end of
   all its slots, with pupils or without.
@@ -99,23 +135,49 @@ Nobody is assigned during a gap, yet it doesn't stop readiness or approval, sinc
 between days. **The administrator must judge each gap before approving.**
 
 A change to a plan replies with its `affected_pupil_ids` and the new `readiness`. A list has `items`
-and `next`, which is the `?after=` for its next page. A write may carry an `Idempotency-Key`. Times
-are RFC 3339, and a slot's must be in the years 0001 to 9999, in UTC. NOTES.md has the finer rules.
+and `next`, which is the `?after=` for its next page, and `?limit=` asks for a shorter one. A write may
+carry an `Idempotency-Key`. Times are RFC 3339, and a slot's must be in the years 0001 to 9999, in UTC.
+NOTES.md has the finer rules.
 
 ## Limits
 
 - A pupil may be on two trips at once. Each trip asks for its own consent, and nothing compares them.
 - A refusal doesn't pass to a trip that's made again. If a trip is canceled and a new one has the same
   day, another guardian's consent is enough for it, and its readiness shows nothing of the refusal.
+- One leader's draft can stop another's approved trip. It's enough to assign one of that trip's adults to
+  an overlapping slot, even for a subgroup with no pupils, and then the draft's own readiness shows no clash.
 - No history of a plan is kept. A leader can change who supervised a past slot, and no route shows who
-  had been there. Only an answer keeps the day that it was about.
-- Guardians aren't shown whether a trip is approved.
-- An administrator is trusted with guardians' tokens. They can issue one and answer with it, and the
-  answer is recorded as the guardian's.
+  had been there, or that a trip was once approved. Only an answer keeps the day that it was about.
+- A closed account can count on a date that it never worked, if its trip is moved to some other date that's
+  still before the closing.
+- Guardians aren't shown whether a trip is approved, or that their child was taken off it. They then get
+  404, as for a trip that never existed.
+- An administrator is trusted with guardians' tokens. They can issue one and answer with it, even to lift
+  a refusal, and the answer is recorded as the guardian's.
 - Callers aren't rate limited. A leader can add any number of trips, and each write with a new
   `Idempotency-Key` is kept for a day, so anyone with a token could fill the database's disk.
 
+## How long it takes
+
+On a trip of the largest size that NOTES.md allows, most requests take under a second. These are the slow
+cases, which are measured by the scripts in test/ and slow/ or by hand.
+
+| Job | Time |
+|-|-|
+| A readiness, when 100 of the largest trips all clash, even at 500,000 separate times | 2 to 4 s |
+| A readiness, when each of its 1,000 slots names 4,000 other trips | 15 to 25 s |
+| Moving 1,000 slots that are spread over 100 subgroups | 1 to 2 s |
+| Moving 1,000 slots that are all one subgroup's, with the longest titles and places | 8 to 17 s |
+| The same, among dozens of other trips that large | Up to 29 s, or 23 s with short texts |
+| The migration `create_attendance`, on 100,000 slots | About 20 s |
+
+Moving one subgroup's slots is slow because the database checks that whole day again for each slot. Writes
+to other trips can wait for most of that time. A request has 30 s, and such a move can run out of it while
+the trip's guardians are answering. It then gets 503 and changes nothing, and an answer can get 503 too.
+
 ## What's proved, and what isn't
+
+`stet prove --thorough` proves the claims, and `stet test --thorough --scripts` runs the tests.
 
 ### Proved
 These rules are proved for any plan, answers and duties on other trips. Reading those from the database,
@@ -175,28 +237,22 @@ The database checks these at every commit, and rolls back one that would break t
 - No answer is altered or deleted, every slot has a subgroup, and no subgroup is in two slots at once.
 
 ### Only tested
-- The SQL that loads a plan, finds each guardian's latest answer and finds the duties during which an
-  adult is due on another trip too, and the JSON of each reply. They're compared with a plain model, through
-  long histories of every kind of change.
-- That a closed account's refusal stands, that its consent stands just for a day that had ended, and which
-  slots it stays in. The model has guardians who leave, and accounts closed before, during and after
-  their days and slots.
-- Joining, leaving and merging: which are refused, which slots are removed, and where their adults go.
-- Moving a trip: that every slot moves or nothing changes, whatever fails or races with it, and which
-  closed accounts drop out.
-- That a valid answer or change is accepted and saved.
-- That no whole reply to a guardian depends on another family or on who shares a slot, and that a
-  guardian doesn't see the other guardians' answers. Scenes are played with and without a secret, and
-  their replies compared.
+- The SQL loads the right plan, finds each guardian's latest answer and finds the duties that clash with
+  another trip, and each reply has the right JSON. These are compared with a plain model, through long
+  histories of every kind of change.
+- A closed account's refusal stands, its consent stands just for a day that had ended, and it stays in the
+  right slots. The model has guardians who leave, and accounts closed before, during and after their days
+  and slots.
+- Joining, leaving and merging are refused when they should be, remove the right slots, and leave their
+  adults in the right places.
+- Moving a trip moves every slot or changes nothing, whatever fails or races with it, and drops the right
+  closed accounts.
+- A valid answer or change is accepted and saved.
+- No whole reply to a guardian depends on another family or on who shares a slot, and a guardian doesn't
+  see the other guardians' answers. Scenes are played with and without a secret, and their replies compared.
   Timing isn't compared, and ids are given in order, so they hint at how many pupils and trips there are.
-- Signing in, which roles may use the staff's routes, and that a leader reaches only their own trips.
-- That every route refuses a token which ended while the request was arriving.
-- Races, injected faults, upgrading a database, and two real copies of the server on the largest trips,
-  on 500,000 clashes and on a school with thousands of trips. slow/large_schools.py, which is run by hand, adds
-  more. A readiness takes 2 to 3 s when 100 of the largest trips all clash, even at 500,000 separate
-  times, and 15 to 25 s when each of its 1,000 slots names 4,000 other trips. Moving 1,000 slots takes 1 to
-  2 s if they're spread over 100 subgroups. If they're all one subgroup's, with the longest titles and
-  places, it takes 8 to 17 s (slow/longest_move.py), since the database checks that whole day again for each
-  slot. Among dozens of other trips that large it has taken up to 29 s, or 23 s with short texts. Writes to
-  other trips can wait for most of that time. A request has 30 s, and such a move can run out of it while
-  the trip's guardians are answering. It then gets 503, and changes nothing.
+- Each staff route takes just the roles that it should, and a leader reaches only their own trips.
+- Every route refuses a token that ended while the request was arriving.
+- The rules hold through races and injected faults, and an older build's data still works after an upgrade.
+- Two real copies of the server cope with the largest trips, with 500,000 clashes and with a school that
+  has thousands of trips. The scripts in slow/ try more, and are run by hand.
